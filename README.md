@@ -1,0 +1,3 @@
+# misere
+
+Finds multiplication tables for heap games in which the last move loses. See SPEC.md.
