@@ -1,0 +1,46 @@
+// A packed array of bits that's read and written up to 64 at a time, at any offset.
+
+pub type RunLength = Int where 1 <= it <= 64
+
+// Bit i is bit i % 64 of word i / 64. There's a spare word at the end, so that any run can be read
+// from two words without a branch.
+pub type BitArray { pub readonly size: Size, words: List<u64> } where words.size == size / 64 + 2
+
+pub fn BitArray.zeros(size: Size) -> BitArray {
+  BitArray { size, words: List.filled(size / 64 + 2, u64(0)) }
+}
+
+pub fn BitArray.has(self, at: Int) -> Bool {
+  require 0 <= at < @size
+
+  (@words[at >> 6] >> (at & 63)) & 1 == 1
+}
+
+// Returns the 64 bits from `at` on, lowest first. Those past the end are zero.
+pub inline fn BitArray.word_at(self, at: Int) -> u64 {
+  require 0 <= at < @size
+
+  // The second shift is made in two parts, since one of 64 isn't allowed.
+  (@words[at >> 6] >> (at & 63)) | ((@words[(at >> 6) + 1] <<% 1) <<% (63 - (at & 63)))
+}
+
+// Sets those of the `length` bits from `at` on that are set in the low bits of `word`.
+pub inline fn BitArray.set_run(edit self, at: Int, length: RunLength, word: u64) {
+  require 0 <= at <= @size - length
+
+  run = word & low_mask(length)
+  @words[at >> 6] |= run <<% (at & 63)
+  @words[(at >> 6) + 1] |= (run >> 1) >> (63 - (at & 63))
+}
+
+// Compares a whole word at a time.
+pub fn BitArray.equals(self, other: BitArray) -> Bool {
+  if @size != other.size { return false }
+  for i, word in @words {
+    if word != other.words[i] { return false }
+  }
+
+  true
+}
+
+pub inline fn low_mask(length: RunLength) -> u64 { u64.max_value() >> (64 - length) }
