@@ -1,10 +1,5 @@
+import ./fixtures { collection_of, ranking_of }
 import ./plain
-
-fn ranking_of(heap: Heap, counters: Counters) -> Ranking {
-  Ranking.new(Limits { heap, counters }) else panic("too many positions")
-}
-
-fn collection_of(heaps: [Int]) -> Collection { Collection.of(heaps.map(heap => Heap(heap))) }
 
 test "ranks and rows both follow the plain list of collections" {
   ranking = ranking_of(each(1, 2, 3, 7, 15), each(0, 1, 2, 13))

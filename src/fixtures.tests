@@ -1,0 +1,15 @@
+// Shorthand for building the program's values in tests.
+import ./collection { Collection, Heap }
+import ./ranking { Counters, Limits, Ranking }
+import ./rules { Rules }
+import ./solver { Outcomes }
+
+pub fn ranking_of(heap: Heap, counters: Counters) -> Ranking {
+  Ranking.new(Limits { heap, counters }) else panic("too many positions")
+}
+
+pub fn collection_of(heaps: [Int]) -> Collection { Collection.of(heaps.map(heap => Heap(heap))) }
+
+pub fn solved(code: Str, heap: Heap, counters: Counters) -> Outcomes {
+  solver.solve(Rules.from_code(code) else panic("not a code"), ranking_of(heap, counters))
+}

@@ -1,0 +1,78 @@
+// Solves every position within the limits directly, by the rules of the game alone.
+//
+// A position is a loss for the player to move if it has a move, and none leads to a loss. We go up
+// the ranks, so every move leads to a position that's already solved. A move on a heap of 2 or more
+// takes each position of a row to the matching one of another row, so 64 are solved at once.
+import ./bit_array { BitArray }
+import ./collection { Collection }
+import ./ranking { Limits, Ranking, Row }
+import ./rules { Move, Rules }
+
+pub type Outcomes {
+  pub readonly ranking: Ranking,
+  pub readonly losses: BitArray,  // by rank
+}
+
+pub fn Outcomes.is_loss(self, position: Collection) -> Bool { @losses.has(@ranking.rank(position)) }
+
+pub fn solve(game: Rules, take ranking: Ranking) -> Outcomes {
+  limits = ranking.limits
+  moves = List.filled_by(limits.heap + 1, heap => {
+    game.moves(heap).map(move => change_in_shares(limits, heap, move))
+  })
+
+  can_take_one = not moves[1].is_empty()
+
+  var losses = BitArray.zeros(ranking.size), row = Row.first(limits)
+  loop {
+    var follows_loss = false
+    for ones in 0..row.size() by 64 {
+      length = min(row.size() - ones, 64)
+      var open = bit_array.low_mask(length), has_move = false
+      for heap in 2..=limits.heap {
+        if open == 0 { break }
+        if not row.has_heap(heap) { continue }
+        for change in moves[heap] {
+          has_move = true
+          open &= ~losses.word_at(ranking.rank_beside(row, change) + ones)
+          if open == 0 { break }
+        }
+      }
+
+      // With no move at all, the other player made the last one, and has lost.
+      if not has_move {
+        open &= if not can_take_one { 0 } else if ones == 0 { ~1 } else { ~0 }
+      }
+
+      lost = if can_take_one { alternate(open, follows_loss) } else { open }
+      losses.set_run(row.start + ones, length, lost)
+      follows_loss = lost >> 63 == 1
+    }
+
+    if row.advance() is none { break }
+  }
+
+  Outcomes { ranking, losses }
+}
+
+fn change_in_shares(limits: Limits, heap: Int, move: Move) -> List<Int> {
+  List.filled_by(limits.heap + 2, size => {
+    share(size, move.larger) + share(size, move.smaller) - share(size, heap)
+  })
+}
+
+fn share(size: Int, heap: Int) -> Int {
+  if size <= heap { heap } else { 0 }
+}
+
+// Taking a heap of 1 steps one place back along a row. So of the positions that no other move wins,
+// which are `open`, those that don't follow a loss are losses. This finds all 64 with one addition.
+inline fn alternate(open: u64, follows_loss: Bool) -> u64 {
+  even: u64 = 0x5555_5555_5555_5555
+  runs = open & ~u64(Int(follows_loss))
+  starts = runs & ~(runs <<% 1)
+
+  // Adding the first bit of a run carries along it, and clears it.
+  odd_runs = runs & (runs +% (starts & even))
+  runs & (even ^ odd_runs)
+}
