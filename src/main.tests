@@ -5,7 +5,7 @@ fn with_tool(scene: fn()) { scenarios.run(main, autostart: false, scene) }
 
 test "the rules are put in words" with scenarios {
   with_tool(() => {
-    expect run_command("4.3313 --heap 6").stdout.starts_with("""
+    expect run_command("4.3313 --heap 6 --counters 6").stdout.starts_with("""
       Whoever makes the last move loses. A move can:
         take a whole heap of 1 to 4
         take 1, 2 or 4 from a heap, and leave the rest as one heap
@@ -16,9 +16,83 @@ test "the rules are put in words" with scenarios {
 }
 
 test "a bad command line is refused" with scenarios {
-  arguments = each("", "0.8", "0.77 --heap 0", "0.77 0.3")
+  arguments = each(
+    "",
+    "0.8",
+    "0.77 --heap 0",
+    "0.77 0.3",
+    "0.77 --heap 9 --counters 8",
+    "0.77 --heap 50 --counters 500",
+  )
   with_tool(() => {
     result = run_command(arguments)
     expect result.exit_code == 2 and result.stdout == "" and result.stderr.starts_with("misere: ")
+  })
+}
+
+test "Nim's table is printed with its limits and its companions" with scenarios {
+  with_tool(() => {
+    expected = """
+      Whoever makes the last move loses. A move can:
+        take a whole heap of 1 to 3
+        take 1 or 2 from a heap, and leave the rest as one heap
+
+      Finished: 6 classes.
+      The table agrees with direct solving for all 358 positions
+      with no heap above 3 and at most 20 counters in all. Nothing is claimed beyond these limits.
+      Companions tested: 11, being every collection of up to 4 counters.
+
+      Classes, with the outcome for the player to move:
+        class  outcome  smallest example
+        A      win      nothing
+        B      loss     1
+        C      win      2
+        D      win      2+1
+        E      loss     2+2
+        F      win      2+2+1
+
+      To find a position's class, look up the class of each heap:
+        heap   1  2  3
+        class  B  C  D
+
+      Then combine those classes, two at a time and in any order:
+        *  A  B  C  D  E  F
+        A  A  B  C  D  E  F
+        B  B  A  D  C  F  E
+        C  C  D  E  F  C  D
+        D  D  C  F  E  D  C
+        E  E  F  C  D  E  F
+        F  F  E  D  C  F  E
+
+      Any two classes differ beside one of these companions:
+        beside  nothing  1     2     2+2
+        A       win      loss  win   loss
+        B       loss     win   win   win
+        C       win      win   loss  win
+        D       win      win   win   win
+        E       loss     win   win   loss
+        F       win      loss  win   win
+
+      """
+    expect run_command("0.3... --heap 3 --counters 20") == CommandResult { stdout: expected }
+  })
+}
+
+test "limits that are too small print no table, and say what went wrong" with scenarios {
+  with_tool(() => {
+    expected = """
+      Whoever makes the last move loses. A move can:
+        take a whole heap of 1 or 2
+        take 1 or 2 from a heap, and leave the rest as one heap
+        take 1 or 2 from a heap, and split the rest in two
+
+      Not finished, for positions with no heap above 12 and at most 30 counters in all.
+      The last draft had 12 classes, but it was wrong about 9+5+2+2, which is a loss.
+      The next has to try 9+9+9 beside companions of up to 9 counters, which takes 36 in all.
+      Try a larger --counters or a smaller --heap. Some games have no finite table.
+
+      """
+    expect run_command("0.77 --heap 12 --counters 30")
+      == CommandResult { exit_code: 1, stdout: expected }
   })
 }

@@ -1,5 +1,12 @@
 // Everything that the command prints on standard output.
+import unicode
+import ./check { Flaw }
+import ./quotient { Table }
+import ./ranking { Limits }
+import ./refine { OutOfRoom, Refined }
 import ./rules { Rules, Span }
+
+const page_width = 100
 
 // Puts the rules in words, as far as they matter for heaps of up to this size.
 pub fn game(game_rules: Rules, largest_heap: Size) -> Text {
@@ -40,4 +47,136 @@ fn amounts(spans: [Span], most: Int) -> Text? {
 
   last = try parts.pop()
   if parts.is_empty() { last } else { "{parts.join(", ")} or {last}" }
+}
+
+pub fn finished(refined: Refined) -> Text {
+  table = refined.finished.table
+  companions = refined.companions
+  """
+    Finished: {table.classes.size.with_noun("class", "classes")}.
+    The table agrees with direct solving for all {refined.finished.positions.with_commas()} positions
+    with {limits_text(refined.finished.limits)}. Nothing is claimed beyond these limits.
+    Companions tested: {companions.size.with_commas()}, being every collection of up to {counters_text(companions.limits.counters)}.
+
+    Classes, with the outcome for the player to move:
+    {classes(table)}
+    To find a position's class, look up the class of each heap:
+    {heaps(table)}
+    Then combine those classes, two at a time and in any order:
+    {products(table)}
+    Any two classes differ beside one of these companions:
+    {signatures(table)}
+    """
+}
+
+pub fn unfinished(limits: Limits, stop: OutOfRoom) -> Text {
+  var text = "Not finished, for positions with {limits_text(limits)}.\n"
+  if stop.last_draft is some(draft) {
+    text.add(
+      "The last draft had {draft.classes.with_noun("class", "classes")}, but {flaw_text(draft.flaw)}.\n"
+    )
+  }
+
+  needed = stop.collection.counters() + stop.companion_counters
+  text + """
+    The next has to try {stop.collection} beside companions of up to {counters_text(stop.companion_counters)}, which takes {needed} in all.
+    Try a larger --counters or a smaller --heap. Some games have no finite table.
+
+    """
+}
+
+fn flaw_text(flaw: Flaw) -> Text {
+  match flaw {
+    :wrong_outcome(position, is_loss) =>
+      "it was wrong about {position}, which is a {outcome(is_loss)}"
+    :inconsistent => "its answers depended on the order of combining"
+    :wrong_example => "it put one of its examples in another class"
+    :untested_companion => "one of its companions couldn't be confirmed"
+    :not_separated => "no companion told two of them apart"
+  }
+}
+
+fn limits_text(limits: Limits) -> Text {
+  "no heap above {limits.heap} and at most {counters_text(limits.counters)} in all"
+}
+
+fn counters_text(count: Int) -> Text { count.with_noun("counter", "counters") }
+
+fn outcome(is_loss: Bool) -> Str {
+  if is_loss { "loss" } else { "win" }
+}
+
+// Names the classes A to Z, then AA, AB and so on. Numbers would be mistaken for heaps.
+fn name(class: Size) -> Text {
+  letter = "{Char(u8(class % 26) + 'A')}"
+  if class < 26 { letter } else { name(class / 26 - 1) + letter }
+}
+
+fn classes(table: Table) -> Text {
+  var rows: List<List<Text>> = [["class", "outcome", "smallest example"]]
+  for i, class in table.classes {
+    rows.push([name(i), outcome(class.is_loss), "{class.example}"])
+  }
+
+  grid(rows)
+}
+
+fn heaps(table: Table) -> Text {
+  var sizes: List<Text> = ["heap"], names: List<Text> = ["class"]
+  for i, class in table.of_heap {
+    sizes.push("{i + 1}")
+    names.push(name(class))
+  }
+
+  grid([sizes, names])
+}
+
+fn products(table: Table) -> Text {
+  class_grid(
+    table,
+    "*",
+    List.filled_by(table.classes.size, b => name(b)),
+    (a, b) => name(table.times(a, b)),
+  )
+}
+
+fn signatures(table: Table) -> Text {
+  headings = table.companions.map(companion => "{table.classes[companion].example}")
+  class_grid(table, "beside", headings, (class, column) => {
+    outcome(table.loses_beside(class, table.companions[column]))
+  })
+}
+
+// Lays out a row for each class, and a column for each heading.
+fn class_grid(
+  table: Table,
+  corner: Text,
+  headings: List<Text>,
+  cell: fn(Size, Size) -> Text,
+) -> Text {
+  var rows: List<List<Text>> = [[corner] + headings]
+  for class in 0..table.classes.size {
+    rows.push([name(class)] + List.filled_by(headings.size, column => cell(class, column)))
+  }
+
+  grid(rows)
+}
+
+// Lines up the cells. Columns that don't fit on the page go below, after the first column again.
+fn grid(rows: [List<Text>]) -> Text {
+  var widths = List.filled(rows[0].size, 0)
+  for row in rows {
+    for column, cell in row { widths[column] = max(widths[column], cell.size + 2) }
+  }
+
+  var panels = List<Text>(), start = 1
+  while start < widths.size {
+    var end = start + 1
+    while end < widths.size and widths[0] + widths[start..end + 1].sum() <= page_width { end += 1 }
+    panel = unicode.format_table(rows.map(row => row[..1] + row[start..end]), [])
+    panels.push(panel.lines().map(line => "  {line}\n").join(""))
+    start = end
+  }
+
+  panels.join("\n")
 }
