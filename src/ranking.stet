@@ -7,6 +7,7 @@
 // A collection's "room" at a size is the counters that are left within the limit, after its heaps
 // of that size and larger.
 import ./collection { Collection, Heap }
+import ./rules { Move }
 
 // At a bit each, this many take 8 GiB.
 pub const max_positions = 1 << 36
@@ -24,6 +25,7 @@ pub type Ranking {
   pub readonly size: Size,
   // later[heap][room] counts the ways to spend some of the room on one more such heap, and on any
   // that aren't larger. Those are the collections that first differ at this size, and rank later.
+  // Each list goes on with zeros past the last room, for MoveRanks.
   later: List<List<Int>>,
 }
 
@@ -34,7 +36,9 @@ pub fn Ranking.new(limits: Limits) -> Ranking? {
   for heap in 1..=limits.heap {
     for room in heap..ways.size { ways[room] += ways[room - heap] }
     if ways[limits.counters] > max_positions { return none }
-    later.push(List.filled_by(ways.size, room => if room < heap { 0 } else { ways[room - heap] }))
+    later.push(List.filled_by(ways.size + limits.heap, room => {
+      if heap <= room < ways.size { ways[room - heap] } else { 0 }
+    }))
   }
 
   Ranking { limits, size: ways[limits.counters], later }
@@ -101,4 +105,70 @@ pub fn Row.collection(self, ones: Size) -> Collection {
 
   heaps.grow_by(ones, 1)
   Collection.of(heaps)
+}
+
+// Ranks the result of any move from a row in constant time.
+//
+// A rank is a sum over the sizes. Turning a heap into two smaller ones cuts the sizes into four
+// bands, and changes the room by the same amount throughout each. So we keep running sums for every
+// such amount, and read each band as a difference. Most steps to the next row change only the sums
+// of the smallest sizes.
+pub type MoveRanks {
+  last_rank: Int,
+  width: Int,
+  // sums[size * width + extra] adds up `later` over all larger sizes, with that much extra room.
+  sums: List<Int>,
+}
+
+pub fn MoveRanks.new(ranking: Ranking) -> MoveRanks {
+  width = ranking.limits.heap + 1
+  var ranks = MoveRanks { last_rank: ranking.size - 1, width, sums: List.filled(width * width, 0) }
+  ranks.follow(ranking, Row.first(ranking.limits), ranking.limits.heap)
+  ranks
+}
+
+// Catches up with a row that has just gained this heap.
+pub inline fn MoveRanks.follow(edit self, ranking: Ranking, row: Row, heap: Int) {
+  room = row.rooms[heap]
+  for size in reverse 1..heap + 1 {
+    at = size * @width
+    add_lists(
+      edit @sums[at - @width..at],
+      @sums[at..at + @width],
+      ranking.later[size][room..room + @width],
+    )
+  }
+}
+
+inline fn add_lists(edit sums: [Int], a: [Int], b: [Int]) {
+  require a.size == sums.size, b.size == sums.size
+
+  for i in 0..sums.size { sums[i] = a[i] + b[i] }
+}
+
+// The places in MoveRanks' sums where a move's bands begin and end. They're the same for every row.
+pub type Bands { starts: [u32; 4], ends: [u32; 3] }
+
+pub fn MoveRanks.bands(self, heap: Int, move: Move) -> Bands {
+  rest = heap - move.larger
+  taken = rest - move.smaller
+  Bands {
+    starts: [
+      @place(heap, 0),
+      @place(move.larger, heap),
+      @place(move.smaller, rest),
+      @place(0, taken),
+    ],
+    ends: [@place(heap, heap), @place(move.larger, rest), @place(move.smaller, taken)],
+  }
+}
+
+fn MoveRanks.place(self, size: Int, extra: Int) -> u32 { u32(size * @width + extra) }
+
+// Returns the rank of the row's first collection after a move on one of its heaps.
+pub inline fn MoveRanks.after(self, move: Bands) -> Int {
+  var rank = @last_rank
+  for start in move.starts { rank -= @sums[start] }
+  for end in move.ends { rank += @sums[end] }
+  rank
 }

@@ -36,3 +36,20 @@ test "limits that hold too many positions are refused" {
   expect Ranking.new(Limits { heap: 65_535, counters: 65_535 }) is none
   expect Ranking.new(Limits { heap: 2, counters: 65_535 }) is not none
 }
+
+test "every move from every row gets the rank of the collection that it leads to" {
+  ranking = ranking_of(each(2, 5, 12), 12)
+  anything = rules.Rules.from_code("4.7...") else panic("not a code")
+  var row = Row.first(ranking.limits), ranks = MoveRanks.new(ranking)
+  while row.advance() is some(gained) {
+    ranks.follow(ranking, row, gained)
+    position = row.collection(0)
+    for heap in position.heaps {
+      for move in anything.moves(heap) {
+        left = collection_of([move.larger, move.smaller].filter(size => size > 0))
+        expect ranks.after(ranks.bands(heap, move))
+          == ranking.rank(position.without(heap).plus(left))
+      }
+    }
+  }
+}

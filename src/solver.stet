@@ -5,8 +5,8 @@
 // takes each position of a row to the matching one of another row, so 64 are solved at once.
 import ./bit_array { BitArray }
 import ./collection { Collection }
-import ./ranking { Limits, Ranking, Row }
-import ./rules { Move, Rules }
+import ./ranking { MoveRanks, Ranking, Row }
+import ./rules { Rules }
 
 pub type Outcomes {
   pub readonly ranking: Ranking,
@@ -15,32 +15,30 @@ pub type Outcomes {
 
 pub fn Outcomes.is_loss(self, position: Collection) -> Bool { @losses.has(@ranking.rank(position)) }
 
-pub fn solve(game: Rules, take ranking: Ranking) -> Outcomes {
-  limits = ranking.limits
-  moves = List.filled_by(limits.heap + 1, heap => {
-    game.moves(heap).map(move => change_in_shares(limits, heap, move))
+pub simd fn solve(game: Rules, take ranking: Ranking) -> Outcomes {
+  var ranks = MoveRanks.new(ranking)
+  moves = List.filled_by(ranking.limits.heap + 1, heap => {
+    game.moves(heap).map(move => ranks.bands(heap, move))
   })
 
   can_take_one = not moves[1].is_empty()
 
-  var losses = BitArray.zeros(ranking.size), row = Row.first(limits)
+  var losses = BitArray.zeros(ranking.size), row = Row.first(ranking.limits)
+  var movable = List<Int>()  // the row's sizes above 1 that have a move, largest first
   loop {
     var follows_loss = false
     for ones in 0..row.size() by 64 {
       length = min(row.size() - ones, 64)
-      var open = bit_array.low_mask(length), has_move = false
-      for heap in 2..=limits.heap {
+      var open = bit_array.low_mask(length)
+
+      // Small heaps come first, since their moves lead to nearby memory.
+      for heap in reverse movable {
+        for move in moves[heap] { open &= ~losses.word_at(ranks.after(move) + ones) }
         if open == 0 { break }
-        if not row.has_heap(heap) { continue }
-        for change in moves[heap] {
-          has_move = true
-          open &= ~losses.word_at(ranking.rank_beside(row, change) + ones)
-          if open == 0 { break }
-        }
       }
 
       // With no move at all, the other player made the last one, and has lost.
-      if not has_move {
+      if movable.is_empty() {
         open &= if not can_take_one { 0 } else if ones == 0 { ~1 } else { ~0 }
       }
 
@@ -49,20 +47,13 @@ pub fn solve(game: Rules, take ranking: Ranking) -> Outcomes {
       follows_loss = lost >> 63 == 1
     }
 
-    if row.advance() is none { break }
+    gained = row.advance() else break
+    ranks.follow(ranking, row, gained)
+    while movable.last() is some(smallest) and smallest <= gained { _ = movable.pop() }
+    if not moves[gained].is_empty() { movable.push(gained) }
   }
 
   Outcomes { ranking, losses }
-}
-
-fn change_in_shares(limits: Limits, heap: Int, move: Move) -> List<Int> {
-  List.filled_by(limits.heap + 2, size => {
-    share(size, move.larger) + share(size, move.smaller) - share(size, heap)
-  })
-}
-
-fn share(size: Int, heap: Int) -> Int {
-  if size <= heap { heap } else { 0 }
 }
 
 // Taking a heap of 1 steps one place back along a row. So of the positions that no other move wins,
