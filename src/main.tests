@@ -20,6 +20,8 @@ test "a bad command line is refused" with scenarios {
     "",
     "0.8",
     "0.77 --heap 0",
+    "0.77 --heap 100",
+    "0.77 --heap 65535",
     "0.77 0.3",
     "0.77 --heap 9 --counters 8",
     "0.77 --heap 50 --counters 500",
@@ -95,4 +97,9 @@ test "limits that are too small print no table, and say what went wrong" with sc
     expect run_command("0.77 --heap 12 --counters 30")
       == CommandResult { exit_code: 1, stdout: expected }
   })
+}
+
+test "without --counters, larger heaps get fewer counters" {
+  expect usual_ranking(3).limits.counters == 120
+  expect usual_ranking(24).limits.counters == 74
 }
