@@ -43,4 +43,14 @@ pub fn BitArray.equals(self, other: BitArray) -> Bool {
   true
 }
 
+// Equal arrays have equal fingerprints, and others seldom do.
+pub fn BitArray.fingerprint(self) -> u64 {
+  var hash: u64 = 0
+  for word in @words {
+    hash = (hash.rotate_left(23) ^ word) *% 0x9e37_79b9_7f4a_7c15
+  }
+
+  hash
+}
+
 pub inline fn low_mask(length: RunLength) -> u64 { u64.max_value() >> (64 - length) }

@@ -1,7 +1,7 @@
 // Decides whether a table is finished. Nothing here depends on how the table was found.
 import ./bit_array { BitArray }
 import ./collection { Collection }
-import ./quotient { Table }
+import ./quotient { Steps, Table }
 import ./ranking { Limits, Row }
 import ./solver { Outcomes }
 
@@ -21,12 +21,7 @@ pub type Flaw =
 
 pub fn certify(take table: Table, outcomes: Outcomes) -> Finished {
   limits = outcomes.ranking.limits
-
-  // Most drafts are ruled out by the first test, and quickly.
-  if first_disagreement(table, limits, outcomes.losses) is some(position) {
-    fail Flaw.wrong_outcome(position, outcomes.is_loss(position))
-  }
-
+  compare(table.steps(), outcomes)
   if not obeys_laws(table.products) { fail Flaw.inconsistent }
   for class, each in table.classes {
     if table.class_of(each.example) != class { fail Flaw.wrong_example }
@@ -37,9 +32,16 @@ pub fn certify(take table: Table, outcomes: Outcomes) -> Finished {
   Finished { table, limits, positions: outcomes.ranking.size }
 }
 
-// Compares the table with direct solving on every position within the limits, 64 at a time.
-fn first_disagreement(table: Table, limits: Limits, losses: BitArray) -> Collection? {
-  expected = List.filled_by(table.classes.size, class => predicted_row(table, class, limits))
+// Fails unless the steps agree with direct solving on every position within the limits.
+pub fn compare(steps: Steps, outcomes: Outcomes) {
+  if first_disagreement(steps, outcomes.ranking.limits, outcomes.losses) is some(position) {
+    fail Flaw.wrong_outcome(position, outcomes.is_loss(position))
+  }
+}
+
+// Compares 64 positions at a time.
+fn first_disagreement(steps: Steps, limits: Limits, losses: BitArray) -> Collection? {
+  expected = List.filled_by(steps.is_loss.size, class => predicted_row(steps, class, limits))
 
   // classes[size] is the class of the row's heaps of that size and larger.
   var row = Row.first(limits), classes = List.filled(limits.heap + 1, Size(0))
@@ -51,17 +53,17 @@ fn first_disagreement(table: Table, limits: Limits, losses: BitArray) -> Collect
     }
 
     heap = try row.advance()
-    class = table.times(classes[heap], table.of_heap[heap - 1])
+    class = steps.with_heap[classes[heap]][heap - 1]
     classes[..heap + 1].fill(class)
   }
 }
 
-// Returns the table's losses for a class beside no heaps of 1, beside one, beside two and so on.
-fn predicted_row(table: Table, start: Size, limits: Limits) -> BitArray {
+// Returns the losses for a class beside no heaps of 1, beside one, beside two and so on.
+fn predicted_row(steps: Steps, start: Size, limits: Limits) -> BitArray {
   var losses = BitArray.zeros(limits.counters + 1), class = start
   for ones in 0..losses.size {
-    if table.classes[class].is_loss { losses.set_run(ones, 1, 1) }
-    class = table.times(class, table.of_heap[0])
+    if steps.is_loss[class] { losses.set_run(ones, 1, 1) }
+    class = steps.with_heap[class][0]
   }
 
   losses

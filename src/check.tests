@@ -92,6 +92,6 @@ test "no position escapes the comparison, even at a word's edge or in the last r
   for (twos, ones) in [(0, 0), (0, 63), (0, 64), (0, 130), (1, 128), (33, 64), (65, 0)] {
     position = collection_of(List.filled(twos, 2) + List.filled(ones, 1))
     spoiled = with_flipped(outcomes.losses, outcomes.ranking.rank(position))
-    expect first_disagreement(nim_table(), outcomes.ranking.limits, spoiled) == position
+    expect first_disagreement(nim_table().steps(), outcomes.ranking.limits, spoiled) == position
   }
 }

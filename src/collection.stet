@@ -17,6 +17,12 @@ pub fn Collection.plus(self, other: Collection) -> Collection {
   Collection.of(@heaps + other.heaps)
 }
 
+pub fn Collection.with_heap(self, heap: Heap) -> Collection {
+  var heaps = @heaps
+  heaps.insert(heaps.partition_point(other => other > heap), heap)
+  Collection { heaps }
+}
+
 pub fn Collection.without(self, heap: Heap) -> Collection {
   var heaps = @heaps
   _ = heaps.remove(heaps.find(heap) else panic("the collection has no such heap"))
@@ -32,3 +38,4 @@ pub Collection is Shown {
 expect Collection.of([1, 5]).plus(Collection.of([2, 5])).text() == "5+5+2+1"
 expect Collection.empty().text() == "nothing"
 expect Collection.of([2, 5, 5]).without(5) == Collection.of([5, 2])
+expect Collection.of([5, 1]).with_heap(2) == Collection.of([5, 2, 1])

@@ -3,10 +3,11 @@
 // A collection's signature has a bit for its outcome beside each companion, and the companions are
 // all collections of up to some number of counters. We start with none but the empty one, and allow
 // a counter more each time that the draft fails its check.
+import parallel
 import ./bit_array { BitArray }
 import ./check { Finished, Flaw }
 import ./collection { Collection }
-import ./quotient { Class, Table }
+import ./quotient { Class, Steps, Table }
 import ./ranking { Limits, Ranking, Row }
 import ./solver { Outcomes }
 
@@ -25,13 +26,12 @@ pub fn refine(outcomes: Outcomes) -> Refined {
   loop {
     companions = Ranking.new(Limits { ..outcomes.ranking.limits, counters })
       else panic("there are no more companions than positions")
-    table = draft(outcomes, companions) catch Untestable { collection } {
+    grouping = group(outcomes, companions) catch Untestable { collection } {
       fail OutOfRoom { collection, companion_counters: counters, last_draft }
     }
 
-    classes = table.classes.size
-    finished = check.certify(table, outcomes) catch flaw {
-      last_draft = Rejected { classes, flaw }
+    finished = grouping.finish(outcomes, companions) catch flaw {
+      last_draft = Rejected { classes: grouping.classes.size, flaw }
       counters += 1
       continue
     }
@@ -64,51 +64,57 @@ fn signature(outcomes: Outcomes, companions: Ranking, collection: Collection) ->
 type Grouping {
   classes: List<Class> = [],
   signatures: List<BitArray> = [],
+  by_fingerprint: Map<u64, List<Size>> = Map(),
   class_of: Map<Collection, Size> = Map(),  // every example, alone and with any one more heap
 }
 
 // Groups the collections, smallest first, so that each class's example is its smallest member.
 // Only an example with one more heap can start a new class, so we look at no others.
-fn draft(outcomes: Outcomes, companions: Ranking) -> Table {
-  singles = List.filled_by(outcomes.ranking.limits.heap, i => Collection.of([i + 1]))
-  var grouping = Grouping {}, waiting = Heap<Collection>()
-  waiting.push(Collection.empty(), comes_before)
-  while waiting.pop(comes_before) is some(next) {
-    if grouping.class_of.has(next) { continue }
-    class = grouping.deduce(next) else grouping.place(next, signature(outcomes, companions, next))
-    grouping.class_of[next] = class
-    if grouping.classes[class].example != next { continue }
-    for single in singles { waiting.push(next.plus(single), comes_before) }
+fn group(outcomes: Outcomes, companions: Ranking) -> Grouping {
+  limits = outcomes.ranking.limits
+  var grouping = Grouping {}
+  var by_counters = List.filled(limits.counters + limits.heap + 1, Set<Collection>())
+  by_counters[0].add(Collection.empty())
+  for counters in 0..by_counters.size {
+    // Adding the same heaps to two collections never changes their order, which makes sure that a
+    // simpler collection is grouped before the one that it stands for.
+    batch = by_counters[counters].keys().sorted_by(collection => collection.heaps[..])
+    clues = parallel.map(batch, collection => grouping.clue(outcomes, companions, collection))
+    for i, clue in take clues {
+      class = match take clue {
+        :same_as(simpler) => grouping.known(simpler)
+        :signature(bits) => grouping.place(batch[i], bits)
+      }
+
+      grouping.class_of[batch[i]] = class
+      if grouping.classes[class].example != batch[i] { continue }
+      for heap in 1..=limits.heap { by_counters[counters + heap].add(batch[i].with_heap(heap)) }
+    }
   }
 
-  Table {
-    classes: grouping.classes,
-    of_heap: singles.map(single => grouping.known(single)),
-    products: grouping.products(singles),
-    companions: grouping.few_companions(companions),
-  }
+  grouping
 }
 
-// Adding the same heaps to both sides never changes this order, which `deduce` relies on.
-fn comes_before(a: Collection, b: Collection) -> Bool {
-  (a.counters(), a.heaps[..]) < (b.counters(), b.heaps[..])
-}
+type Clue = same_as(Collection) | signature(BitArray)
 
-// If part of a collection is in an earlier class, we can swap that class's example in, and get a
-// collection that we've seen. It saves a signature, and the counters that it would need.
-fn Grouping.deduce(self, collection: Collection) -> Size? {
-  for heap in collection.heaps {
+// If part of a collection isn't its class's example, we can swap the example in. That saves a
+// signature, and the counters that it would need.
+fn Grouping.clue(self, outcomes: Outcomes, companions: Ranking, collection: Collection) -> Clue {
+  for i, heap in collection.heaps {
+    if i > 0 and collection.heaps[i - 1] == heap { continue }
     part = collection.without(heap)
     example = @classes[@known(part)].example
-    if example != part { return @known(example.plus(Collection.of([heap]))) }
+    if example != part { return :same_as(example.with_heap(heap)) }
   }
 
-  none
+  :signature(signature(outcomes, companions, collection))
 }
 
 // Returns the class that has this signature, which is a new one if there's none yet.
 fn Grouping.place(edit self, collection: Collection, take bits: BitArray) -> Size {
-  if @signatures.find_where(other => other.equals(bits)) is some(class) { return class }
+  edit similar = @by_fingerprint.get_or_insert(bits.fingerprint(), [])
+  if similar.first_where(class => @signatures[class].equals(bits)) is some(class) { return class }
+  similar.push(@classes.size)
 
   // The first companion is the empty one.
   @classes.push(Class { example: collection, is_loss: bits.has(0) })
@@ -120,14 +126,33 @@ fn Grouping.known(self, collection: Collection) -> Size {
   @class_of.get(collection) else panic("an example with one more heap is grouped in its turn")
 }
 
-// Multiplies by a class by adding the heaps of its example, one at a time.
-fn Grouping.products(self, singles: [Collection]) -> List<List<Size>> {
-  with_heap = @classes.map(class => singles.map(single => @known(class.example.plus(single))))
-  List.filled_by(@classes.size, a => @classes.map(b => {
+fn Grouping.finish(self, outcomes: Outcomes, companions: Ranking) -> Finished {
+  steps = Steps {
+    is_loss: @classes.map(class => class.is_loss),
+    with_heap: @classes.map(class => {
+      List.filled_by(companions.limits.heap, i => @known(class.example.with_heap(i + 1)))
+    }),
+  }
+
+  // A whole table takes the square of the classes in memory, and a game with no finite table can
+  // have tens of thousands. Nearly all drafts fail this test, which doesn't need one.
+  check.compare(steps, outcomes)
+
+  // To multiply by a class, add the heaps of its example.
+  products = List.filled_by(@classes.size, a => @classes.map(b => {
     var product: Size = a
-    for heap in b.example.heaps { product = with_heap[product][heap - 1] }
+    for heap in b.example.heaps { product = steps.with_heap[product][heap - 1] }
     product
   }))
+
+  table = Table {
+    classes: @classes,
+    of_heap: steps.with_heap[0],
+    products,
+    companions: @few_companions(companions),
+  }
+
+  check.certify(table, outcomes)
 }
 
 // Picks a short list of examples that do the work of all the companions. Each has to tell apart two
@@ -135,7 +160,7 @@ fn Grouping.products(self, singles: [Collection]) -> List<List<Size>> {
 fn Grouping.few_companions(self, companions: Ranking) -> List<Size> {
   var chosen = List<Size>(), groups = List.filled(@classes.size, 0), group_count = 0
   for companion, class in @classes {
-    if not companions.limits.contains(class.example) { break }
+    if group_count == @classes.size or not companions.limits.contains(class.example) { break }
     rank = companions.rank(class.example)
     var finer = Map<(Int, Bool), Int>()
     for i, edit group in groups {
