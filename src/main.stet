@@ -13,21 +13,53 @@ import ./solver
 const usual_counters = 120
 const usual_positions = 50_000_000
 
-// Finds the multiplication table of a heap game in which the last move loses.
+// Finds the multiplication table of a heap game in which the last move loses. Give the rules as a
+// CODE, as options or as both. A LIST is like 1,3-5,8- where 8- means 8 or more.
 data Options {
-  code: Text,      // the rules as an octal code, such as 0.77 for Kayles or 0.3... for Nim
-  heap: Heap = 7,  // the largest heap
-  // the most counters in a position (by default, as many as are quick to solve)
-  counters: Counters?,
+  code: Text?,          // an octal code, such as 0.77 for Kayles or 0.3... for Nim
+  takes: List<Text>,    // a move may take this many counters from a heap
+  splits: List<Text>,   // a move may take this many, even 0, and split the rest in two
+  unequal: Bool,        // the two parts of a split must differ in size
+  heap: Heap = 7,       // the largest heap
+  counters: Counters?,  // the most counters in a position, by default as many as are quick
 }
 
-Options is cli.Cli { code as "CODE" }
+Options is cli.Cli {
+  code as "CODE", takes as "--take LIST", splits as "--split LIST"
+}
 
 type Refusal { message: LogLine }
 
 fn chosen_rules(options: Options) -> Rules {
-  Rules.from_code(options.code)
-    else fail Refusal { message: "CODE must be an octal code, such as 0.77 or 0.3..." }
+  if options.code is none and options.takes.is_empty() and options.splits.is_empty() {
+    fail Refusal { message: "give the rules, as a CODE such as 0.77 or by --take and --split" }
+  }
+
+  var game = Rules {}
+  if options.code is some(code) {
+    game = Rules.from_code(code)
+      else fail Refusal { message: "CODE must be an octal code, such as 0.77 or 0.3..." }
+  }
+
+  for list in options.takes {
+    spans = rules.parse_spans(list, 1)
+      else fail Refusal { message: "--take needs amounts of 1 or more, as in 1,3-5,8-" }
+    game.clear.extend(spans)
+    game.shrink.extend(spans)
+  }
+
+  for list in options.splits {
+    spans = rules.parse_spans(list, 0)
+      else fail Refusal { message: "--split needs amounts of 0 or more, as in 0,3-5,8-" }
+    game.split.extend(spans)
+  }
+
+  if options.unequal and game.split.is_empty() {
+    fail Refusal { message: "--unequal needs a rule that splits heaps" }
+  }
+
+  game.unequal = options.unequal
+  game
 }
 
 fn chosen_positions(options: Options) -> Ranking {

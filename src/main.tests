@@ -9,7 +9,7 @@ test "the rules are put in words" with scenarios {
       Whoever makes the last move loses. A move can:
         take a whole heap of 1 to 4
         take 1, 2 or 4 from a heap, and leave the rest as one heap
-        split a heap in two
+        split a heap into two heaps
 
       """)
   })
@@ -19,6 +19,9 @@ test "a bad command line is refused" with scenarios {
   arguments = each(
     "",
     "0.8",
+    "--take 0",
+    "--split x",
+    "--take 1 --unequal",
     "0.77 --heap 0",
     "0.77 --heap 100",
     "0.77 --heap 65535",
@@ -86,7 +89,7 @@ test "limits that are too small print no table, and say what went wrong" with sc
       Whoever makes the last move loses. A move can:
         take a whole heap of 1 or 2
         take 1 or 2 from a heap, and leave the rest as one heap
-        take 1 or 2 from a heap, and split the rest in two
+        take 1 or 2 from a heap, and split the rest into two heaps
 
       Not finished, for positions with no heap above 12 and at most 30 counters in all.
       The last draft had 12 classes, but it was wrong about 9+5+2+2, which is a loss.
@@ -102,4 +105,26 @@ test "limits that are too small print no table, and say what went wrong" with sc
 test "without --counters, larger heaps get fewer counters" {
   expect usual_ranking(3).limits.counters == 120
   expect usual_ranking(24).limits.counters == 74
+}
+
+test "options give the same games as their codes" with scenarios {
+  (options, code) = each(
+    ("--take 1,2 --split 1-2", "0.77"),
+    ("--take 1-", "0.3..."),
+    ("--take 1 --split 0 --take 3", "4.303"),
+    ("0.1 --split 2", "0.14"),
+  )
+  with_tool(() => {
+    expect run_command("{options} --heap 5 --counters 30")
+      == run_command("{code} --heap 5 --counters 30")
+  })
+}
+
+// Its single heaps that lose are the multiples of 3, at first.
+test "Grundy's game needs --unequal" with scenarios {
+  with_tool(() => {
+    output = run_command("--split 0 --unequal --heap 6 --counters 30").stdout
+    expect output.contains("split a heap into two unequal heaps\n")
+    expect output.contains("B      loss     3\n") and output.contains("class  A  A  B  A  C  B\n")
+  })
 }

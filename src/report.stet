@@ -19,12 +19,24 @@ pub fn game(game_rules: Rules, largest_heap: Size) -> Text {
     moves.push("take {taken} from a heap, and leave the rest as one heap")
   }
 
-  if largest_heap >= 2 and rules.allows(game_rules.split, 0) { moves.push("split a heap in two") }
-  if amounts(game_rules.split, largest_heap - 2) is some(taken) {
-    moves.push("take {taken} from a heap, and split the rest in two")
+  (smallest_split, parts) = if game_rules.unequal {
+    (3, "two unequal heaps")
+  } else {
+    (2, "two heaps")
   }
 
-  if moves.is_empty() { moves.push("do nothing at all, with heaps this small") }
+  if largest_heap >= smallest_split and rules.allows(game_rules.split, 0) {
+    moves.push("split a heap into {parts}")
+  }
+
+  if amounts(game_rules.split, largest_heap - smallest_split) is some(taken) {
+    moves.push("take {taken} from a heap, and split the rest into {parts}")
+  }
+
+  if moves.is_empty() {
+    return "Whoever makes the last move loses, but these heaps have no moves.\n"
+  }
+
   var text = "Whoever makes the last move loses. A move can:\n"
   for move in moves { text.add("  {move}\n") }
   text

@@ -9,6 +9,7 @@ pub data Rules {
   clear: List<Span> = [],   // leaving nothing of the heap
   shrink: List<Span> = [],  // leaving one heap
   split: List<Span> = [],   // leaving two heaps
+  unequal: Bool = false,    // whether those two have to differ in size
 }
 
 // The heaps that a move leaves, where 0 stands for no heap.
@@ -16,6 +17,24 @@ pub data Move { larger: Int, smaller: Int }
 
 pub fn allows(spans: [Span], amount: Int) -> Bool {
   spans.any(span => span.low <= amount and not (span.high is some(high) and amount > high))
+}
+
+// Reads a list such as "1,3-5,8-", in which "8-" is 8 or more. No amount may be below `least`.
+pub fn parse_spans(text: Str, least: Int) -> List<Span>? {
+  var spans = List<Span>()
+  for part in text.split(',') {
+    (first, rest) = part.cut('-')
+    low = try parse_amount(first, least)
+    last = rest else first
+    spans.push(Span { low, high: if last.is_empty() { none } else { try parse_amount(last, low) } })
+  }
+
+  spans
+}
+
+fn parse_amount(digits: Str, least: Int) -> Int? {
+  amount = try Int.of(try digits.to_u64())
+  if amount >= least { amount } else { none }
 }
 
 // Reads an octal code such as 0.77. The nth digit after the point is about taking n counters, and
@@ -53,7 +72,8 @@ pub fn Rules.moves(self, heap: Size) -> List<Move> {
     left = heap - taken
     if taken > 0 and allows(@shrink, taken) { moves.push(Move { larger: left, smaller: 0 }) }
     if not allows(@split, taken) { continue }
-    for smaller in 1..left / 2 + 1 { moves.push(Move { larger: left - smaller, smaller }) }
+    most = if @unequal { (left - 1) / 2 } else { left / 2 }
+    for smaller in 1..most + 1 { moves.push(Move { larger: left - smaller, smaller }) }
   }
 
   if heap > 0 and allows(@clear, heap) { moves.push(Move { larger: 0, smaller: 0 }) }

@@ -25,3 +25,21 @@ test "a bad code is refused" {
   code = each("", ".", "0.", "77", "0.8", "1.3", "0.3.3", "0.3..", "0....", "4...", " 0.3", "0.é")
   expect Rules.from_code(code) is none
 }
+
+test "Grundy's game splits a heap into unequal parts" {
+  grundy = Rules { split: [Span { low: 0, high: 0 }], unequal: true }
+  expect grundy.moves(2).is_empty()
+  expect grundy.moves(4) == [Move { larger: 3, smaller: 1 }]
+  expect grundy.moves(5) == [Move { larger: 4, smaller: 1 }, Move { larger: 3, smaller: 2 }]
+}
+
+test "a list has single amounts, ranges and open ranges, in any order" {
+  spans = parse_spans("8-,1,3-5,4", 1) else panic("not a list")
+  expect List.filled_by(11, i => i).filter(i => allows(spans, i)) == [1, 3, 4, 5, 8, 9, 10]
+}
+
+test "a bad list is refused" {
+  list =
+    each("", ",", "1,", "-", "-3", "0", "0-2", "5-3", "1-2-3", "+1", "1 2", "9999999999999999999")
+  expect parse_spans(list, 1) is none
+}
