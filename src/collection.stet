@@ -31,11 +31,17 @@ pub fn Collection.without(self, heap: Heap) -> Collection {
 
 pub Collection is Shown {
   fn text(self) -> Text {
-    if @heaps.is_empty() { "nothing" } else { @heaps.map(heap => "{heap}").join("+") }
+    if @heaps.is_empty() { return "nothing" }
+    @heaps.chunks_by(heap => heap).map(equal_heaps_text).join("+")
   }
+}
+
+fn equal_heaps_text(heaps: [Heap]) -> Text {
+  if heaps.size > 3 { "{heaps[0]}(x{heaps.size})" } else { heaps.map(heap => "{heap}").join("+") }
 }
 
 expect Collection.of([1, 5]).plus(Collection.of([2, 5])).text() == "5+5+2+1"
 expect Collection.empty().text() == "nothing"
 expect Collection.of([2, 5, 5]).without(5) == Collection.of([5, 2])
 expect Collection.of([5, 1]).with_heap(2) == Collection.of([5, 2, 1])
+expect Collection.of([5, 5, 5, 5, 2, 2, 2, 1]).text() == "5(x4)+2+2+2+1"
