@@ -128,3 +128,11 @@ test "Grundy's game needs --unequal" with scenarios {
     expect output.contains("B      loss     3\n") and output.contains("class  A  A  B  A  C  B\n")
   })
 }
+
+test "a draft that gets every position right, but is inconsistent, isn't printed" with scenarios {
+  with_tool(() => {
+    result = run_command("0.06 --heap 5 --counters 14")
+    expect result.exit_code == 1 and not result.stdout.contains("Finished")
+    expect result.stdout.contains("3 classes, but its answers depended on the order of combining")
+  })
+}
