@@ -24,6 +24,12 @@ pub data Steps {
   with_heap: List<List<Size>>,  // the class after adding a heap of 1, of 2, and so on
 }
 
+pub fn Steps.loses(self, position: Collection) -> Bool {
+  var class: Size = 0
+  for heap in position.heaps { class = @with_heap[class][heap - 1] }
+  @is_loss[class]
+}
+
 pub fn Table.steps(self) -> Steps {
   Steps {
     is_loss: @classes.map(class => class.is_loss),

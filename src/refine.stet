@@ -30,7 +30,7 @@ pub fn refine(outcomes: Outcomes) -> Refined {
       fail OutOfRoom { collection, companion_counters: counters, last_draft }
     }
 
-    finished = grouping.finish(outcomes, companions) catch flaw {
+    finished = grouping.finish(outcomes, companions, last_draft?.flaw) catch flaw {
       last_draft = Rejected { classes: grouping.classes.size, flaw }
       counters += 1
       continue
@@ -126,12 +126,17 @@ fn Grouping.known(self, collection: Collection) -> Size {
   @class_of.get(collection) else panic("an example with one more heap is grouped in its turn")
 }
 
-fn Grouping.finish(self, outcomes: Outcomes, companions: Ranking) -> Finished {
+fn Grouping.finish(self, outcomes: Outcomes, companions: Ranking, last_flaw: Flaw?) -> Finished {
   steps = Steps {
     is_loss: @classes.map(class => class.is_loss),
     with_heap: @classes.map(class => {
       List.filled_by(companions.limits.heap, i => @known(class.example.with_heap(i + 1)))
     }),
+  }
+
+  // One more counter often changes nothing, and the last mistake may take a long search to find.
+  if last_flaw is some(:wrong_outcome(position, is_loss)) and steps.loses(position) != is_loss {
+    fail Flaw.wrong_outcome(position, is_loss)
   }
 
   // A whole table takes the square of the classes in memory, and a game with no finite table can
