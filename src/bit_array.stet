@@ -5,13 +5,24 @@ pub type RunLength = Int where 1 <= it <= 64
 // Bit i is bit i % 64 of word i / 64. There's a spare word at the end, so that any run can be read
 // from two words without a branch.
 pub type BitArray { pub readonly size: Size, words: List<u64> } where words.size == size / 64 + 2
+  // Nothing is ever set past the end, or it would spoil a comparison of whole words.
+  claim every at in @size..64 * @words.size { not bit_of(@words, at) }
+
+spec fn bit_of(words: [u64], at: Int) -> Bool {
+  0 <= at < 64 * words.size and has_bit(words[at / 64], at % 64)
+}
+
+pub spec fn BitArray.bit(self, at: Int) -> Bool { bit_of(@words, at) }
 
 pub fn BitArray.zeros(size: Size) -> BitArray {
+  claim result.size == size and every at in 0..size { not result.bit(at) }
+
   BitArray { size, words: List.filled(size / 64 + 2, u64(0)) }
 }
 
 pub fn BitArray.has(self, at: Int) -> Bool {
   require 0 <= at < @size
+  claim result == @bit(at)
 
   (@words[at >> 6] >> (at & 63)) & 1 == 1
 }
@@ -19,6 +30,7 @@ pub fn BitArray.has(self, at: Int) -> Bool {
 // Returns the 64 bits from `at` on, lowest first. Those past the end are zero.
 pub inline fn BitArray.word_at(self, at: Int) -> u64 {
   require 0 <= at < @size
+  claim every i in 0..64 { has_bit(result, i) == @bit(at + i) }
 
   // The second shift is made in two parts, since one of 64 isn't allowed.
   (@words[at >> 6] >> (at & 63)) | ((@words[(at >> 6) + 1] <<% 1) <<% (63 - (at & 63)))
@@ -27,6 +39,10 @@ pub inline fn BitArray.word_at(self, at: Int) -> u64 {
 // Sets those of the `length` bits from `at` on that are set in the low bits of `word`.
 pub inline fn BitArray.set_run(edit self, at: Int, length: RunLength, word: u64) {
   require 0 <= at <= @size - length
+  claim @size == old @size
+  claim every i in 0..@size {
+    @bit(i) == ((old self).bit(i) or (at <= i < at + length and has_bit(word, i - at)))
+  }
 
   run = word & low_mask(length)
   @words[at >> 6] |= run <<% (at & 63)
@@ -35,6 +51,8 @@ pub inline fn BitArray.set_run(edit self, at: Int, length: RunLength, word: u64)
 
 // Compares a whole word at a time.
 pub fn BitArray.equals(self, other: BitArray) -> Bool {
+  claim result == (@size == other.size and every at in 0..@size { @bit(at) == other.bit(at) })
+
   if @size != other.size { return false }
   for i, word in @words {
     if word != other.words[i] { return false }

@@ -16,6 +16,8 @@ pub data Rules {
 pub data Move { larger: Int, smaller: Int }
 
 pub fn allows(spans: [Span], amount: Int) -> Bool {
+  claim result == includes(spans, amount)
+
   spans.any(span => span.low <= amount and not (span.high is some(high) and amount > high))
 }
 
@@ -67,15 +69,50 @@ pub fn Rules.from_code(code: Str) -> Rules? {
 
 // Lists the moves on a heap, starting with those that take the fewest counters.
 pub fn Rules.moves(self, heap: Size) -> List<Move> {
+  claim every move in result { @is_legal(heap, move) }
+  claim every move: Move {
+    if @is_legal(heap, move) { result.has(move) }
+  }
+
   var moves = List<Move>()
   for taken in 0..heap {
+    invariant every move: Move {
+      if @is_legal(heap, move) and move.larger + move.smaller > heap - taken { moves.has(move) }
+    }
+
     left = heap - taken
     if taken > 0 and allows(@shrink, taken) { moves.push(Move { larger: left, smaller: 0 }) }
     if not allows(@split, taken) { continue }
     most = if @unequal { (left - 1) / 2 } else { left / 2 }
-    for smaller in 1..most + 1 { moves.push(Move { larger: left - smaller, smaller }) }
+    for smaller in 1..most + 1 {
+      invariant every move: Move {
+        rest = move.larger + move.smaller
+        if @is_legal(heap, move) and (rest > left or (rest == left and move.smaller < smaller)) {
+          moves.has(move)
+        }
+      }
+
+      moves.push(Move { larger: left - smaller, smaller })
+    }
   }
 
   if heap > 0 and allows(@clear, heap) { moves.push(Move { larger: 0, smaller: 0 }) }
   moves
+}
+
+// What the rules mean, said of one move.
+spec fn Rules.is_legal(self, heap: Int, move: Move) -> Bool {
+  taken = heap - move.larger - move.smaller
+  if move.smaller < 0 or move.smaller > move.larger or taken < 0 { return false }
+  if move.smaller > 0 {
+    return includes(@split, taken) and not (@unequal and move.larger == move.smaller)
+  }
+
+  taken > 0 and if move.larger > 0 { includes(@shrink, taken) } else { includes(@clear, taken) }
+}
+
+spec fn includes(spans: [Span], amount: Int) -> Bool {
+  any span in spans {
+    span.low <= amount and (span.high is none or (span.high is some(high) and amount <= high))
+  }
 }

@@ -59,6 +59,11 @@ pub simd fn solve(game: Rules, take ranking: Ranking) -> Outcomes {
 // Taking a heap of 1 steps one place back along a row. So of the positions that no other move wins,
 // which are `open`, those that don't follow a loss are losses. This finds all 64 with one addition.
 inline fn alternate(open: u64, follows_loss: Bool) -> u64 {
+  claim has_bit(result, 0) == (has_bit(open, 0) and not follows_loss) by bits
+  claim every i in 1..64 {
+    has_bit(result, i) == (has_bit(open, i) and not has_bit(result, i - 1))
+  } by bits
+
   even: u64 = 0x5555_5555_5555_5555
   runs = open & ~u64(Int(follows_loss))
   starts = runs & ~(runs <<% 1)
