@@ -11,6 +11,31 @@ pub type Finished {
   pub readonly limits: Limits,
   pub readonly positions: Size,
 }
+  claim is_consistent(@table)
+  claim is_separated(@table)
+
+// The first class changes nothing, and neither the order nor the grouping of a product matters.
+spec fn is_consistent(table: Table) -> Bool {
+  products = table.products
+  every a in 0..products.size {
+    products[a][0] == a and every b in 0..products.size {
+      products[a][b] == products[b][a] and every c in 0..products.size {
+        products[products[a][b]][c] == products[a][products[b][c]]
+      }
+    }
+  }
+}
+
+spec fn is_separated(table: Table) -> Bool {
+  every a in 0..table.classes.size {
+    every b in 0..a {
+      any companion in table.companions {
+        table.classes[table.products[a][companion]].is_loss
+          != table.classes[table.products[b][companion]].is_loss
+      }
+    }
+  }
+}
 
 pub type Flaw =
   | wrong_outcome(position: Collection, is_loss: Bool)  // with what direct solving says
@@ -20,9 +45,18 @@ pub type Flaw =
   | not_separated
 
 pub fn certify(take table: Table, outcomes: Outcomes) -> Finished {
+  claim if succeeds {
+    result.table == old table and result.limits == outcomes.ranking.limits
+  }
+
+  claim if succeeds { companions_are_tested(result.table, outcomes) }
+  claim if succeeds {
+    first_disagreement(result.table.steps(), result.limits, outcomes.losses) is none
+  }
+
   limits = outcomes.ranking.limits
   compare(table.steps(), outcomes)
-  if not obeys_laws(table.products) { fail Flaw.inconsistent }
+  if not obeys_laws(table) { fail Flaw.inconsistent }
   for class, each in table.classes {
     if table.class_of(each.example) != class { fail Flaw.wrong_example }
   }
@@ -34,6 +68,8 @@ pub fn certify(take table: Table, outcomes: Outcomes) -> Finished {
 
 // Fails unless the steps agree with direct solving on every position within the limits.
 pub fn compare(steps: Steps, outcomes: Outcomes) {
+  claim succeeds == (first_disagreement(steps, outcomes.ranking.limits, outcomes.losses) is none)
+
   if first_disagreement(steps, outcomes.ranking.limits, outcomes.losses) is some(position) {
     fail Flaw.wrong_outcome(position, outcomes.is_loss(position))
   }
@@ -69,8 +105,10 @@ fn predicted_row(steps: Steps, start: Size, limits: Limits) -> BitArray {
   losses
 }
 
-// The first class changes nothing, and neither the order nor the grouping of a product matters.
-fn obeys_laws(products: [List<Size>]) -> Bool {
+fn obeys_laws(table: Table) -> Bool {
+  claim result == is_consistent(table)
+
+  products = table.products
   for a, row in products {
     if row[0] != a { return false }
     for b, ab in row {
@@ -98,6 +136,8 @@ fn companions_are_tested(table: Table, outcomes: Outcomes) -> Bool {
 }
 
 fn separates_all(table: Table) -> Bool {
+  claim result == is_separated(table)
+
   for a in 0..table.classes.size {
     for b in 0..a {
       if table.separator(a, b) is none { return false }
@@ -105,4 +145,31 @@ fn separates_all(table: Table) -> Bool {
   }
 
   true
+}
+
+// Returns the class that a reader gets by combining these, from left to right.
+spec fn combined(table: Table, classes: [Size]) -> Int {
+  claim 0 <= result < table.classes.size
+
+  last = classes.last() else return 0
+  rest = combined(table, classes[..classes.size - 1])
+  if last < table.classes.size { table.products[rest][last] } else { rest }
+}
+
+// A reader may work out two parts of a position separately, and combine them either way round.
+pub proof fn order_of_parts_is_ignored(finished: Finished, left: [Size], right: [Size]) {
+  claim combined(finished.table, left + right) == combined(finished.table, right + left)
+  claim combined(finished.table, left + right)
+    == finished.table.products[combined(finished.table, left)][combined(finished.table, right)]
+
+  parts_multiply(finished.table, left, right)
+  parts_multiply(finished.table, right, left)
+}
+
+proof fn parts_multiply(table: Table, left: [Size], right: [Size]) {
+  require is_consistent(table)
+  claim combined(table, left + right)
+    == table.products[combined(table, left)][combined(table, right)]
+
+  if right.size > 0 { parts_multiply(table, left, right[..right.size - 1]) }
 }
