@@ -163,7 +163,6 @@ pub proof fn order_of_parts_is_ignored(finished: Finished, left: [Size], right: 
     == finished.table.products[combined(finished.table, left)][combined(finished.table, right)]
 
   parts_multiply(finished.table, left, right)
-  parts_multiply(finished.table, right, left)
 }
 
 proof fn parts_multiply(table: Table, left: [Size], right: [Size]) {
