@@ -1,5 +1,6 @@
 // These tests run the real main on a simulated machine.
 import server/scenarios { CommandResult, run_command }
+import ./plain { Game, Player }
 
 fn with_tool(scene: fn()) { scenarios.run(main, autostart: false, scene) }
 
@@ -47,8 +48,8 @@ test "Nim's table is printed with its limits and its companions" with scenarios 
       with no heap above 3 and at most 20 counters in all. Nothing is claimed beyond these limits.
       Companions tested: 11, being every collection of up to 4 counters.
 
-      Classes, with the outcome for the player to move:
-        class  outcome  smallest example
+      Classes, with the outcome for the player to move and the smallest example:
+        class  outcome  example
         A      win      nothing
         B      loss     1
         C      win      2
@@ -134,5 +135,61 @@ test "a draft that gets every position right, but is inconsistent, isn't printed
     result = run_command("0.06 --heap 5 --counters 14")
     expect result.exit_code == 1 and not result.stdout.contains("Finished")
     expect result.stdout.contains("3 classes, but its answers depended on the order of combining")
+  })
+}
+
+// Reads the grid under a heading as a student would, into cells by their row and column.
+fn read_grid(output: Str, heading: Str) -> Map<(Text, Text), Text> {
+  var cells = Map<(Text, Text), Text>(), columns = List<Str>()
+  for line in (output.cut_text(heading).1 else panic("no such heading")).lines()[1..] {
+    if not line.is_empty() and not line.starts_with(" ") { break }
+    words = line.words().list()
+    if columns.is_empty() or words.is_empty() {
+      columns = words
+      continue
+    }
+
+    for i in 1..words.size { cells[("{words[0]}", "{columns[i]}")] = words[i] }
+  }
+
+  cells
+}
+
+fn cell(grid: Map<(Text, Text), Text>, row: Str, column: Str) -> Text {
+  grid.get(("{row}", "{column}")) else panic("no such cell")
+}
+
+fn read_heaps(text: Str) -> List<Int> {
+  if text == "nothing" { return [] }
+  text.split('+').map(heap => heap.to_int() else panic("not a heap"))
+}
+
+test "what's printed for Kayles agrees with plain recursion" with scenarios {
+  with_tool(() => {
+    output = run_command("0.77 --heap 9 --counters 45").stdout
+    classes = read_grid(output, "Classes,")
+    heaps = read_grid(output, "To find")
+    products = read_grid(output, "Then combine")
+    var player = Player {
+      game: Game { splits_freely: false, digits: [7, 7, 0, 0], repeats: false },
+    }
+
+    for position in plain.collections(9, 20) {
+      var class = "A"
+      for heap in position {
+        class = cell(products, cell(heaps, "class", "{heap}"), class)
+      }
+
+      expect (cell(classes, class, "outcome") == "loss") == player.loses(position)
+    }
+
+    var signatures = Map<Text, Text>()
+    for (class, companion), outcome in read_grid(output, "Any two") {
+      position = read_heaps(cell(classes, class, "example")) + read_heaps(companion)
+      expect (outcome == "loss") == player.loses(position)
+      signatures.get_or_insert(class, "").add(outcome)
+    }
+
+    expect output.contains("Finished: {Set.of(signatures.values()).size} classes.")
   })
 }

@@ -70,7 +70,7 @@ pub fn finished(refined: Refined) -> Text {
     with {limits_text(refined.finished.limits)}. Nothing is claimed beyond these limits.
     Companions tested: {companions.size.with_commas()}, being every collection of up to {counters_text(companions.limits.counters)}.
 
-    Classes, with the outcome for the player to move:
+    Classes, with the outcome for the player to move and the smallest example:
     {classes(table)}
     To find a position's class, look up the class of each heap:
     {heaps(table)}
@@ -125,7 +125,7 @@ fn name(class: Size) -> Text {
 }
 
 fn classes(table: Table) -> Text {
-  var rows: List<List<Text>> = [["class", "outcome", "smallest example"]]
+  var rows: List<List<Text>> = [["class", "outcome", "example"]]
   for i, class in table.classes {
     rows.push([name(i), outcome(class.is_loss), "{class.example}"])
   }
