@@ -6,6 +6,8 @@
   a player who can't move has won.
 - **How are collections bounded?** By the largest heap and by the counters in all. No move leads out
   of those limits, whereas a split would lead out of a limit on the number of heaps.
+- **How small is a "small" table?** There's no cap. The search stops at the first table that passes
+  its checks, and a few games give hundreds of classes.
 
 ## Rules that must always hold
 1. The table never tells me that I win a position within its limits when I lose it, or the reverse.
@@ -15,3 +17,20 @@
    combine my heaps.
 5. The game that's solved is the one that I gave, with all of its moves and no others.
 6. Two signatures count as equal only if every bit agrees, and they're compared by whole words.
+
+## Other rules that a user would notice
+- The companions are all collections of up to some number of counters, with no heap above `--heap`.
+  That number starts at 0, and goes up by one until a table passes its checks.
+- The search gives up as soon as a collection that it has to test doesn't fit within `--counters`
+  beside every companion. It then prints why, and no part of a table.
+- Classes are named A, B and so on, in the order of their examples. An example is the member with the
+  fewest counters, and in a tie the one with the smaller largest heap.
+- The companions that are printed are a few of those tested, enough to tell all the classes apart.
+- Without `--counters`, the limit is the most, up to 120, that gives at most 50 million positions. If
+  that's below `--heap`, the command asks for `--counters`.
+- `--heap` can't be above `--counters`, which can't be above 65,535. Limits that hold more than 2^36
+  positions are refused.
+- A code, `--take` and `--split` add up. `--unequal` applies to every split, and needs one.
+- The rules are put in words only as far as they matter for heaps within `--heap`.
+- More than three equal heaps are written as in `5(x4)`.
+- A grid that's wider than 100 columns is printed in several parts.
