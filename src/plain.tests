@@ -17,11 +17,18 @@ pub fn collections(largest: Int, counters: Int) -> List<List<Int>> {
 pub type Digit = Int where 0 <= it <= 7
 
 // The digits of an octal code. The last one applies to all larger amounts too, if it repeats.
-pub data Game { splits_freely: Bool, digits: [Digit; 4], repeats: Bool }
+pub data Game { splits_freely: Bool, digits: [Digit; 4], repeats: Bool, unequal: Bool = false }
 
 pub fn Game.code(self) -> Text {
   digits = @digits.map(digit => "{digit}").join("")
   "{if @splits_freely { 4 } else { 0 }}.{digits}{if @repeats { "..." } else { "" }}"
+}
+
+// Reads a code of up to four digits, such as 4.361.
+pub fn Game.of(code: Str) -> Game {
+  var digits: [Digit; 4] = [0; 4]
+  for i, symbol in code[2..].bytes { digits[i] = symbol - '0' }
+  Game { splits_freely: code[0] == '4', digits, repeats: false }
 }
 
 fn Game.allows(self, taken: Int, heaps_left: Int) -> Bool {
@@ -42,6 +49,7 @@ pub fn Player.loses(edit self, heaps: [Int]) -> Bool {
     for first in 0..heap {
       for second in 0..min(first, heap - first) + 1 {
         if not @game.allows(heap - first - second, Int(first > 0) + Int(second > 0)) { continue }
+        if @game.unequal and second > 0 and first == second { continue }
         var next = copy position
         next[i] = first
         next.push(second)

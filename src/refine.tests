@@ -1,4 +1,5 @@
-import ./fixtures { collection_of, ranking_of, solved }
+import ./fixtures { collection_of, heaps_of, ranking_of, solved, solved_game }
+import ./plain_search { Ending }
 import ./plain { Game, Player }
 
 // Returns the number of classes, and of those that are losses.
@@ -33,13 +34,11 @@ test "a signature has the outcome beside each companion, in order" {
   }
 }
 
-fn heaps_of(collection: Collection) -> List<Int> { collection.heaps.map(heap => Int(heap)) }
-
 type SmallHeap = Int where 1 <= it <= 4
 
 test "a finished table keeps its promises, by plain recursion" (game: Game, heap: SmallHeap) {
   counters = 18
-  refined = refine(solved(game.code(), heap, counters)) catch OutOfRoom { .. } { return }
+  refined = refine(solved_game(game, heap, counters)) catch OutOfRoom { .. } { return }
   table = refined.finished.table
   var player = Player { game }
   for heaps in plain.collections(heap, counters) {
@@ -53,4 +52,58 @@ test "a finished table keeps its promises, by plain recursion" (game: Game, heap
         != player.loses(heaps_of(second.example.plus(beside)))
     }
   }
+}
+
+fn plain_flaw(flaw: Flaw) -> plain_search.Flaw {
+  match flaw {
+    :wrong_outcome(position, is_loss) => :wrong_outcome(heaps_of(position), is_loss)
+    :inconsistent => :inconsistent
+    :wrong_example => :wrong_example
+    :untested_companion => :untested_companion
+    :not_separated => :not_separated
+  }
+}
+
+fn ending(game: Game, heap: Int, counters: Int) -> Ending {
+  refined = refine(solved_game(game, heap, counters)) catch stop {
+    last_draft = stop.last_draft.map(draft => (Int(draft.classes), plain_flaw(draft.flaw)))
+    return :out_of_room(heaps_of(stop.collection), stop.companion_counters, last_draft)
+  }
+
+  table = refined.finished.table
+  :finished(
+    plain_search.Table {
+      examples: table.classes.map(class => heaps_of(class.example)),
+      of_heap: table.of_heap.map(class => Int(class)),
+      products: table.products.map(row => row.map(class => Int(class))),
+      companions: table.companions.map(class => Int(class)),
+    },
+    refined.companions.limits.counters,
+  )
+}
+
+type SearchHeap = Int where 1 <= it <= 7
+type SearchCounters = Int where 7 <= it <= 18
+
+test "any search ends as the plain one does" (
+  game: Game,
+  heap: SearchHeap,
+  counters: SearchCounters,
+) {
+  expect ending(game, heap, counters) == plain_search.search(game, heap, counters)
+}
+
+test "searches of well-known games end as the plain one does" {
+  (code, heap, counters) = each(
+    ("0.77", 5, 26),
+    ("0.77", 9, 22),
+    ("0.07", 12, 22),
+    ("0.06", 5, 14),
+    ("0.31", 4, 20),
+    ("0.35", 6, 24),
+    ("0.123", 6, 26),
+    ("4.361", 4, 28),
+    ("4.361", 8, 20),
+  )
+  expect ending(Game.of(code), heap, counters) == plain_search.search(Game.of(code), heap, counters)
 }

@@ -1,8 +1,8 @@
-import ./fixtures { collection_of, solved }
+import ./fixtures { collection_of, solved, solved_game }
 import ./plain { Game, Player }
 
 fn expect_plain_outcomes(game: Game, heap: Int, counters: Int) {
-  outcomes = solved(game.code(), heap, counters)
+  outcomes = solved_game(game, heap, counters)
   var player = Player { game }
   for heaps in plain.collections(heap, counters) {
     expect (heaps, outcomes.is_loss(collection_of(heaps))) == (heaps, player.loses(heaps))
