@@ -1,0 +1,121 @@
+// Numbers the collections of some sizes of heap, within a total of counters, as 0, 1, 2 and so on.
+//
+// Those with fewer counters come first, so the ones that fit in any room are the lowest ranks. Ties
+// go by the largest heap, then the next, and so on. So a move always leads to a lower rank, and
+// adding a heap to two collections never changes their order.
+import ./collection { Heap }
+
+// A size of heap, by its place in the list that's ranked.
+pub type Kind = u8
+
+// A run of ranks that have the same counters.
+pub data Layer { start: Size, end: Size, counters: Size }
+
+pub type Ranks {
+  pub readonly heaps: List<Heap>,  // by kind, smallest first
+  pub readonly layers: List<Layer>,
+  within: List<Size>,          // by counters, how many collections have no more than that
+  with_heap: List<List<u32>>,  // by kind and rank, the rank after adding such a heap if it fits
+}
+
+// A split that takes nothing keeps a collection's counters. To have it lead to an earlier layer
+// too, pass `by_heap_count`, which puts the collections with more heaps first.
+pub fn Ranks.new(heaps: [Heap], counters: Size, by_heap_count: Bool = false) -> Ranks {
+  // A collection's grade is the sum of its heaps' weights, and each grade is a layer.
+  scale = if by_heap_count and heaps.first() is some(least) { counters / least + 2 } else { 1 }
+  grades = Grades.new(heaps.map(heap => heap * scale - Int(scale > 1)), counters * scale)
+
+  var layers = List<Layer>()
+  for grade in 0..=counters * scale {
+    (start, end) = (grades.starts[grade], grades.starts[grade + 1])
+    if end > start {
+      layers.push(Layer { start, end, counters: grade.ceil_div(scale) })
+    }
+  }
+
+  Ranks {
+    heaps,
+    layers,
+    within: List.filled_by(counters + 1, most => grades.starts[most * scale + 1]),
+    with_heap: List.filled_by(heaps.size, kind => {
+      grades.ranks_with(kind, (counters - heaps[kind]) * scale)
+    }),
+  }
+}
+
+pub fn Ranks.size(self) -> Size { @within[@within.size - 1] }
+
+// Counts the collections that have at most this many counters.
+pub fn Ranks.count(self, counters: Int) -> Size {
+  if counters < 0 { 0 } else { @within[counters] }
+}
+
+// For each rank that has room for one more such heap, this has the rank of the result. They rise.
+pub fn Ranks.adding(self, kind: Kind) -> [u32] { @with_heap[kind] }
+
+pub inline fn Ranks.plus(self, start: u32, kinds: [Kind]) -> u32 {
+  var rank = start
+  for kind in kinds { rank = @with_heap[kind][rank] }
+  rank
+}
+
+type Grades {
+  weights: List<Int>,
+  starts: List<Size>,  // the first rank of each grade, and of the one after the last
+  counts: List<Size>,  // see `count`
+}
+
+fn Grades.new(take weights: List<Int>, highest: Size) -> Grades {
+  width = weights.size + 1
+  var counts = List.filled((highest + 1) * width, Size(0)), starts: List<Size> = [0]
+  counts[0] = 1
+  for grade in 0..=highest {
+    at = grade * width
+    for kind, weight in weights {
+      using_it = if weight <= grade { counts[at - weight * width + kind + 1] } else { 0 }
+      counts[at + kind + 1] = counts[at + kind] + using_it
+    }
+
+    starts.push(starts[grade] + counts[at + weights.size])
+  }
+
+  Grades { weights, starts, counts }
+}
+
+// Counts the collections of a grade that use only the first few kinds. They come first in it.
+fn Grades.count(self, grade: Int, kinds: Int) -> Size {
+  @counts[grade * (@weights.size + 1) + kinds]
+}
+
+// Returns the rank after adding a heap of this kind, for every collection up to a grade.
+simd fn Grades.ranks_with(self, kind: Int, highest: Int) -> List<u32> {
+  if highest < 0 { return [] }
+  var ranks = List.filled(@starts[highest + 1], u32(0))
+  for grade in 0..=highest {
+    start = @starts[grade]
+    if start == @starts[grade + 1] { continue }
+
+    // Where the new heap is the largest, the results are simply in a row.
+    target = grade + @weights[kind]
+    first = @starts[target] + @count(target, kind)
+    for i, edit rank in ranks[start..start + @count(grade, kind + 1)] { rank = u32(first + i) }
+
+    // The others are in the same order as they are without their largest heap.
+    for largest in kind + 1..@weights.size {
+      weight = @weights[largest]
+      if weight > grade { break }
+      (from, size) = (@starts[grade - weight], @count(grade - weight, largest + 1))
+      to = start + @count(grade, largest)
+      offset = u32(@starts[target] + @count(target, largest) - @starts[target - weight])
+      add_to_each(edit ranks[to..][..size], ranks[..to][from..from + size], offset)
+    }
+  }
+
+  ranks
+}
+
+inline fn add_to_each(edit sums: [u32], ranks: [u32], offset: u32) {
+  require ranks.size == sums.size
+
+  for i in 0..sums.size { sums[i] = ranks[i] + offset }
+}
