@@ -36,3 +36,18 @@ test "bits beyond a run's length don't affect a comparison" {
 }
 
 expect not BitArray.zeros(3).equals(BitArray.zeros(4))
+
+test "the first difference is found, unless it's past the end or masked out" {
+  length = each(1, 63, 64, 65, 128, 200)
+  zeros = List.filled(4, u64(0))
+  expect first_difference(zeros, zeros, length, ~0) is none
+  for at in 0..255 {
+    var words = copy zeros
+    words[at / 64] |= u64(1) << (at % 64)
+    words[3] |= 1 << 63
+    expect is_set(words, at) and not is_set(zeros, at)
+    expect first_difference(words, zeros, length, ~0) == if at < length { at } else { none }
+    expect first_difference(zeros, words, length, ~0) == if at < length { at } else { none }
+    expect first_difference(zeros, words, length, ~(u64(1) << (at % 64))) is none
+  }
+}

@@ -1,0 +1,102 @@
+// The bit array of outcomes, in which a set bit is a loss.
+//
+// A position's block has its outcome beside every collection of small heaps that there's room for.
+// Bit 2r is for the one of rank r, and bit 2r + 1 for the same with a star. Very many positions
+// have the same block, or the start of one, so each block is stored only once.
+import ./prefix_tree { PrefixTree }
+import ./ranks { Kind, Ranks }
+
+// Blocks are numbered in pairs, each of which is the other with a star.
+pub type Block = u32
+
+// A block is padded to a multiple of this many words, which is what a vector holds.
+pub const line_words = 4
+
+pub const without_star: u64 = 0x5555_5555_5555_5555
+
+pub type Blocks {
+  pub readonly small: Ranks,
+  pub readonly words: List<u64> = [],
+  pub readonly starts: List<u32> = [],  // by block, its first word
+  pub readonly rooms: List<Size> = [],  // by block, the counters that it has bits for
+  with_heap: List<List<Block>>,         // by kind and block, the block with one more small heap
+  tree: PrefixTree,
+  room: Size,  // that of the blocks that are being added, which only goes down
+}
+
+pub fn Blocks.new(take small: Ranks, room: Size) -> Blocks {
+  Blocks { with_heap: List.filled(small.heaps.size, []), small, tree: PrefixTree.new(), room }
+}
+
+// Returns the number of bits in a block with this much room.
+pub inline fn Blocks.length(self, room: Int) -> Size { 2 * @small.count(room) }
+
+pub inline fn Blocks.width(self, room: Int) -> Size {
+  @length(room).ceil_div(64 * line_words) * line_words
+}
+
+// The words go on past the block's end.
+pub inline fn Blocks.bits(self, block: Block) -> [u64] { @words[@starts[block]..] }
+
+// Returns the block of the same position with some small heaps added, which have to fit in its
+// room.
+pub inline fn Blocks.plus(self, start: Block, kinds: [Kind], star: Bool) -> Block {
+  var block = start
+  for kind in kinds { block = @with_heap[kind][block] }
+  block ^ u32(Int(star))
+}
+
+// Returns a block that begins with these bits, which are as many as the current room takes.
+pub fn Blocks.add(edit self, bits: [u64]) -> Block {
+  require bits.size == @width(@room)
+
+  block = Block(@starts.size)
+  length = @length(@room)
+  if @tree.add(block, bits, length, @words, @starts) is some(known) { return known }
+  @store(bits)
+  starred = bits.map(word => with_star(word))
+  _ = @tree.add(block + 1, starred, length, @words, @starts)
+  @store(starred)
+  block
+}
+
+fn Blocks.store(edit self, bits: [u64]) {
+  @starts.push(u32(@words.size))
+  @rooms.push(@room)
+  @words.extend(bits)
+}
+
+pub inline fn with_star(word: u64) -> u64 {
+  ((word & without_star) <<% 1) | ((word >> 1) & without_star)
+}
+
+// Lowers the room. On the way it adds each small heap to each block, if that leaves enough room.
+pub fn Blocks.lower_room(edit self, room: Size) {
+  while @room > room {
+    @room -= 1
+    for kind in 0..@with_heap.size {
+      heap = @small.heaps[kind]
+      while @rooms.get(@with_heap[kind].size) == @room + heap {
+        block = @add(@shifted(Block(@with_heap[kind].size), Kind(kind)))
+        @with_heap[kind].extend([block, block ^ 1])
+      }
+    }
+  }
+}
+
+// Picks out a block's bits for the collections that have a heap of this kind.
+fn Blocks.shifted(self, block: Block, kind: Kind) -> List<u64> {
+  bits = @bits(block)
+  ranks = @small.adding(kind)[..@small.count(@room)]
+  var picked = List.filled(@width(@room), u64(0))
+  for i, group in ranks.chunks(32) {
+    var word: u64 = 0
+    for rank in reverse group {
+      word = (word <<% 2) | ((bits[rank >> 5] >> (2 * Int(rank & 31))) & 3)
+    }
+
+    picked[i] = word
+  }
+
+  picked
+}
