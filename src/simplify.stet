@@ -42,6 +42,9 @@ pub fn Simplified.new(game: Rules, largest: Heap) -> Simplified {
 // It's none if no heap has a move.
 pub fn Simplified.star(self) -> Heap? { @basics.first().map(heap => heap) }
 
+// Returns the basic heaps other than the star.
+pub fn Simplified.ranked(self) -> [Heap] { @basics[min(1, @basics.size)..] }
+
 // Returns the simple collection that a heap equals, which never has more counters.
 pub fn Simplified.form(self, heap: Heap) -> read Collection { @forms[heap] }
 

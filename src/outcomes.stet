@@ -1,0 +1,43 @@
+// The outcome of every position within the limits, and how to find its bit.
+//
+// A position is first made simple. The rank of its large heaps then picks a block, and the rank of
+// its small heaps, with its star, picks a bit of that block.
+import ./bit_array
+import ./blocks { Block, Blocks }
+import ./collection { Collection, Heap }
+import ./ranking { Limits }
+import ./ranks { Kind, Ranks }
+
+// A simple collection, with its heaps sorted by where they're ranked.
+pub data Parts { large: List<Kind> = [], small: List<Kind> = [], star: Bool = false }
+
+pub data Outcomes {
+  limits: Limits,
+  star: Heap?,
+  parts: List<Parts>,  // by size, what a heap comes to
+  large: Ranks,
+  block_of: List<Block>,  // by the rank of the large heaps
+  blocks: Blocks,
+}
+
+pub fn parts_of(by_size: [Parts], heaps: [Heap]) -> Parts {
+  var all = Parts {}
+  for heap in heaps {
+    all.large.extend(by_size[heap].large)
+    all.small.extend(by_size[heap].small)
+    all.star = all.star != by_size[heap].star
+  }
+
+  all
+}
+
+// Returns the block of a collection beside the large heaps of this rank.
+pub inline fn Outcomes.block_beside(self, parts: Parts, rank: u32) -> Block {
+  @blocks.plus(@block_of[@large.plus(rank, parts.large)], parts.small, parts.star)
+}
+
+pub fn Outcomes.is_loss(self, position: Collection) -> Bool {
+  require @limits.contains(position)
+
+  bit_array.is_set(@blocks.bits(@block_beside(parts_of(@parts, position.heaps), 0)), 0)
+}
