@@ -1,0 +1,100 @@
+import sim
+import ./block_solver
+import ./fixtures { collection_of, rules_of }
+import ./plain { Game, Player }
+import ./ranking { Limits }
+import ./simplify { Simplified }
+
+fn solved_with(game: Game, limits: Limits, small_kinds: Size) -> Outcomes {
+  simplified = Simplified.new(rules_of(game), limits.heap)
+  block_solver.solve_with(simplified, limits, min(small_kinds, simplified.ranked().size))
+}
+
+// Makes steps that are right, with as few classes as it takes when the largest heaps come first.
+fn right_steps(edit player: Player, limits: Limits) -> Steps {
+  var steps = Steps { is_loss: [], with_heap: [] }, known = Map<(Bool, List<Size>), Size>()
+  _ = add_class(edit steps, edit known, edit player, [], limits)
+  steps
+}
+
+// The empty collection is class 0, and any others share a class if all that follows them is alike.
+fn add_class(
+  edit steps: Steps,
+  edit known: Map<(Bool, List<Size>), Size>,
+  edit player: Player,
+  heaps: List<Int>,
+  limits: Limits,
+) -> Size {
+  if heaps.is_empty() {
+    steps.is_loss.push(false)
+    steps.with_heap.push([])
+  }
+
+  var row = List.filled(limits.heap, Size(0))
+  for heap in 1..min(heaps.last() else limits.heap, limits.counters - heaps.sum()) + 1 {
+    row[heap - 1] = add_class(edit steps, edit known, edit player, heaps + [heap], limits)
+  }
+
+  if heaps.is_empty() {
+    steps.with_heap[0] = row
+    return 0
+  }
+
+  class = known.get_or_insert((player.loses(heaps), row), steps.is_loss.size)
+  if class == steps.is_loss.size {
+    steps.is_loss.push(player.loses(heaps))
+    steps.with_heap.push(row)
+  }
+
+  class
+}
+
+type SmallHeap = Int where 1 <= it <= 9
+type FewKinds = Int where 0 <= it <= 3
+
+test "the first mistake is the one that a plain search finds" (
+  game: Game,
+  heap: SmallHeap,
+  small_kinds: FewKinds,
+) {
+  limits = Limits { heap, counters: 14 }
+  solved = solved_with(game, limits, small_kinds)
+  var player = Player { game }
+  right = right_steps(edit player, limits)
+  expect first_disagreement(right, solved) is none
+
+  positions = plain.collections(heap, limits.counters)
+  for _ in 0..8 {
+    var steps = copy right
+    class = Sim.below(steps.is_loss.size)
+    steps.with_heap[class][Sim.below(heap)] = Sim.below(steps.is_loss.size)
+    first = positions.first_where(heaps => steps.loses(collection_of(heaps)) != player.loses(heaps))
+    expect first_disagreement(steps, solved) == first.map(heaps => collection_of(heaps))
+  }
+}
+
+// Gives a position, and each that it begins with, a class of its own, and makes that one wrong.
+fn wrong_about(right: Steps, heaps: [Int]) -> Steps {
+  var steps = right, class = 0
+  for heap in heaps {
+    next = steps.with_heap[class][heap - 1]
+    steps.with_heap[class][heap - 1] = steps.is_loss.size
+    class = steps.is_loss.size
+    steps.is_loss.push(steps.is_loss[next])
+    steps.with_heap.push(steps.with_heap[next])
+  }
+
+  steps.is_loss[class] = not steps.is_loss[class]
+  steps
+}
+
+test "no position escapes, even if it's like one that was tried" {
+  game = Game.of(each("0.77", "0.07", "0.0", "0.52"))
+  limits = Limits { heap: 9, counters: 13 }
+  solved = solved_with(game, limits, each(0, 1))
+  var player = Player { game }
+  right = right_steps(edit player, limits)
+  for heaps in plain.collections(limits.heap, limits.counters) {
+    expect first_disagreement(wrong_about(right, heaps), solved) == collection_of(heaps)
+  }
+}
