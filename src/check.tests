@@ -77,21 +77,3 @@ test "a companion doesn't count if it takes an example beyond the limits" {
 test "every two classes need a companion" {
   expect certify(Table { ..nim_table(), companions: [0, 1] }, nim(12)) fails :not_separated
 }
-
-fn with_flipped(bits: BitArray, flipped: Int) -> BitArray {
-  var result = BitArray.zeros(bits.size)
-  for at in 0..bits.size {
-    if bits.has(at) != (at == flipped) { result.set_run(at, 1, 1) }
-  }
-
-  result
-}
-
-test "no position escapes the comparison, even at a word's edge or in the last row" {
-  outcomes = nim(130)
-  for (twos, ones) in [(0, 0), (0, 63), (0, 64), (0, 130), (1, 128), (33, 64), (65, 0)] {
-    position = collection_of(List.filled(twos, 2) + List.filled(ones, 1))
-    spoiled = with_flipped(outcomes.losses, outcomes.ranking.rank(position))
-    expect first_disagreement(nim_table().steps(), outcomes.ranking.limits, spoiled) == position
-  }
-}

@@ -1,18 +1,15 @@
 // Shorthand for building the program's values in tests.
 import ./collection { Collection, Heap }
 import ./plain { Game }
-import ./ranking { Counters, Limits, Ranking }
+import ./limits { Counters, Limits }
 import ./rules { Rules }
-import ./solver { Outcomes }
-
-pub fn ranking_of(heap: Heap, counters: Counters) -> Ranking {
-  Ranking.new(Limits { heap, counters }) else panic("too many positions")
-}
+import ./solver
+import ./outcomes { Outcomes }
 
 pub fn collection_of(heaps: [Int]) -> Collection { Collection.of(heaps.map(heap => Heap(heap))) }
 
 pub fn solved(code: Str, heap: Heap, counters: Counters) -> Outcomes {
-  solver.solve(Rules.from_code(code) else panic("not a code"), ranking_of(heap, counters))
+  solver.solve(Rules.from_code(code) else panic("not a code"), Limits { heap, counters })
 }
 
 pub fn heaps_of(collection: Collection) -> List<Int> { collection.heaps.map(heap => Int(heap)) }
@@ -22,5 +19,5 @@ pub fn rules_of(game: Game) -> Rules {
 }
 
 pub fn solved_game(game: Game, heap: Heap, counters: Counters) -> Outcomes {
-  solver.solve(rules_of(game), ranking_of(heap, counters))
+  solver.solve(rules_of(game), Limits { heap, counters })
 }

@@ -3,7 +3,7 @@
 import cli
 import io
 import ./collection { Heap }
-import ./ranking { Counters, Limits, Ranking }
+import ./limits { Counters, Limits }
 import ./refine
 import ./report
 import ./rules { Rules }
@@ -62,28 +62,31 @@ fn chosen_rules(options: Options) -> Rules {
   game
 }
 
-fn chosen_positions(options: Options) -> Ranking {
+fn chosen_limits(options: Options) -> Limits {
   heap = options.heap
-  counters = options.counters else return usual_ranking(heap)
+  counters = options.counters else return usual_limits(heap)
   if heap > counters { fail Refusal { message: "--heap is above --counters" } }
-  Ranking.new(Limits { heap, counters })
-    else fail Refusal { message: "these limits hold over 2^36 positions, so lower one of them" }
+  chosen = Limits { heap, counters }
+  if chosen.positions() is none {
+    fail Refusal { message: "these limits hold over 2^36 positions, so lower one of them" }
+  }
+
+  chosen
 }
 
-fn usual_ranking(heap: Heap) -> Ranking {
+fn usual_limits(heap: Heap) -> Limits {
   for counters in reverse heap..usual_counters + 1 {
-    positions = Ranking.new(Limits { heap, counters }) else continue
-    if positions.size <= usual_positions { return positions }
+    usual = Limits { heap, counters }
+    if usual.positions() is some(count) and count <= usual_positions { return usual }
   }
 
   fail Refusal { message: "a --heap this large is slow to solve, so it needs --counters too" }
 }
 
 // Returns what to print, and the exit code.
-fn run(game: Rules, take positions: Ranking) -> (Text, u8) {
-  limits = positions.limits
+fn run(game: Rules, limits: Limits) -> (Text, u8) {
   rules_text = report.game(game, limits.heap)
-  refined = refine.refine(solver.solve(game, positions)) catch stop {
+  refined = refine.refine(solver.solve(game, limits)) catch stop {
     return ("{rules_text}\n{report.unfinished(limits, stop)}", 1)
   }
 
@@ -92,11 +95,11 @@ fn run(game: Rules, take positions: Ranking) -> (Text, u8) {
 
 fn main() -> u8 {
   options = cli.read<Options>("misere") catch e { return cli.report(e) }
-  (game, positions) = (chosen_rules(options), chosen_positions(options)) catch refusal {
+  (game, limits) = (chosen_rules(options), chosen_limits(options)) catch refusal {
     return cli.report(cli.invalid("misere", refusal.message))
   }
 
-  (text, exit_code) = run(game, positions)
+  (text, exit_code) = run(game, limits)
   io.write_stdout(text) catch e { return io.report(3, "misere: the output is incomplete: {e}") }
 
   exit_code

@@ -104,8 +104,8 @@ test "limits that are too small print no table, and say what went wrong" with sc
 }
 
 test "without --counters, larger heaps get fewer counters" {
-  expect usual_ranking(3).limits.counters == 120
-  expect usual_ranking(24).limits.counters == 74
+  expect usual_limits(3).counters == 120
+  expect usual_limits(24).counters == 74
 }
 
 test "options give the same games as their codes" with scenarios {

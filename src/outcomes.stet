@@ -5,7 +5,7 @@
 import ./bit_array
 import ./blocks { Block, Blocks }
 import ./collection { Collection, Heap }
-import ./ranking { Limits }
+import ./limits { Limits }
 import ./ranks { Kind, Ranks }
 
 // A simple collection, with its heaps sorted by where they're ranked.

@@ -3,17 +3,16 @@
 // A collection's signature has a bit for its outcome beside each companion, and the companions are
 // all collections of up to some number of counters. We start with none but the empty one, and allow
 // a counter more each time that the draft fails its check.
-import parallel
-import ./bit_array { BitArray }
 import ./check { Finished, Flaw }
 import ./collection { Collection }
 import ./quotient { Class, Steps, Table }
-import ./ranking { Limits, Ranking, Row }
-import ./solver { Outcomes }
+import ./limits { Limits }
+import ./outcomes { Outcomes, parts_of }
+import ./signatures { Id, Signatures }
 
 pub data Refined {
   finished: Finished,
-  companions: Ranking,  // those that the signatures cover
+  companions: Limits,  // those that the signatures cover
 }
 
 pub data Rejected { classes: Size, flaw: Flaw }
@@ -23,10 +22,10 @@ pub data OutOfRoom { collection: Collection, companion_counters: Size, last_draf
 
 pub fn refine(outcomes: Outcomes) -> Refined {
   var last_draft: Rejected? = none, counters = 0
+  var tested = Tested { signatures: Signatures.new() }
   loop {
-    companions = Ranking.new(Limits { ..outcomes.ranking.limits, counters })
-      else panic("there are no more companions than positions")
-    grouping = group(outcomes, companions) catch Untestable { collection } {
+    companions = Limits { ..outcomes.limits, counters }
+    grouping = group(outcomes, companions, edit tested) catch Untestable { collection } {
       fail OutOfRoom { collection, companion_counters: counters, last_draft }
     }
 
@@ -42,36 +41,19 @@ pub fn refine(outcomes: Outcomes) -> Refined {
 
 type Untestable { collection: Collection }
 
-// Bit i is set if the collection is a loss beside the companion of rank i.
-fn signature(outcomes: Outcomes, companions: Ranking, collection: Collection) -> BitArray {
-  if collection.counters() + companions.limits.counters > outcomes.ranking.limits.counters {
-    fail Untestable { collection }
-  }
-
-  shares = outcomes.ranking.shares(collection)
-  var bits = BitArray.zeros(companions.size), row = Row.first(companions.limits)
-  loop {
-    rank = outcomes.ranking.rank_beside(row, shares)
-    for ones in 0..row.size() by 64 {
-      length = min(row.size() - ones, 64)
-      bits.set_run(row.start + ones, length, outcomes.losses.word_at(rank + ones))
-    }
-
-    if row.advance() is none { return bits }
-  }
-}
+// The collections whose signatures any draft has needed.
+type Tested { signatures: Signatures, ids: Map<Collection, Id> = Map() }
 
 type Grouping {
   classes: List<Class> = [],
-  signatures: List<BitArray> = [],
-  by_fingerprint: Map<u64, List<Size>> = Map(),
+  by_id: Map<Id, Size> = Map(),
   class_of: Map<Collection, Size> = Map(),  // every example, alone and with any one more heap
 }
 
 // Groups the collections, smallest first, so that each class's example is its smallest member.
 // Only an example with one more heap can start a new class, so we look at no others.
-fn group(outcomes: Outcomes, companions: Ranking) -> Grouping {
-  limits = outcomes.ranking.limits
+fn group(outcomes: Outcomes, companions: Limits, edit tested: Tested) -> Grouping {
+  limits = outcomes.limits
   var grouping = Grouping {}
   var by_counters = List.filled(limits.counters + limits.heap + 1, Set<Collection>())
   by_counters[0].add(Collection.empty())
@@ -79,58 +61,72 @@ fn group(outcomes: Outcomes, companions: Ranking) -> Grouping {
     // Adding the same heaps to two collections never changes their order, which makes sure that a
     // simpler collection is grouped before the one that it stands for.
     batch = by_counters[counters].keys().sorted_by(collection => collection.heaps[..])
-    clues = parallel.map(batch, collection => grouping.clue(outcomes, companions, collection))
-    for i, clue in take clues {
-      class = match take clue {
-        :same_as(simpler) => grouping.known(simpler)
-        :signature(bits) => grouping.place(batch[i], bits)
+    for collection in batch {
+      class = if grouping.simpler(collection) is some(simpler) {
+        grouping.known(simpler)
+      } else {
+        grouping.place(outcomes, companions, collection, edit tested)
       }
 
-      grouping.class_of[batch[i]] = class
-      if grouping.classes[class].example != batch[i] { continue }
-      for heap in 1..=limits.heap { by_counters[counters + heap].add(batch[i].with_heap(heap)) }
+      grouping.class_of[collection] = class
+      if grouping.classes[class].example != collection { continue }
+      for heap in 1..=limits.heap { by_counters[counters + heap].add(collection.with_heap(heap)) }
     }
   }
 
   grouping
 }
 
-type Clue = same_as(Collection) | signature(BitArray)
-
 // If part of a collection isn't its class's example, we can swap the example in. That saves a
 // signature, and the counters that it would need.
-fn Grouping.clue(self, outcomes: Outcomes, companions: Ranking, collection: Collection) -> Clue {
+fn Grouping.simpler(self, collection: Collection) -> Collection? {
   for i, heap in collection.heaps {
     if i > 0 and collection.heaps[i - 1] == heap { continue }
     part = collection.without(heap)
     example = @classes[@known(part)].example
-    if example != part { return :same_as(example.with_heap(heap)) }
+    if example != part { return example.with_heap(heap) }
   }
 
-  :signature(signature(outcomes, companions, collection))
+  none
 }
 
 // Returns the class that has this signature, which is a new one if there's none yet.
-fn Grouping.place(edit self, collection: Collection, take bits: BitArray) -> Size {
-  edit similar = @by_fingerprint.get_or_insert(bits.fingerprint(), [])
-  if similar.first_where(class => @signatures[class].equals(bits)) is some(class) { return class }
-  similar.push(@classes.size)
+fn Grouping.place(
+  edit self,
+  outcomes: Outcomes,
+  companions: Limits,
+  collection: Collection,
+  edit tested: Tested,
+) -> Size {
+  if collection.counters() + companions.counters > outcomes.limits.counters {
+    fail Untestable { collection }
+  }
 
-  // The first companion is the empty one.
-  @classes.push(Class { example: collection, is_loss: bits.has(0) })
-  @signatures.push(bits)
-  @classes.size - 1
+  if not tested.ids.has(collection) {
+    tested.ids[collection] = tested.signatures.add(parts_of(outcomes.parts, collection.heaps))
+  }
+
+  id = tested.ids.get(collection) else panic("it was just added")
+  class = @by_id.get_or_insert(
+    tested.signatures.first_alike(outcomes, id, companions.counters),
+    @classes.size,
+  )
+  if class == @classes.size {
+    @classes.push(Class { example: collection, is_loss: outcomes.is_loss(collection) })
+  }
+
+  class
 }
 
 fn Grouping.known(self, collection: Collection) -> Size {
   @class_of.get(collection) else panic("an example with one more heap is grouped in its turn")
 }
 
-fn Grouping.finish(self, outcomes: Outcomes, companions: Ranking, last_flaw: Flaw?) -> Finished {
+fn Grouping.finish(self, outcomes: Outcomes, companions: Limits, last_flaw: Flaw?) -> Finished {
   steps = Steps {
     is_loss: @classes.map(class => class.is_loss),
     with_heap: @classes.map(class => {
-      List.filled_by(companions.limits.heap, i => @known(class.example.with_heap(i + 1)))
+      List.filled_by(companions.heap, i => @known(class.example.with_heap(i + 1)))
     }),
   }
 
@@ -154,7 +150,7 @@ fn Grouping.finish(self, outcomes: Outcomes, companions: Ranking, last_flaw: Fla
     classes: @classes,
     of_heap: steps.with_heap[0],
     products,
-    companions: @few_companions(companions),
+    companions: @few_companions(outcomes, companions),
   }
 
   check.certify(table, outcomes)
@@ -162,14 +158,16 @@ fn Grouping.finish(self, outcomes: Outcomes, companions: Ranking, last_flaw: Fla
 
 // Picks a short list of examples that do the work of all the companions. Each has to tell apart two
 // classes that the smaller ones before it don't.
-fn Grouping.few_companions(self, companions: Ranking) -> List<Size> {
+fn Grouping.few_companions(self, outcomes: Outcomes, companions: Limits) -> List<Size> {
   var chosen = List<Size>(), groups = List.filled(@classes.size, 0), group_count = 0
   for companion, class in @classes {
-    if group_count == @classes.size or not companions.limits.contains(class.example) { break }
-    rank = companions.rank(class.example)
+    if group_count == @classes.size or not companions.contains(class.example) { break }
     var finer = Map<(Int, Bool), Int>()
     for i, edit group in groups {
-      group = finer.get_or_insert((group, @signatures[i].has(rank)), finer.size)
+      group = finer.get_or_insert(
+        (group, outcomes.is_loss(@classes[i].example.plus(class.example))),
+        finer.size,
+      )
     }
 
     if finer.size > group_count { chosen.push(companion) }

@@ -1,4 +1,4 @@
-import ./fixtures { collection_of, heaps_of, ranking_of, solved, solved_game }
+import ./fixtures { collection_of, heaps_of, solved, solved_game }
 import ./plain_search { Ending }
 import ./plain { Game, Player }
 
@@ -24,14 +24,6 @@ test "a game with no moves has one class" { expect order_of("0.0", 5, 5) == (1, 
 
 test "too few counters give no table" {
   expect refine(solved("0.3...", 2, 9)) fails OutOfRoom { last_draft: some(_), .. }
-}
-
-test "a signature has the outcome beside each companion, in order" {
-  outcomes = solved("0.77", 3, 75)
-  bits = signature(outcomes, ranking_of(3, 70), Collection.of([3, 2]))
-  for rank, heaps in plain.collections(3, 70) {
-    expect bits.has(rank) == outcomes.is_loss(collection_of(heaps + [3, 2]))
-  }
 }
 
 type SmallHeap = Int where 1 <= it <= 4
@@ -78,7 +70,7 @@ fn ending(game: Game, heap: Int, counters: Int) -> Ending {
       products: table.products.map(row => row.map(class => Int(class))),
       companions: table.companions.map(class => Int(class)),
     },
-    refined.companions.limits.counters,
+    refined.companions.counters,
   )
 }
 

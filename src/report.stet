@@ -2,7 +2,7 @@
 import unicode
 import ./check { Flaw }
 import ./quotient { Table }
-import ./ranking { Limits }
+import ./limits { Limits }
 import ./refine { OutOfRoom, Refined }
 import ./rules { Rules, Span }
 
@@ -66,9 +66,9 @@ pub fn finished(refined: Refined) -> Text {
   companions = refined.companions
   """
     Finished: {table.classes.size.with_noun("class", "classes")}.
-    The table agrees with direct solving for all {refined.finished.positions.with_commas()} positions
+    The table agrees with direct solving for all {count_text(refined.finished.limits)} positions
     with {limits_text(refined.finished.limits)}. Nothing is claimed beyond these limits.
-    Companions tested: {companions.size.with_commas()}, being every collection of up to {counters_text(companions.limits.counters)}.
+    Companions tested: {count_text(companions)}, being every collection of up to {counters_text(companions.counters)}.
 
     Classes, with the outcome for the player to move and the smallest example:
     {classes(table)}
@@ -110,6 +110,10 @@ fn flaw_text(flaw: Flaw) -> Text {
 
 fn limits_text(limits: Limits) -> Text {
   "no heap above {limits.heap} and at most {counters_text(limits.counters)} in all"
+}
+
+fn count_text(limits: Limits) -> Text {
+  (limits.positions() else panic("larger limits are refused")).with_commas()
 }
 
 fn counters_text(count: Int) -> Text { count.with_noun("counter", "counters") }

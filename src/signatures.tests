@@ -1,13 +1,13 @@
-import ./block_solver
+import ./solver
 import ./fixtures { collection_of, rules_of }
 import ./plain { Game, Player }
-import ./ranking { Limits }
+import ./limits { Limits }
 import ./simplify { Simplified }
 
 fn expect_plain_groups(game: Game, heap: Int, size: Int, farthest: Int, small_kinds: Size) {
   simplified = Simplified.new(rules_of(game), heap)
   limits = Limits { heap, counters: size + farthest }
-  solved = block_solver.solve_with(simplified, limits, min(small_kinds, simplified.ranked().size))
+  solved = solver.solve_with(simplified, limits, min(small_kinds, simplified.ranked().size))
   collections = plain.collections(heap, size)
   var signatures = Signatures.new(), player = Player { game }
   ids = collections.map(

@@ -116,15 +116,16 @@ fn Simplified.moves_to(self, position: Collection) -> List<Collection> {
 // Returns the simple collection that makes `whole` when it's put beside `part`.
 fn Simplified.difference(self, whole: Collection, part: Collection) -> Collection? {
   if part.heaps.any(heap => heap != @star() and not whole.heaps.has(heap)) { return none }
-  var rest = copy whole
+  var rest = copy whole.heaps
   for heap in part.heaps {
-    if heap == @star() {
-      rest = @sum(rest, @forms[heap])
+    if rest.find(heap) is some(at) {
+      _ = rest.remove(at)
+    } else if heap == @star() {
+      rest.push(heap)
     } else {
-      if not rest.heaps.has(heap) { return none }
-      rest = rest.without(heap)
+      return none
     }
   }
 
-  rest
+  Collection.of(rest)
 }

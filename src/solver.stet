@@ -1,74 +1,196 @@
-// Solves every position within the limits directly, by the rules of the game alone.
+// Solves every simple position within the limits directly, by the rules of the game alone.
 //
 // A position is a loss for the player to move if it has a move, and none leads to a loss. We go up
-// the ranks, so every move leads to a position that's already solved. A move on a heap of 2 or more
-// takes each position of a row to the matching one of another row, so 64 are solved at once.
-import ./bit_array { BitArray }
-import ./collection { Collection }
-import ./ranking { MoveRanks, Ranking, Row }
+// the ranks of the large heaps, so every move on one leads to a block that's already solved, and is
+// tried for a whole block at once.
+import ./blocks { Block, Blocks, line_words }
+import ./collection { Heap }
+import ./outcomes { Outcomes, Parts }
+import ./limits { Limits, allow_heap }
+import ./ranks { Kind, Ranks }
 import ./rules { Rules }
+import ./simplify { Simplified }
+import ./small_moves { SmallMoves }
 
-pub type Outcomes {
-  pub readonly ranking: Ranking,
-  pub readonly losses: BitArray,  // by rank
+// A batch of blocks has about this many words, so that it stays in the cache.
+const batch_words = 1024
+
+// The moves on a large heap that leave the same large heaps. They differ in what else they leave.
+type Moves { large: List<Kind>, scraps: List<Size> }
+
+// Some small heaps that a move leaves. `starts` has, by block, the first word of the block with
+// them.
+type Scrap { small: List<Kind>, star: Bool, counters: Int, starts: List<u32> = [] }
+
+type Solver {
+  large: Ranks,
+  moves: List<List<Moves>>,  // by kind
+  scraps: List<Scrap>,
+  small_moves: SmallMoves,
+  blocks: Blocks,
+  block_of: List<Block>,
 }
 
-pub fn Outcomes.is_loss(self, position: Collection) -> Bool { @losses.has(@ranking.rank(position)) }
+pub fn solve(game: Rules, limits: Limits) -> Outcomes {
+  simplified = Simplified.new(game, limits.heap)
+  solve_with(simplified, limits, best_small_kinds(simplified, limits.counters))
+}
 
-pub simd fn solve(game: Rules, take ranking: Ranking) -> Outcomes {
-  var ranks = MoveRanks.new(ranking)
-  moves = List.filled_by(ranking.limits.heap + 1, heap => {
-    game.moves(heap).map(move => ranks.bands(heap, move))
-  })
-
-  can_take_one = not moves[1].is_empty()
-
-  var losses = BitArray.zeros(ranking.size), row = Row.first(ranking.limits)
-  var movable = List<Int>()  // the row's sizes above 1 that have a move, largest first
-  loop {
-    var follows_loss = false
-    for ones in 0..row.size() by 64 {
-      length = min(row.size() - ones, 64)
-      var open = bit_array.low_mask(length)
-
-      // Small heaps come first, since their moves lead to nearby memory.
-      for heap in reverse movable {
-        for move in moves[heap] { open &= ~losses.word_at(ranks.after(move) + ones) }
-        if open == 0 { break }
-      }
-
-      // With no move at all, the other player made the last one, and has lost.
-      if movable.is_empty() {
-        open &= if not can_take_one { 0 } else if ones == 0 { ~1 } else { ~0 }
-      }
-
-      lost = if can_take_one { alternate(open, follows_loss) } else { open }
-      losses.set_run(row.start + ones, length, lost)
-      follows_loss = lost >> 63 == 1
+// Counts this many basic heaps as small, besides the star. Any number gives the same outcomes.
+pub fn solve_with(simplified: Simplified, limits: Limits, small_kinds: Size) -> Outcomes {
+  ranked = simplified.ranked()
+  (small_heaps, large_heaps) = (ranked[..small_kinds], ranked[small_kinds..])
+  var parts = List.filled(limits.heap + 1, Parts {})
+  for heap in 1..=limits.heap {
+    for basic in simplified.form(heap).heaps {
+      if small_heaps.find(basic) is some(kind) { parts[heap].small.push(Kind(kind)) }
+      if large_heaps.find(basic) is some(kind) { parts[heap].large.push(Kind(kind)) }
+      if basic == simplified.star() { parts[heap].star = true }
     }
-
-    gained = row.advance() else break
-    ranks.follow(ranking, row, gained)
-    while movable.last() is some(smallest) and smallest <= gained { _ = movable.pop() }
-    if not moves[gained].is_empty() { movable.push(gained) }
   }
 
-  Outcomes { ranking, losses }
+  options = ranked.map(
+    heap => simplified.options_of(heap).map(option => outcomes.parts_of(parts, option.heaps))
+  )
+  small = Ranks.new(small_heaps, limits.counters)
+  var scraps = List<Scrap>()
+  moves = options[small_kinds..].map(results => grouped(results, small_heaps, edit scraps))
+  keeps_counters = large_heaps.any(heap => {
+    simplified.options_of(heap).any(
+      option => option.counters() == heap and large_heaps.has(option.heaps[option.heaps.size - 1])
+    )
+  })
+
+  var solver = Solver {
+    large: Ranks.new(large_heaps, limits.counters, by_heap_count: keeps_counters),
+    moves,
+    scraps,
+    small_moves: SmallMoves.new(small, options[..small_kinds]),
+    blocks: Blocks.new(small, limits.counters),
+    block_of: [],
+  }
+
+  solver.run(limits.counters)
+  Solver { large, block_of, blocks, .. } = take solver
+  Outcomes { limits, star: simplified.star(), parts, large, block_of, blocks }
 }
 
-// Taking a heap of 1 steps one place back along a row. So of the positions that no other move wins,
-// which are `open`, those that don't follow a loss are losses. This finds all 64 with one addition.
-inline fn alternate(open: u64, follows_loss: Bool) -> u64 {
-  claim has_bit(result, 0) == (has_bit(open, 0) and not follows_loss) by bits
-  claim every i in 1..64 {
-    has_bit(result, i) == (has_bit(open, i) and not has_bit(result, i - 1))
-  } by bits
+// More small heaps leave fewer blocks to find, but each new one is longer. The costs are roughly in
+// nanoseconds.
+fn best_small_kinds(simplified: Simplified, counters: Size) -> Size {
+  ranked = simplified.ranked()
+  var costs = List.filled(ranked.size + 1, 0), ways = List.filled(counters + 1, 1)
+  for kind, heap in reverse ranked {
+    allow_heap(edit ways, heap)
+    moves = ranked[kind..].sum(
+      size => (ways.get(counters - size) else 0) * simplified.options_of(size).size
+    )
+    costs[kind] = moves + 20 * ways[counters]
+  }
 
-  even: u64 = 0x5555_5555_5555_5555
-  runs = open & ~u64(Int(follows_loss))
-  starts = runs & ~(runs <<% 1)
+  ways.fill(1)
+  for kind, heap in ranked {
+    allow_heap(edit ways, heap)
+    costs[kind + 1] += 200 * ways[counters]
+  }
 
-  // Adding the first bit of a run carries along it, and clears it.
-  odd_runs = runs & (runs +% (starts & even))
-  runs & (even ^ odd_runs)
+  costs.find_min_by(cost => cost) else panic("there's always a cost")
+}
+
+fn grouped(results: [Parts], small_heaps: [Heap], edit scraps: List<Scrap>) -> List<Moves> {
+  var groups = List<Moves>()
+  for result in results {
+    scrap = scraps.find_where(scrap => scrap.small == result.small and scrap.star == result.star)
+      else scraps.size
+    if scrap == scraps.size {
+      counters = result.small.sum(kind => small_heaps[kind])
+      scraps.push(Scrap { small: result.small, star: result.star, counters })
+    }
+
+    if edit groups.last_where(group => group.large == result.large) is some(group) {
+      group.scraps.push(scrap)
+    } else {
+      groups.push(Moves { large: result.large, scraps: [scrap] })
+    }
+  }
+
+  groups
+}
+
+simd fn Solver.run(edit self, counters: Size) {
+  @block_of.reserve(@large.size())
+  for i in 0..@large.layers.size {
+    layer = @large.layers[i]
+    room = counters - layer.counters
+    @lower_room(room)
+    (length, width) = (@blocks.length(room), @blocks.width(room))
+    batch = batch_words.ceil_div(width)
+    for start in layer.start..layer.end by batch {
+      for open in @open_positions(start, min(start + batch, layer.end), width).chunks(width) {
+        block = @small_moves.find(@blocks, open, length)
+          else @small_moves.solve(edit @blocks, open, length)
+        @block_of.push(block)
+      }
+    }
+  }
+
+  @blocks.lower_room(0)
+}
+
+fn Solver.lower_room(edit self, room: Size) {
+  @blocks.lower_room(room)
+  for edit scrap in @scraps {
+    while @blocks.rooms.get(scrap.starts.size) is some(had) and had - scrap.counters >= room {
+      scrap.starts.push(
+        @blocks.starts[@blocks.plus(Block(scrap.starts.size), scrap.small, scrap.star)]
+      )
+    }
+  }
+}
+
+// Returns the positions that no move on a large heap wins, in the blocks of some ranks of a layer.
+simd fn Solver.open_positions(self, start: Size, end: Size, width: Size) -> List<u64> {
+  var open = List.filled((end - start) * width, u64.max_value())
+
+  // With no move at all, the other player made the last one, and has lost.
+  if start == 0 { open[0] = ~1 }
+
+  var reached = List<u32>(), targets = List<u32>()
+  for kind, groups in @moves {
+    // The positions that have this heap are those that it's added to.
+    adding = @large.adding(Kind(kind))
+    (low, high) =
+      (adding.partition_point(rank => rank < start), adding.partition_point(rank => rank < end))
+    if low == high { continue }
+
+    targets.clear()
+    for group in groups {
+      reached.clear()
+      for rest in low..high { reached.push(@block_of[@large.plus(u32(rest), group.large)]) }
+      for scrap in group.scraps {
+        starts = @scraps[scrap].starts[..]
+        for block in reached { targets.push(starts[block]) }
+      }
+    }
+
+    for i, rank in adding[low..high] {
+      close(edit open.chunk(Int(rank) - start, width), @blocks.words, targets[i..], high - low)
+    }
+  }
+
+  open
+}
+
+// Clears the positions that are losses in any of the blocks that start at every `step`th target.
+inline fn close(edit open: [u64], words: [u64], targets: [u32], step: Size) {
+  for at in 0..open.size by line_words {
+    var won = [u64(0); line_words]
+    for i in 0..targets.size by step {
+      line = words[Int(targets[i]) + at..][..line_words]
+      for k in 0..line_words { won[k] |= line[k] }
+    }
+
+    edit line = open[at..][..line_words]
+    for k in 0..line_words { line[k] &= ~won[k] }
+  }
 }

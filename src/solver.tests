@@ -1,11 +1,18 @@
-import ./fixtures { collection_of, solved, solved_game }
+import ./collection { Collection }
+import ./fixtures { collection_of, rules_of, solved }
 import ./plain { Game, Player }
 
-fn expect_plain_outcomes(game: Game, heap: Int, counters: Int) {
-  outcomes = solved_game(game, heap, counters)
+// Tries every way to divide the heaps into small and large.
+fn expect_plain_outcomes(game: Game, heap: Heap, counters: Int) {
+  simplified = Simplified.new(rules_of(game), heap)
   var player = Player { game }
-  for heaps in plain.collections(heap, counters) {
-    expect (heaps, outcomes.is_loss(collection_of(heaps))) == (heaps, player.loses(heaps))
+  expected =
+    plain.collections(heap, counters).map(heaps => (collection_of(heaps), player.loses(heaps)))
+  for small_kinds in 0..=simplified.ranked().size {
+    found = solve_with(simplified, Limits { heap, counters }, small_kinds)
+    for (position, is_loss) in expected {
+      expect (small_kinds, position, found.is_loss(position)) == (small_kinds, position, is_loss)
+    }
   }
 }
 
@@ -15,7 +22,12 @@ test "any game is solved as plain recursion solves it" (game: Game, heap: SmallH
   expect_plain_outcomes(game, heap, 12)
 }
 
-test "rows of more than one word are solved as plain recursion solves them" {
+test "blocks of many words are solved as plain recursion solves them" {
+  (code, heap, counters) = each(("4.361", 4, 44), ("0.35", 5, 34), ("0.64", 7, 26))
+  expect_plain_outcomes(Game.of(code), heap, counters)
+}
+
+test "long runs of equal heaps are solved as plain recursion solves them" {
   game = Game {
     splits_freely: each(false, true),
     digits: [each(0, 1, 2, 3), each(0, 1), 0, 0],
@@ -38,12 +50,4 @@ test "a player who can't move has won, even with counters left" {
   outcomes = solved("0.07", 3, 6)
   expect not outcomes.is_loss(Collection.empty()) and not outcomes.is_loss(Collection.of([1, 1, 1]))
   expect outcomes.is_loss(Collection.of([2, 1, 1]))
-}
-
-test "losses alternate along each run of open positions" (open: u64, follows_loss: Bool) {
-  var previous = follows_loss
-  for i in 0..64 {
-    previous = (open >> i) & 1 == 1 and not previous
-    expect ((alternate(open, follows_loss) >> i) & 1 == 1) == previous
-  }
 }

@@ -1,13 +1,13 @@
 import sim
-import ./block_solver
+import ./solver
 import ./fixtures { collection_of, rules_of }
 import ./plain { Game, Player }
-import ./ranking { Limits }
+import ./limits { Limits }
 import ./simplify { Simplified }
 
 fn solved_with(game: Game, limits: Limits, small_kinds: Size) -> Outcomes {
   simplified = Simplified.new(rules_of(game), limits.heap)
-  block_solver.solve_with(simplified, limits, min(small_kinds, simplified.ranked().size))
+  solver.solve_with(simplified, limits, min(small_kinds, simplified.ranked().size))
 }
 
 // Makes steps that are right, with as few classes as it takes when the largest heaps come first.

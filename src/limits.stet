@@ -1,0 +1,36 @@
+// The limits on a position, and how many positions they hold.
+import ./collection { Collection, Heap }
+
+pub const max_positions = 1 << 36
+
+pub type Counters = Int where 0 <= it <= 65_535
+
+pub data Limits { heap: Heap, counters: Counters }
+
+pub fn Limits.contains(self, position: Collection) -> Bool {
+  position.counters() <= @counters and position.heaps.all(heap => heap <= @heap)
+}
+
+// Returns none if there are more than max_positions.
+pub fn Limits.positions(self) -> Size? {
+  counts = try @counts()
+  counts[@counters]
+}
+
+// Counts the positions for each number of counters up to the limit. Returns none if the last count
+// is above max_positions.
+pub fn Limits.counts(self) -> List<Int>? {
+  var ways = List.filled(@counters + 1, 1)
+  for heap in 1..=@heap {
+    allow_heap(edit ways, heap)
+    if ways[@counters] > max_positions { return none }
+  }
+
+  ways
+}
+
+// ways[room] counts the collections that fit in the room. This lets them have one more size of
+// heap.
+pub fn allow_heap(edit ways: [Int], heap: Heap) {
+  for room in heap..ways.size { ways[room] += ways[room - heap] }
+}
