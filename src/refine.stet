@@ -1,14 +1,11 @@
-// Finds the table, by grouping collections that have the same signature.
-//
-// A collection's signature has a bit for its outcome beside each companion, and the companions are
-// all collections of up to some number of counters. We start with none but the empty one, and allow
-// a counter more each time that the draft fails its check.
+// Finds the table. We start with no companion but the empty one, and allow them a counter more each
+// time that the draft fails its check.
 import ./check { Finished, Flaw }
 import ./collection { Collection }
-import ./quotient { Class, Steps, Table }
+import ./drafts { Candidates, Draft, Stepper, Untestable }
 import ./limits { Limits }
-import ./outcomes { Outcomes, parts_of }
-import ./signatures { Id, Signatures }
+import ./outcomes { Outcomes }
+import ./quotient { Class, Table }
 
 pub data Refined {
   finished: Finished,
@@ -20,137 +17,118 @@ pub data Rejected { classes: Size, flaw: Flaw }
 // The limits are too small to try this collection beside every companion.
 pub data OutOfRoom { collection: Collection, companion_counters: Size, last_draft: Rejected? }
 
+// A draft that failed. Finding its flaw is slow, so that's put off for as long as it can be.
+type Failure { draft: Draft, reach: Size, flaw: Flaw? }
+
 pub fn refine(outcomes: Outcomes) -> Refined {
-  var last_draft: Rejected? = none, counters = 0
-  var tested = Tested { signatures: Signatures.new() }
+  var candidates = Candidates.new(outcomes), failures = List<Failure>()
+  var mistake: Collection? = none, reach = 0
   loop {
-    companions = Limits { ..outcomes.limits, counters }
-    grouping = group(outcomes, companions, edit tested) catch Untestable { collection } {
-      fail OutOfRoom { collection, companion_counters: counters, last_draft }
+    draft = candidates.group(outcomes, reach) catch Untestable { collection } {
+      last_draft = explain(outcomes, candidates, edit failures)
+      fail OutOfRoom { collection, companion_counters: reach, last_draft }
     }
 
-    finished = grouping.finish(outcomes, companions, last_draft?.flaw) catch flaw {
-      last_draft = Rejected { classes: grouping.classes.size, flaw }
-      counters += 1
-      continue
-    }
-
-    return Refined { finished, companions }
-  }
-}
-
-type Untestable { collection: Collection }
-
-// The collections whose signatures any draft has needed.
-type Tested { signatures: Signatures, ids: Map<Collection, Id> = Map() }
-
-type Grouping {
-  classes: List<Class> = [],
-  by_id: Map<Id, Size> = Map(),
-  class_of: Map<Collection, Size> = Map(),  // every example, alone and with any one more heap
-}
-
-// Groups the collections, smallest first, so that each class's example is its smallest member.
-// Only an example with one more heap can start a new class, so we look at no others.
-fn group(outcomes: Outcomes, companions: Limits, edit tested: Tested) -> Grouping {
-  limits = outcomes.limits
-  var grouping = Grouping {}
-  var by_counters = List.filled(limits.counters + limits.heap + 1, Set<Collection>())
-  by_counters[0].add(Collection.empty())
-  for counters in 0..by_counters.size {
-    // Adding the same heaps to two collections never changes their order, which makes sure that a
-    // simpler collection is grouped before the one that it stands for.
-    batch = by_counters[counters].keys().sorted_by(collection => collection.heaps[..])
-    for collection in batch {
-      class = if grouping.simpler(collection) is some(simpler) {
-        grouping.known(simpler)
-      } else {
-        grouping.place(outcomes, companions, collection, edit tested)
+    var stepper = candidates.stepper(draft), flaw: Flaw? = none
+    if not repeats(edit stepper, outcomes, mistake) and commutes(edit stepper, outcomes) {
+      {
+        finished = finish(edit stepper, outcomes, reach)
+        return Refined { finished, companions: Limits { ..outcomes.limits, counters: reach } }
+      } catch found {
+        if found is :wrong_outcome(position, _) { mistake = position }
+        flaw = found
       }
+    }
 
-      grouping.class_of[collection] = class
-      if grouping.classes[class].example != collection { continue }
-      for heap in 1..=limits.heap { by_counters[counters + heap].add(collection.with_heap(heap)) }
+    // One more counter often changes nothing.
+    if failures.last() is some(last) and last.draft == draft { _ = failures.pop() }
+    failures.push(Failure { draft, reach, flaw })
+    reach += 1
+  }
+}
+
+// Says what's wrong with the last draft. If a draft repeats the mistake that would be given for the
+// one before it, we give that, and otherwise its own first one.
+fn explain(outcomes: Outcomes, candidates: Candidates, edit failures: [Failure]) -> Rejected? {
+  edit last = try failures.last()
+  classes = last.draft.classes
+  var flaw = last.find_flaw(outcomes, candidates)
+  if flaw is not :wrong_outcome(_, _) { return Rejected { classes, flaw } }
+
+  var mistake: Collection? = none
+  for edit failure in failures {
+    var stepper = candidates.stepper(failure.draft)
+    if repeats(edit stepper, outcomes, mistake) { continue }
+    flaw = failure.find_flaw(outcomes, candidates)
+    mistake = if flaw is :wrong_outcome(position, _) { position } else { none }
+  }
+
+  Rejected { classes, flaw }
+}
+
+fn Failure.find_flaw(edit self, outcomes: Outcomes, candidates: Candidates) -> Flaw {
+  if @flaw is some(known) { return known }
+  var stepper = candidates.stepper(@draft)
+  _ = finish(edit stepper, outcomes, @reach) catch found {
+    @flaw = found
+    return found
+  }
+
+  panic("a draft that fails a quick test fails its check")
+}
+
+fn repeats(edit stepper: Stepper, outcomes: Outcomes, mistake: Collection?) -> Bool {
+  position = mistake else return false
+  stepper.is_loss(outcomes, stepper.plus_all(0, position.heaps)) != outcomes.is_loss(position)
+}
+
+// The table multiplies by a class by adding the heaps of its example. These are those of each heap.
+fn heap_examples(edit stepper: Stepper, outcomes: Outcomes) -> List<Collection> {
+  List.filled_by(outcomes.limits.heap, i => stepper.example(stepper.plus(0, i + 1)))
+}
+
+// Whether the table would give the same class for any two more heaps, in either order. Most drafts
+// fail this, and usually at their largest classes.
+fn commutes(edit stepper: Stepper, outcomes: Outcomes) -> Bool {
+  examples = Set.of(heap_examples(edit stepper, outcomes)).keys()
+  for class in reverse 0..stepper.classes() {
+    for i, a in examples {
+      with_a = stepper.plus_all(class, a.heaps)
+      for b in examples[..i] {
+        with_b = stepper.plus_all(class, b.heaps)
+        if stepper.plus_all(with_a, b.heaps) != stepper.plus_all(with_b, a.heaps) { return false }
+      }
     }
   }
 
-  grouping
+  true
 }
 
-// If part of a collection isn't its class's example, we can swap the example in. That saves a
-// signature, and the counters that it would need.
-fn Grouping.simpler(self, collection: Collection) -> Collection? {
-  for i, heap in collection.heaps {
-    if i > 0 and collection.heaps[i - 1] == heap { continue }
-    part = collection.without(heap)
-    example = @classes[@known(part)].example
-    if example != part { return example.with_heap(heap) }
-  }
-
-  none
-}
-
-// Returns the class that has this signature, which is a new one if there's none yet.
-fn Grouping.place(
-  edit self,
-  outcomes: Outcomes,
-  companions: Limits,
-  collection: Collection,
-  edit tested: Tested,
-) -> Size {
-  if collection.counters() + companions.counters > outcomes.limits.counters {
-    fail Untestable { collection }
-  }
-
-  if not tested.ids.has(collection) {
-    tested.ids[collection] = tested.signatures.add(parts_of(outcomes.parts, collection.heaps))
-  }
-
-  id = tested.ids.get(collection) else panic("it was just added")
-  class = @by_id.get_or_insert(
-    tested.signatures.first_alike(outcomes, id, companions.counters),
-    @classes.size,
-  )
-  if class == @classes.size {
-    @classes.push(Class { example: collection, is_loss: outcomes.is_loss(collection) })
-  }
-
-  class
-}
-
-fn Grouping.known(self, collection: Collection) -> Size {
-  @class_of.get(collection) else panic("an example with one more heap is grouped in its turn")
-}
-
-fn Grouping.finish(self, outcomes: Outcomes, companions: Limits, last_flaw: Flaw?) -> Finished {
-  steps = Steps {
-    is_loss: @classes.map(class => class.is_loss),
-    with_heap: @classes.map(class => {
-      List.filled_by(companions.heap, i => @known(class.example.with_heap(i + 1)))
-    }),
-  }
-
-  // One more counter often changes nothing, and the last mistake may take a long search to find.
-  if last_flaw is some(:wrong_outcome(position, is_loss)) and steps.loses(position) != is_loss {
-    fail Flaw.wrong_outcome(position, is_loss)
-  }
-
-  // A whole table takes the square of the classes in memory, and a game with no finite table can
-  // have tens of thousands. Nearly all drafts fail this test, which doesn't need one.
+fn finish(edit stepper: Stepper, outcomes: Outcomes, reach: Size) -> Finished {
+  heaps = List.filled_by(outcomes.limits.heap, i => Collection.of([i + 1]))
+  steps = stepper.steps(outcomes, heaps)
   check.compare(steps, outcomes)
 
-  // To multiply by a class, add the heaps of its example.
-  products = List.filled_by(@classes.size, a => @classes.map(b => {
-    var product: Size = a
-    for heap in b.example.heaps { product = steps.with_heap[product][heap - 1] }
-    product
-  }))
+  // A whole table takes the square of the classes in memory, and a game with no finite table can
+  // have tens of thousands. These tests don't need one.
+  if not commutes(edit stepper, outcomes) {
+    by_table = stepper.steps(outcomes, heap_examples(edit stepper, outcomes))
+    if by_table != steps { check.compare(by_table, outcomes) }
+    fail Flaw.inconsistent
+  }
+
+  classes = List.filled_by(stepper.classes(), class => {
+    Class { example: stepper.example(class), is_loss: steps.is_loss[class] }
+  })
 
   table = Table {
-    classes: @classes,
     of_heap: steps.with_heap[0],
-    products,
-    companions: @few_companions(outcomes, companions),
+    products: List.filled_by(
+      classes.size,
+      a => classes.map(b => stepper.plus_all(a, b.example.heaps)),
+    ),
+    companions: few_companions(classes, outcomes, reach),
+    classes,
   }
 
   check.certify(table, outcomes)
@@ -158,16 +136,14 @@ fn Grouping.finish(self, outcomes: Outcomes, companions: Limits, last_flaw: Flaw
 
 // Picks a short list of examples that do the work of all the companions. Each has to tell apart two
 // classes that the smaller ones before it don't.
-fn Grouping.few_companions(self, outcomes: Outcomes, companions: Limits) -> List<Size> {
-  var chosen = List<Size>(), groups = List.filled(@classes.size, 0), group_count = 0
-  for companion, class in @classes {
-    if group_count == @classes.size or not companions.contains(class.example) { break }
+fn few_companions(classes: [Class], outcomes: Outcomes, reach: Size) -> List<Size> {
+  var chosen = List<Size>(), groups = List.filled(classes.size, 0), group_count = 0
+  for companion, class in classes {
+    if group_count == classes.size or class.example.counters() > reach { break }
     var finer = Map<(Int, Bool), Int>()
     for i, edit group in groups {
-      group = finer.get_or_insert(
-        (group, outcomes.is_loss(@classes[i].example.plus(class.example))),
-        finer.size,
-      )
+      is_loss = outcomes.is_loss(classes[i].example.plus(class.example))
+      group = finer.get_or_insert((group, is_loss), finer.size)
     }
 
     if finer.size > group_count { chosen.push(companion) }

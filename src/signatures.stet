@@ -37,6 +37,10 @@ pub fn Signatures.add(edit self, take parts: Parts) -> Id {
   Id(@entries.size - 1)
 }
 
+pub fn Signatures.is_loss(self, outcomes: Outcomes, id: Id) -> Bool {
+  loses(outcomes, @entries[id].parts, Companion { large: 0, bit: 0 })
+}
+
 // Returns the first collection that was looked up with this reach and has the same signature, which
 // may be this one. It has to fit within the limits beside every companion, and the reach can't
 // fall.

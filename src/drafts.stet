@@ -1,0 +1,193 @@
+// Groups the collections by signature, which gives a draft of the table.
+//
+// We go through them smallest first, so that each class's example is its smallest member. If part
+// of a collection isn't its class's example, we can swap the example in. That saves a signature,
+// and the counters that it would need. So we only test the "candidates", whose parts are all
+// examples.
+import ./collection { Collection, Heap }
+import ./outcomes { Outcomes, parts_of }
+import ./quotient { Steps }
+import ./signatures { Id, Signatures }
+
+// The limits are too small to try this collection beside every companion.
+pub data Untestable { collection: Collection }
+
+// The candidates of all drafts so far, by their Ids. The empty collection's is 0.
+pub type Candidates {
+  largest_heap: Heap,
+  signatures: Signatures,
+  // Each has a part for each size of heap in it, largest first, from its start to the next one's.
+  parts: List<Part> = [],
+  starts: List<u32> = [0, 0],
+  with_heap: List<Id>,  // by Id and heap, the candidate with that heap added, or 0 if there's none
+}
+
+// What's left of a collection without one of its heaps.
+type Part { heap: u16, rest: Id }
+
+// By Id, what became of each candidate.
+pub type Draft { pub readonly classes: Size, fates: List<Fate> }
+
+// Twice the class, plus one for its example. A candidate of another draft may be untested.
+type Fate = u32
+
+const untested: Fate = 0xffff_fffe
+
+pub fn Candidates.new(outcomes: Outcomes) -> Candidates {
+  var signatures = Signatures.new()
+  _ = signatures.add(parts_of(outcomes.parts, []))
+  largest_heap = outcomes.limits.heap
+  Candidates { largest_heap, signatures, with_heap: List.filled(largest_heap, Id(0)) }
+}
+
+fn Candidates.count(self) -> Size { @starts.size - 1 }
+
+inline fn Candidates.parts_of(self, id: Id) -> [Part] { @parts[@starts[id]..@starts[id + 1]] }
+
+inline fn Candidates.plus(self, id: Id, heap: Int) -> Id {
+  @with_heap[Int(id) * @largest_heap + heap - 1]
+}
+
+fn Candidates.collection(self, id: Id) -> Collection {
+  var heaps = List<Heap>(), rest = id
+  while @parts_of(rest).first() is some(part) {
+    heaps.push(part.heap)
+    rest = part.rest
+  }
+
+  Collection.of(heaps)
+}
+
+// Returns the first part of a collection that isn't an example once this heap is added to it.
+inline fn Candidates.odd_part(self, fates: [Fate], id: Id, heap: Int) -> Part? {
+  for part in @parts_of(id) {
+    whole = @plus(part.rest, heap)
+    if whole == 0 or (fates.get(whole) else untested) & 1 == 0 { return part }
+  }
+
+  none
+}
+
+// Makes a candidate of an example and a heap that's at least as large as any of its own.
+fn Candidates.add(edit self, outcomes: Outcomes, example: Id, heap: Heap) -> Id {
+  id = @signatures.add(parts_of(outcomes.parts, @collection(example).with_heap(heap).heaps))
+  @parts.push(Part { heap: u16(heap), rest: example })
+  for at in @starts[example]..@starts[example + 1] {
+    part = @parts[at]
+    if part.heap < heap {
+      @parts.push(Part { heap: part.heap, rest: @plus(part.rest, heap) })
+    }
+  }
+
+  @starts.push(u32(@parts.size))
+  @with_heap.grow_by(@largest_heap, 0)
+  for at in @starts[id]..@starts[id + 1] {
+    part = @parts[at]
+    @with_heap[Int(part.rest) * @largest_heap + part.heap - 1] = id
+  }
+
+  id
+}
+
+// Groups by the companions of up to `reach` counters, which has to rise with each call.
+pub fn Candidates.group(edit self, outcomes: Outcomes, reach: Size) -> Draft {
+  if reach > outcomes.limits.counters { fail Untestable { collection: Collection.empty() } }
+  _ = @signatures.first_alike(outcomes, 0, reach)
+  var fates = List.filled(@count(), untested)
+  fates[0] = 1
+
+  // Each example with its largest heap, and the first class that has each number of counters.
+  var examples: List<Part> = [Part { heap: 0, rest: 0 }], firsts: List<Size> = [0, 1]
+  var counters = 0, most = 0
+  while counters < most + @largest_heap {
+    counters += 1
+    for heap in 1..=min(@largest_heap, counters) {
+      for class in firsts[counters - heap]..firsts[counters - heap + 1] {
+        Part { heap: largest, rest } = examples[class]
+        if largest > heap { break }
+        if @odd_part(fates, rest, heap) is not none { continue }
+        if counters + reach > outcomes.limits.counters {
+          fail Untestable { collection: @collection(rest).with_heap(heap) }
+        }
+
+        var id = @plus(rest, heap)
+        if id == 0 {
+          id = @add(outcomes, rest, heap)
+          fates.push(untested)
+        }
+
+        first = @signatures.first_alike(outcomes, id, reach)
+        if first == id {
+          fates[id] = Fate(2 * examples.size + 1)
+          examples.push(Part { heap: u16(heap), rest: id })
+          most = counters
+        } else {
+          fates[id] = fates[first] - 1
+        }
+      }
+    }
+
+    firsts.push(examples.size)
+  }
+
+  Draft { classes: examples.size, fates }
+}
+
+// Works out what adding a heap does to a class of a draft, as it's asked.
+pub type Stepper {
+  candidates: read Candidates,
+  fates: [Fate],
+  examples: List<Id>,  // by class
+  known: List<u32>,    // by class and heap, one more than the resulting class, or 0
+}
+
+pub fn Candidates.stepper(self, draft: Draft) -> Stepper {
+  var examples = List.filled(draft.classes, Id(0))
+  for id, fate in draft.fates {
+    if fate & 1 == 1 { examples[fate >> 1] = Id(id) }
+  }
+
+  Stepper {
+    candidates: self,
+    fates: draft.fates,
+    examples,
+    known: List.filled(draft.classes * @largest_heap, u32(0)),
+  }
+}
+
+pub fn Stepper.classes(self) -> Size { @examples.size }
+
+pub fn Stepper.example(self, class: Size) -> Collection { @candidates.collection(@examples[class]) }
+
+pub inline fn Stepper.plus(edit self, class: Size, heap: Int) -> Size {
+  at = class * @candidates.largest_heap + heap - 1
+  if @known[at] == 0 { @known[at] = u32(@work_out(@examples[class], heap) + 1) }
+  @known[at] - 1
+}
+
+fn Stepper.work_out(edit self, example: Id, heap: Int) -> Size {
+  part = @candidates.odd_part(@fates, example, heap)
+    else return @fates[@candidates.plus(example, heap)] >> 1
+  @plus(@plus(@fates[part.rest] >> 1, heap), part.heap)
+}
+
+pub fn Stepper.plus_all(edit self, start: Size, heaps: [Heap]) -> Size {
+  var class = start
+  for heap in heaps { class = @plus(class, heap) }
+  class
+}
+
+pub fn Stepper.is_loss(self, outcomes: Outcomes, class: Size) -> Bool {
+  @candidates.signatures.is_loss(outcomes, @examples[class])
+}
+
+// Returns the steps for which adding a heap means adding the heaps that `by_heap` has for it.
+pub fn Stepper.steps(edit self, outcomes: Outcomes, by_heap: [Collection]) -> Steps {
+  Steps {
+    is_loss: List.filled_by(@classes(), class => @is_loss(outcomes, class)),
+    with_heap: List.filled_by(
+      @classes(),
+      class => by_heap.map(added => @plus_all(class, added.heaps)),
+    ),
+  }
+}
