@@ -3,6 +3,7 @@
 // Those with fewer counters come first, so the ones that fit in any room are the lowest ranks. Ties
 // go by the largest heap, then the next, and so on. So a move always leads to a lower rank, and
 // adding a heap to two collections never changes their order.
+import hint
 import ./collection { Heap }
 
 // A size of heap, by its place in the list that's ranked.
@@ -57,6 +58,33 @@ pub inline fn Ranks.plus(self, start: u32, kinds: [Kind]) -> u32 {
   var rank = start
   for kind in kinds { rank = @with_heap[kind][rank] }
   rank
+}
+
+// Adds some heaps to each rank from `first` on, and reads the result's item of `table` into
+// `items`.
+pub fn Ranks.look_up(self, table: [u32], first: Size, kinds: [Kind], edit items: [u32]) {
+  hint.no_inline()
+
+  if kinds.is_empty() { return items.copy_from(table[first..first + items.size]) }
+  ranks = @with_heap[kinds[0]][first..first + items.size]
+  if kinds.size == 1 {
+    for i, edit item in items { item = table[ranks[i]] }
+    return
+  }
+
+  last = @with_heap[kinds[kinds.size - 1]][..]
+  if kinds.size == 2 {
+    for i, edit item in items { item = table[last[ranks[i]]] }
+    return
+  }
+
+  items.copy_from(ranks)
+  for kind in kinds[1..kinds.size - 1] {
+    next = @with_heap[kind][..]
+    for edit item in items { item = next[item] }
+  }
+
+  for edit item in items { item = table[last[item]] }
 }
 
 type Grades {

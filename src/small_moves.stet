@@ -1,5 +1,6 @@
 // Finishes solving a block, once the moves on its large heaps have been tried. The positions that
 // none of those wins are "open", and the moves on small heaps stay within the block.
+import hint
 import ./blocks { Block, Blocks, with_star, without_star }
 import ./outcomes { Parts }
 import ./prefix_tree { PrefixTree }
@@ -33,21 +34,43 @@ pub fn SmallMoves.new(small: Ranks, options: [List<Parts>]) -> SmallMoves {
   SmallMoves { row_size, targets, solved: PrefixTree.new() }
 }
 
-// Returns a solved block that's the answer for these open positions too, if there is one. It is
-// when its losses are just the open positions that no small move wins, as only one block can be
-// like that.
-pub inline fn SmallMoves.find(self, blocks: Blocks, open: [u64], length: Size) -> Block? {
+// Pushes the block for each `width` words of open positions.
+pub simd fn SmallMoves.finish(
+  edit self,
+  edit blocks: Blocks,
+  all_open: [u64],
+  width: Size,
+  length: Size,
+  edit found: List<Block>,
+) {
   // Where two solved blocks first differ, no small move wins, so being open means losing.
-  block = try @solved.closest(open, length)
+  for i, guess in @solved.closest_to_each(all_open, width, length) {
+    open = all_open.chunk(i, width)
+    if @fits(blocks, guess, open, length) {
+      found.push(guess)
+    } else if @solved.closest(open, length) is some(newer) and @fits(blocks, newer, open, length) {
+      found.push(newer)
+    } else {
+      found.push(@solve(edit blocks, open, length))
+    }
+  }
+}
+
+// A solved block is the answer for these open positions too, if its losses are just those of them
+// that no small move wins. Going up the ranks shows that only one block can be like that.
+inline fn SmallMoves.fits(self, blocks: Blocks, block: Block, open: [u64], length: Size) -> Bool {
+  if block >= @unwon.size { return false }
   last = (length - 1) >> 6
   (losses, unwon) = (blocks.bits(block)[..last + 1], @unwon[block][..last + 1])
   var wrong = ((open[last] & unwon[last]) ^ losses[last]) <<% (-length & 63)
   for i in 0..last { wrong |= (open[i] & unwon[i]) ^ losses[i] }
-  if wrong == 0 { block } else { none }
+  wrong == 0
 }
 
 // Solves a new block, going up the ranks.
-pub fn SmallMoves.solve(edit self, edit blocks: Blocks, open: [u64], length: Size) -> Block {
+fn SmallMoves.solve(edit self, edit blocks: Blocks, open: [u64], length: Size) -> Block {
+  hint.no_inline()
+
   var losses = List.filled(open.size, u64(0)), quiet = List.filled(open.size, u64(0))
 
   // pairs[bit] has that bit's outcome, and above it the outcome with one more star.

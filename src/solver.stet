@@ -3,6 +3,7 @@
 // A position is a loss for the player to move if it has a move, and none leads to a loss. We go up
 // the ranks of the large heaps, so every move on one leads to a block that's already solved, and is
 // tried for a whole block at once.
+import hint
 import ./blocks { Block, Blocks, line_words }
 import ./collection { Heap }
 import ./outcomes { Outcomes, Parts }
@@ -126,11 +127,8 @@ simd fn Solver.run(edit self, counters: Size) {
     (length, width) = (@blocks.length(room), @blocks.width(room))
     batch = batch_words.ceil_div(width)
     for start in layer.start..layer.end by batch {
-      for open in @open_positions(start, min(start + batch, layer.end), width).chunks(width) {
-        block = @small_moves.find(@blocks, open, length)
-          else @small_moves.solve(edit @blocks, open, length)
-        @block_of.push(block)
-      }
+      open = @open_positions(start, min(start + batch, layer.end), width)
+      @small_moves.finish(edit @blocks, open, width, length, edit @block_of)
     }
   }
 
@@ -155,42 +153,85 @@ simd fn Solver.open_positions(self, start: Size, end: Size, width: Size) -> List
   // With no move at all, the other player made the last one, and has lost.
   if start == 0 { open[0] = ~1 }
 
-  var reached = List<u32>(), targets = List<u32>()
+  var reached = List.filled(end - start, Block(0)), won = List.filled(open.size, u64(0))
   for kind, groups in @moves {
     // The positions that have this heap are those that it's added to.
     adding = @large.adding(Kind(kind))
-    (low, high) =
-      (adding.partition_point(rank => rank < start), adding.partition_point(rank => rank < end))
-    if low == high { continue }
+    low = adding.partition_point(rank => rank < start)
+    count = adding[low..].first_items(end - start).partition_point(rank => rank < end)
+    if count == 0 { continue }
 
-    targets.clear()
+    won[..count * width].fill(0)
     for group in groups {
-      reached.clear()
-      for rest in low..high { reached.push(@block_of[@large.plus(u32(rest), group.large)]) }
+      @large.look_up(@block_of, low, group.large, edit reached[..count])
       for scrap in group.scraps {
-        starts = @scraps[scrap].starts[..]
-        for block in reached { targets.push(starts[block]) }
+        add_losses(
+          edit won[..count * width],
+          width,
+          @blocks.words,
+          @scraps[scrap].starts,
+          reached[..count],
+        )
       }
     }
 
-    for i, rank in adding[low..high] {
-      close(edit open.chunk(Int(rank) - start, width), @blocks.words, targets[i..], high - low)
+    for i, rank in adding[low..low + count] {
+      for at in 0..width / line_words {
+        (from, to) = (i * width + at * line_words, (Int(rank) - start) * width + at * line_words)
+        close(edit open[to..to + line_words], won[from..from + line_words])
+      }
     }
   }
 
   open
 }
 
-// Clears the positions that are losses in any of the blocks that start at every `step`th target.
-inline fn close(edit open: [u64], words: [u64], targets: [u32], step: Size) {
-  for at in 0..open.size by line_words {
-    var won = [u64(0); line_words]
-    for i in 0..targets.size by step {
-      line = words[Int(targets[i]) + at..][..line_words]
-      for k in 0..line_words { won[k] |= line[k] }
+type Width = Int where 0 <= it < 1 << 30
+
+// Adds the losses of each block that's reached to its own `width` words of `won`.
+simd fn add_losses(edit won: [u64], width: Width, words: [u64], starts: [u32], reached: [Block]) {
+  hint.no_inline()
+
+  // Most positions have little room.
+  if width == line_words {
+    lines = won.size / line_words
+    for i, block in reached[..lines] {
+      from = Int(starts[block])
+      add_line(
+        edit won[i * line_words..i * line_words + line_words],
+        words[from..from + line_words],
+      )
     }
 
-    edit line = open[at..][..line_words]
-    for k in 0..line_words { line[k] &= ~won[k] }
+    return
   }
+
+  var to = 0
+  for block in reached {
+    from = Int(starts[block])
+    edit sums = won[to..to + width]
+    losses = words[from..from + width]
+    for line in 0..width / line_words {
+      at = line * line_words
+      add_line(edit sums[at..at + line_words], losses[at..at + line_words])
+    }
+
+    to += width
+  }
+}
+
+inline fn add_line(edit won: [u64], losses: [u64]) {
+  require won.size == line_words, losses.size == line_words
+
+  var line = [u64(0); line_words]
+  for k in 0..line_words { line[k] = won[k] | losses[k] }
+  for k in 0..line_words { won[k] = line[k] }
+}
+
+inline fn close(edit open: [u64], won: [u64]) {
+  require open.size == line_words, won.size == line_words
+
+  var line = [u64(0); line_words]
+  for k in 0..line_words { line[k] = open[k] & ~won[k] }
+  for k in 0..line_words { open[k] = line[k] }
 }
