@@ -5,6 +5,7 @@
 // have the same block, or the start of one, so each block is stored only once.
 import ./prefix_tree { PrefixTree }
 import ./ranks { Kind, Ranks }
+import ./sieve { Sieve }
 
 // Blocks are numbered in pairs, each of which is the other with a star.
 pub type Block = u32
@@ -19,13 +20,20 @@ pub type Blocks {
   pub readonly words: List<u64> = [],
   pub readonly starts: List<u32> = [],  // by block, its first word
   pub readonly rooms: List<Size> = [],  // by block, the counters that it has bits for
-  with_heap: List<List<Block>>,         // by kind and block, the block with one more small heap
+  with_heap: List<List<Block>>,  // by kind and block, the block with one more small heap
+  sieves: List<Sieve>,  // by kind, picks the bits of the collections that have such a heap
   tree: PrefixTree,
   room: Size,  // that of the blocks that are being added, which only goes down
 }
 
 pub fn Blocks.new(take small: Ranks, room: Size) -> Blocks {
-  Blocks { with_heap: List.filled(small.heaps.size, []), small, tree: PrefixTree.new(), room }
+  Blocks {
+    with_heap: List.filled(small.heaps.size, []),
+    sieves: List.filled_by(small.heaps.size, kind => Sieve.new(small.adding(Kind(kind)))),
+    small,
+    tree: PrefixTree.new(),
+    room,
+  }
 }
 
 // Returns the number of bits in a block with this much room.
@@ -77,26 +85,10 @@ pub fn Blocks.lower_room(edit self, room: Size) {
     for kind in 0..@with_heap.size {
       heap = @small.heaps[kind]
       while @rooms.get(@with_heap[kind].size) == @room + heap {
-        block = @add(@shifted(Block(@with_heap[kind].size), Kind(kind)))
+        bits = @bits(Block(@with_heap[kind].size))
+        block = @add(@sieves[kind].pick(bits, @length(@room), @width(@room)))
         @with_heap[kind].extend([block, block ^ 1])
       }
     }
   }
-}
-
-// Picks out a block's bits for the collections that have a heap of this kind.
-fn Blocks.shifted(self, block: Block, kind: Kind) -> List<u64> {
-  bits = @bits(block)
-  ranks = @small.adding(kind)[..@small.count(@room)]
-  var picked = List.filled(@width(@room), u64(0))
-  for i, group in ranks.chunks(32) {
-    var word: u64 = 0
-    for rank in reverse group {
-      word = (word <<% 2) | ((bits[rank >> 5] >> (2 * Int(rank & 31))) & 3)
-    }
-
-    picked[i] = word
-  }
-
-  picked
 }

@@ -92,7 +92,7 @@ fn best_small_kinds(simplified: Simplified, counters: Size) -> Size {
   ways.fill(1)
   for kind, heap in ranked {
     allow_heap(edit ways, heap)
-    costs[kind + 1] += 200 * ways[counters]
+    costs[kind + 1] += 70 * ways[counters]
   }
 
   costs.find_min_by(cost => cost) else panic("there's always a cost")
