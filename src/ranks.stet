@@ -60,6 +60,27 @@ pub inline fn Ranks.plus(self, start: u32, kinds: [Kind]) -> u32 {
   rank
 }
 
+// A row is a run of ranks that have the same counters, and differ only in the two smallest kinds.
+// Adding a heap to a row keeps it in a run. This returns each row's first rank, and then the size.
+// It's only for ranks that aren't by heap count.
+pub fn Ranks.row_starts(self) -> List<u32> {
+  var is_start = List.filled(@size() + 1, true)
+  if @heaps is [smallest, second, ..] {
+    // Each step along a row swaps some of the smallest heaps for this many of the next.
+    swapped = List.filled(smallest / smallest.gcd(second), Kind(1))
+    for rest in 0..@count(@within.size - 1 - swapped.size * second) {
+      is_start[@plus(u32(rest), swapped)] = false
+    }
+  }
+
+  var starts = List<u32>()
+  for rank, starts_row in is_start {
+    if starts_row { starts.push(u32(rank)) }
+  }
+
+  starts
+}
+
 // Adds some heaps to each rank from `first` on, and reads the result's item of `table` into
 // `items`.
 pub fn Ranks.look_up(self, table: [u32], first: Size, kinds: [Kind], edit items: [u32]) {

@@ -50,3 +50,15 @@ test "50 counters have the known number of partitions" {
   ranks = Ranks.new(List.filled_by(50, i => Heap(i + 1)), 50)
   expect ranks.count(50) - ranks.count(49) == 204_226
 }
+
+test "a row is the collections that differ only in their two smallest kinds" {
+  sizes: List<Heap> = each([2, 3, 4, 7], [2, 4, 5], [4, 6, 9], [3, 5], [2])
+  rows = plain.collections(9, 24)
+    .filter(heaps => heaps.all(heap => sizes.has(heap)))
+    .sorted_by(heaps => heaps.sum())
+    .chunks_by(heaps => (heaps.sum(), heaps.filter(heap => not sizes.first_items(2).has(heap))))
+    .map(row => u32(row.size))
+  var starts: List<u32> = [0]
+  for size in rows { starts.push(starts[starts.size - 1] + size) }
+  expect Ranks.new(sizes, 24).row_starts() == starts
+}

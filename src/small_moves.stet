@@ -6,10 +6,21 @@ import ./outcomes { Parts }
 import ./prefix_tree { PrefixTree }
 import ./ranks { Kind, Ranks }
 
+// While a block is being solved, each rank's two bits have a byte, and we work on a word of those.
+// A "strip" is up to a word of one row, so each move takes its ranks to neighboring bytes.
+const strip_size = 8
+
+// The moves on each kind of heap are tried in groups of this many, with repeats to fill the last.
+const group_size = 4
+
 pub type SmallMoves {
-  // Each rank has a row of this many bits that its moves lead to, apart from the star's.
-  row_size: Size,
-  targets: List<u32>,
+  strips: List<u32>,  // the first rank of each
+  masks: List<u64>,   // by strip and kind, the bytes of the ranks that have such a heap
+  kinds: List<Kind>,  // by group
+  // By strip and group, the byte that each move takes the strip's first one to.
+  targets: List<[u32; group_size]>,
+  // The bytes begin with a spare word. From here on they're repeated, with one more star.
+  starred: u32,
   // The blocks that have been solved, and for each the positions that no small move wins.
   solved: PrefixTree,
   unwon: List<List<u64>> = [],
@@ -17,21 +28,47 @@ pub type SmallMoves {
 
 // `options` has the results of the moves on each kind of small heap.
 pub fn SmallMoves.new(small: Ranks, options: [List<Parts>]) -> SmallMoves {
-  // A heap that isn't there leads to a spare bit past the end, which is never a loss.
-  row_size = options.sum(results => results.size)
-  var targets = List.filled(small.size() * row_size, u32(2 * small.size())), column = 0
-  for kind, results in options {
-    for result in results {
-      for rest, rank in small.adding(Kind(kind)) {
-        target = 2 * small.plus(u32(rest), result.small) + u32(Int(result.star))
-        targets[Int(rank) * row_size + column] = target
-      }
-
-      column += 1
+  // A strip can't have a move into itself, as it would if a heap of 4 split into 2+2.
+  stays_in_row = options.size > 1
+    and options[1].any(result => result.small.size * small.heaps[0] == small.heaps[1])
+  rows = small.row_starts()
+  var strips = List<u32>()
+  for row in 1..rows.size {
+    for start in rows[row - 1]..rows[row] by if stays_in_row { 1 } else { strip_size } {
+      strips.push(start)
     }
   }
 
-  SmallMoves { row_size, targets, solved: PrefixTree.new() }
+  var kinds = List<Kind>()
+  for kind, results in options { kinds.grow_by(results.size.ceil_div(group_size), Kind(kind)) }
+  starred = u32(small.size() + 2 * strip_size)
+  var masks = List.filled(strips.size * options.size, u64(0))
+  var targets = List.filled(strips.size * kinds.size, [u32(0); group_size])
+  for kind, results in options {
+    adding = small.adding(Kind(kind))
+    (column, groups) = (kinds.count(other => other < kind), results.size.ceil_div(group_size))
+    var rest = 0
+    for strip, start in strips {
+      end = strips.get(strip + 1) else u32(small.size())
+      if rest == adding.size or adding[rest] >= end { continue }
+
+      // Only a row's first rank and its last can lack a heap that the others have.
+      skipped = adding[rest] - start
+      count = Int(end - adding[rest]) - Int(adding.get(rest + end - adding[rest] - 1) != end - 1)
+      masks[strip * options.size + kind] =
+        (u64.max_value() >> (64 - 8 * count)) <<% (8 * Int(skipped))
+      for i in 0..groups * group_size {
+        result = results[min(i, results.size - 1)]
+        first = strip_size + small.plus(u32(rest), result.small) - skipped
+        targets[strip * kinds.size + column + i / group_size][i % group_size] = first
+          + if result.star { starred } else { 0 }
+      }
+
+      rest += count
+    }
+  }
+
+  SmallMoves { strips, masks, targets, kinds, starred, solved: PrefixTree.new() }
 }
 
 // Pushes the block for each `width` words of open positions.
@@ -68,31 +105,65 @@ inline fn SmallMoves.fits(self, blocks: Blocks, block: Block, open: [u64], lengt
 }
 
 // Solves a new block, going up the ranks.
-fn SmallMoves.solve(edit self, edit blocks: Blocks, open: [u64], length: Size) -> Block {
+simd fn SmallMoves.solve(edit self, edit blocks: Blocks, open: [u64], length: Size) -> Block {
   hint.no_inline()
 
-  var losses = List.filled(open.size, u64(0)), quiet = List.filled(open.size, u64(0))
+  // A strip writes a whole word, and those that come later write over what's past its end.
+  open_bytes = spread(open)
+  var quiet_bytes = List.filled(open_bytes.size, u8(0))
+  var lost = List.filled(2 * Int(@starred), u8(0))
+  for strip, start in @strips[..@strips.partition_point(start => start < length / 2)] {
+    masks = @masks.chunk(strip, blocks.small.heaps.size)
+    var won: u64 = 0
+    for group, targets in @targets.chunk(strip, @kinds.size) {
+      var reached: u64 = 0
+      for i in 0..group_size { reached |= lost.load_le64(targets[i]) }
+      won |= reached & masks[@kinds[group]]
+    }
 
-  // pairs[bit] has that bit's outcome, and above it the outcome with one more star.
-  var pairs = List.filled(2 * blocks.small.size() + 1, u8(0))
-  for rank in 0..length / 2 {
-    var won: u8 = 0
-    for target in @targets.chunk(rank, @row_size) { won |= pairs[target] }
-    (word, shift) = (rank >> 5, 2 * (rank & 31))
-    quiet[word] |= u64(~won & 3) << shift
-
-    // If both are still open, taking the star wins.
-    left = u8((open[word] >> shift) & 3) & ~won
-    lost = if left == 3 { u8(1) } else { left }
-    losses[word] |= u64(lost) << shift
-    pairs[2 * rank] = lost
-    pairs[2 * rank + 1] = ((lost << 1) | (lost >> 1)) & 3
+    quiet_bytes.store_le64(start, ~won)
+    losses = after_star(open_bytes.load_le64(start) & ~won)
+    lost.store_le64(Int(start) + strip_size, losses)
+    lost.store_le64(Int(start) + strip_size + @starred, with_star(losses))
   }
 
+  quiet = packed(quiet_bytes, open.size)
+  losses = List.filled_by(open.size, i => after_star(open[i] & quiet[i]))
   block = blocks.add(losses)
   @remember(blocks, block, quiet, length)
   @remember(blocks, block ^ 1, quiet.map(word => with_star(word)), length)
   block
+}
+
+// Of the positions that no other move wins, those that can't take a star and leave a loss are
+// losses.
+inline fn after_star(unwon: u64) -> u64 { unwon & ~((unwon & without_star) <<% 1) }
+
+// Gives each pair of bits a byte, and adds a spare word.
+simd fn spread(words: [u64]) -> List<u8> {
+  var bytes = List.filled(32 * words.size + strip_size, u8(0))
+  for i in 0..4 * words.size {
+    var pairs = (words[i >> 2] >> (16 * (i & 3))) & 0xffff
+    pairs = (pairs | (pairs << 24)) & 0x0000_00ff_0000_00ff
+    pairs = (pairs | (pairs << 12)) & 0x000f_000f_000f_000f
+    bytes.store_le64(8 * i, (pairs | (pairs << 6)) & 0x0303_0303_0303_0303)
+  }
+
+  bytes
+}
+
+simd fn packed(bytes: [u8], words: Size) -> List<u64> {
+  List.filled_by(words, i => {
+    var word: u64 = 0
+    for k in 0..4 {
+      var pairs = bytes.load_le64(32 * i + 8 * k) & 0x0303_0303_0303_0303
+      pairs = (pairs | (pairs >> 6)) & 0x000f_000f_000f_000f
+      pairs = (pairs | (pairs >> 12)) & 0x0000_00ff_0000_00ff
+      word |= ((pairs | (pairs >> 24)) & 0xffff) << (16 * k)
+    }
+
+    word
+  })
 }
 
 // `quiet` has the positions that no small move wins, leaving aside the star's.
