@@ -54,6 +54,15 @@ pub inline fn Blocks.plus(self, start: Block, kinds: [Kind], star: Bool) -> Bloc
   block ^ u32(Int(star))
 }
 
+pub inline fn Blocks.add_to_each(self, edit blocks: [Block], kinds: [Kind], star: Bool) {
+  for kind in kinds {
+    with_heap = @with_heap[kind][..]
+    for edit block in blocks { block = with_heap[block] }
+  }
+
+  for edit block in blocks { block ^= u32(Int(star)) }
+}
+
 // Returns a block that begins with these bits, which are as many as the current room takes.
 pub fn Blocks.add(edit self, bits: [u64]) -> Block {
   require bits.size == @width(@room)

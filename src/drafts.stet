@@ -35,7 +35,7 @@ const untested: Fate = 0xffff_fffe
 
 pub fn Candidates.new(outcomes: Outcomes) -> Candidates {
   var signatures = Signatures.new()
-  _ = signatures.add(parts_of(outcomes.parts, []))
+  _ = signatures.add(outcomes, parts_of(outcomes.parts, []))
   largest_heap = outcomes.limits.heap
   Candidates { largest_heap, signatures, with_heap: List.filled(largest_heap, Id(0)) }
 }
@@ -70,7 +70,10 @@ inline fn Candidates.odd_part(self, fates: [Fate], id: Id, heap: Int) -> Part? {
 
 // Makes a candidate of an example and a heap that's at least as large as any of its own.
 fn Candidates.add(edit self, outcomes: Outcomes, example: Id, heap: Heap) -> Id {
-  id = @signatures.add(parts_of(outcomes.parts, @collection(example).with_heap(heap).heaps))
+  id = @signatures.add(
+    outcomes,
+    parts_of(outcomes.parts, @collection(example).with_heap(heap).heaps),
+  )
   @parts.push(Part { heap: u16(heap), rest: example })
   for at in @starts[example]..@starts[example + 1] {
     part = @parts[at]

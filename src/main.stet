@@ -75,9 +75,11 @@ fn chosen_limits(options: Options) -> Limits {
 }
 
 fn usual_limits(heap: Heap) -> Limits {
-  for counters in reverse heap..usual_counters + 1 {
-    usual = Limits { heap, counters }
-    if usual.positions() is some(count) and count <= usual_positions { return usual }
+  if heap <= usual_counters {
+    counts =
+      Limits { heap, counters: usual_counters }.counts() else panic("that's within the limit")
+    counters = counts.partition_point(count => count <= usual_positions) - 1
+    if counters >= heap { return Limits { heap, counters } }
   }
 
   fail Refusal { message: "a --heap this large is slow to solve, so it needs --counters too" }

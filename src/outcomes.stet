@@ -36,6 +36,12 @@ pub inline fn Outcomes.block_beside(self, parts: Parts, rank: u32) -> Block {
   @blocks.plus(@block_of[@large.plus(rank, parts.large)], parts.small, parts.star)
 }
 
+// Does the same for each rank from `first` on.
+pub inline fn Outcomes.blocks_beside(self, parts: Parts, first: Size, edit found: [Block]) {
+  @large.look_up(@block_of, first, parts.large, edit found)
+  @blocks.add_to_each(edit found, parts.small, parts.star)
+}
+
 pub fn Outcomes.is_loss(self, position: Collection) -> Bool {
   require @limits.contains(position)
 

@@ -7,17 +7,27 @@
 //
 // To find the one signature that's worth comparing with, we keep a tree of the companions that have
 // told two apart. They still do when the reach grows, so the tree serves every draft.
+import hint
 import ./bit_array
-import ./blocks { without_star }
+import ./blocks { Block, without_star }
 import ./outcomes { Outcomes, Parts }
 
 // Stands for a collection that's been added.
 pub type Id = u32
 
-pub type Signatures { entries: List<Entry> = [], nodes: List<Node> = [:leaf(0, -1)] }
+const largest_batch = 128
+
+pub type Signatures {
+  entries: List<Entry> = [],
+  nodes: List<Node> = [:leaf(0, -1)],
+  // These hold a batch of the blocks of two signatures.
+  mine: [Block; largest_batch] = [0; largest_batch],
+  theirs: [Block; largest_batch] = [0; largest_batch],
+}
 
 type Entry {
   parts: Parts,
+  block: Block,   // its own, beside no large heaps
   node: u32 = 0,  // how far down the tree it's known to go
   // It has the very same blocks as its twin, beside this many ranks of large heaps.
   twin: Id = 0,
@@ -32,22 +42,36 @@ type Node =
 
 pub fn Signatures.new() -> Signatures { Signatures {} }
 
-pub fn Signatures.add(edit self, take parts: Parts) -> Id {
-  @entries.push(Entry { parts })
+pub fn Signatures.add(edit self, outcomes: Outcomes, take parts: Parts) -> Id {
+  @entries.push(Entry { block: outcomes.block_beside(parts, 0), parts })
   Id(@entries.size - 1)
 }
 
 pub fn Signatures.is_loss(self, outcomes: Outcomes, id: Id) -> Bool {
-  loses(outcomes, @entries[id].parts, Companion { large: 0, bit: 0 })
+  bit_array.is_set(outcomes.blocks.bits(@entries[id].block), 0)
 }
 
 // Returns the first collection that was looked up with this reach and has the same signature, which
 // may be this one. It has to fit within the limits beside every companion, and the reach can't
 // fall.
-pub fn Signatures.first_alike(edit self, outcomes: Outcomes, id: Id, reach: Size) -> Id {
+pub inline fn Signatures.first_alike(edit self, outcomes: Outcomes, id: Id, reach: Size) -> Id {
+  // Most collections are still alone where the last draft left them.
+  at = @entries[id].node
+  if @nodes[at] is :leaf(_, its_reach) and its_reach != reach {
+    @nodes[at] = :leaf(id, i32(reach))
+    return id
+  }
+
+  @sift(outcomes, id, reach)
+}
+
+fn Signatures.sift(edit self, outcomes: Outcomes, id: Id, reach: Size) -> Id {
+  hint.no_inline()
+
   var at = @entries[id].node
+  entry = @entries[id]
   while @nodes[at] is :branch(companion, children) {
-    at = children[Int(loses(outcomes, @entries[id].parts, companion))]
+    at = children[Int(entry.loses(outcomes, companion))]
   }
 
   @entries[id].node = at
@@ -55,14 +79,11 @@ pub fn Signatures.first_alike(edit self, outcomes: Outcomes, id: Id, reach: Size
   if @nodes[at] is :leaf(first, its_reach) and its_reach == reach {
     companion = @separator(outcomes, id, first, reach) else return first
     next = u32(@nodes.size)
-    children = if loses(outcomes, @entries[id].parts, companion) {
-      [next, next + 1]
-    } else {
-      [next + 1, next]
-    }
-
-    @nodes.extend([Node.leaf(first, its_reach), arrival])
-    @nodes[at] = :branch(companion, children)
+    loss = u32(Int(@entries[id].loses(outcomes, companion)))
+    @nodes.extend([arrival, Node.leaf(first, its_reach)])
+    @nodes[at] = :branch(companion, [next + loss, next + 1 - loss])
+    @entries[id].node = next
+    @entries[first].node = next + 1
   } else {
     @nodes[at] = arrival
   }
@@ -70,11 +91,9 @@ pub fn Signatures.first_alike(edit self, outcomes: Outcomes, id: Id, reach: Size
   id
 }
 
-inline fn loses(outcomes: Outcomes, parts: Parts, companion: Companion) -> Bool {
-  bit_array.is_set(
-    outcomes.blocks.bits(outcomes.block_beside(parts, companion.large)),
-    companion.bit,
-  )
+inline fn Entry.loses(self, outcomes: Outcomes, companion: Companion) -> Bool {
+  block = if companion.large == 0 { @block } else { outcomes.block_beside(@parts, companion.large) }
+  bit_array.is_set(outcomes.blocks.bits(block), companion.bit)
 }
 
 // Compares two signatures, and returns a companion beside which they differ.
@@ -85,28 +104,33 @@ fn Signatures.separator(
   other: Id,
   reach: Size,
 ) -> Companion? {
-  (mine, theirs) = (@entries[id].parts, @entries[other].parts)
-  var shared = if @entries[id].twin == other { @entries[id].shared } else { 0 }, counters = 0
-  for large in shared..u32(outcomes.large.count(reach)) {
-    (a, b) = (outcomes.block_beside(mine, large), outcomes.block_beside(theirs, large))
-    if a == b {
-      shared += u32(Int(shared == large))
-      continue
+  var shared = if @entries[id].twin == other { Int(@entries[id].shared) } else { 0 }
+  var start = shared, batch = 4, counters = 0
+  while start < outcomes.large.count(reach) {
+    count = min(batch, outcomes.large.count(reach) - start)
+    outcomes.blocks_beside(@entries[id].parts, start, edit @mine[..count])
+    outcomes.blocks_beside(@entries[other].parts, start, edit @theirs[..count])
+    for i in 0..count {
+      (a, b, large) = (@mine[i], @theirs[i], start + i)
+      if a == b {
+        shared += Int(shared == large)
+        continue
+      }
+
+      while outcomes.large.count(counters) <= large { counters += 1 }
+      (my_bits, their_bits) = (outcomes.blocks.bits(a), outcomes.blocks.bits(b))
+      if first_difference(outcomes, my_bits, their_bits, reach - counters) is some(bit) {
+        return Companion { large: u32(large), bit: u32(bit) }
+      }
     }
 
-    while outcomes.large.count(counters) <= large { counters += 1 }
-    if first_difference(
-      outcomes,
-      outcomes.blocks.bits(a),
-      outcomes.blocks.bits(b),
-      reach - counters,
-    ) is some(bit) {
-      return Companion { large, bit: u32(bit) }
-    }
+    // A difference usually comes early or not at all.
+    start += count
+    batch = min(4 * batch, largest_batch)
   }
 
   @entries[id].twin = other
-  @entries[id].shared = shared
+  @entries[id].shared = u32(shared)
   none
 }
 

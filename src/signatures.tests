@@ -11,7 +11,7 @@ fn expect_plain_groups(game: Game, heap: Int, size: Int, farthest: Int, small_ki
   collections = plain.collections(heap, size)
   var signatures = Signatures.new(), player = Player { game }
   ids = collections.map(
-    heaps => signatures.add(outcomes.parts_of(solved.parts, collection_of(heaps).heaps))
+    heaps => signatures.add(solved, outcomes.parts_of(solved.parts, collection_of(heaps).heaps))
   )
   for reach in 0..=farthest {
     companions = plain.collections(heap, reach)
