@@ -1,9 +1,9 @@
 // Decides whether a table is finished. Nothing here depends on how the table was found.
 import ./collection { Collection }
-import ./quotient { Steps, Table }
+import ./quotient { Table }
 import ./limits { Limits }
 import ./outcomes { Outcomes }
-import ./walk { first_disagreement }
+import ./walk
 
 // Only `certify` can make one of these, and the report prints no other table.
 pub type Finished { pub readonly table: Table, pub readonly limits: Limits }
@@ -46,10 +46,10 @@ pub fn certify(take table: Table, outcomes: Outcomes) -> Finished {
   }
 
   claim if succeeds { companions_are_tested(result.table, outcomes) }
-  claim if succeeds { first_disagreement(result.table.steps(), outcomes) is none }
+  claim if succeeds { first_mistake(result.table, outcomes) is none }
 
   limits = outcomes.limits
-  compare(table.steps(), outcomes)
+  if first_mistake(table, outcomes) is some(position) { fail wrong_about(position, outcomes) }
   if not obeys_laws(table) { fail Flaw.inconsistent }
   for class, each in table.classes {
     if table.class_of(each.example) != class { fail Flaw.wrong_example }
@@ -60,13 +60,18 @@ pub fn certify(take table: Table, outcomes: Outcomes) -> Finished {
   Finished { table, limits }
 }
 
-// Fails unless the steps agree with direct solving on every position within the limits.
-pub fn compare(steps: Steps, outcomes: Outcomes) {
-  claim succeeds == (first_disagreement(steps, outcomes) is none)
+// Compares the table with direct solving, on every position within the limits.
+fn first_mistake(table: Table, outcomes: Outcomes) -> Collection? {
+  is_loss = table.classes.map(class => class.is_loss)
+  walk.first_disagreement(
+    outcomes,
+    is_loss,
+    (class, heap) => table.times(class, table.of_heap[heap - 1]),
+  )
+}
 
-  if first_disagreement(steps, outcomes) is some(position) {
-    fail Flaw.wrong_outcome(position, outcomes.is_loss(position))
-  }
+pub fn wrong_about(position: Collection, outcomes: Outcomes) -> Flaw {
+  :wrong_outcome(position, outcomes.is_loss(position))
 }
 
 fn obeys_laws(table: Table) -> Bool {

@@ -6,7 +6,6 @@
 // examples.
 import ./collection { Collection, Heap }
 import ./outcomes { Outcomes, parts_of }
-import ./quotient { Steps }
 import ./signatures { Id, Signatures }
 
 // The limits are too small to try this collection beside every companion.
@@ -182,15 +181,4 @@ pub fn Stepper.plus_all(edit self, start: Size, heaps: [Heap]) -> Size {
 
 pub fn Stepper.is_loss(self, outcomes: Outcomes, class: Size) -> Bool {
   @candidates.signatures.is_loss(outcomes, @examples[class])
-}
-
-// Returns the steps for which adding a heap means adding the heaps that `by_heap` has for it.
-pub fn Stepper.steps(edit self, outcomes: Outcomes, by_heap: [Collection]) -> Steps {
-  Steps {
-    is_loss: List.filled_by(@classes(), class => @is_loss(outcomes, class)),
-    with_heap: List.filled_by(
-      @classes(),
-      class => by_heap.map(added => @plus_all(class, added.heaps)),
-    ),
-  }
 }

@@ -18,25 +18,6 @@ pub data Table {
 
 pub fn Table.times(self, a: Size, b: Size) -> Size { @products[a][b] }
 
-// As much of a table as it takes to work out a position, a heap at a time. Both lists are by class.
-pub data Steps {
-  is_loss: List<Bool>,
-  with_heap: List<List<Size>>,  // the class after adding a heap of 1, of 2, and so on
-}
-
-pub fn Steps.loses(self, position: Collection) -> Bool {
-  var class: Size = 0
-  for heap in position.heaps { class = @with_heap[class][heap - 1] }
-  @is_loss[class]
-}
-
-pub fn Table.steps(self) -> Steps {
-  Steps {
-    is_loss: @classes.map(class => class.is_loss),
-    with_heap: @products.map(row => @of_heap.map(class => row[class])),
-  }
-}
-
 pub fn Table.class_of(self, position: Collection) -> Size {
   var class: Size = 0
   for heap in position.heaps { class = @times(class, @of_heap[heap - 1]) }

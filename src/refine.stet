@@ -6,6 +6,7 @@ import ./drafts { Candidates, Draft, Stepper, Untestable }
 import ./limits { Limits }
 import ./outcomes { Outcomes }
 import ./quotient { Class, Table }
+import ./walk
 
 pub data Refined {
   finished: Finished,
@@ -29,23 +30,28 @@ pub fn refine(outcomes: Outcomes) -> Refined {
       fail OutOfRoom { collection, companion_counters: reach, last_draft }
     }
 
-    var stepper = candidates.stepper(draft), flaw: Flaw? = none
-    if not repeats(edit stepper, outcomes, mistake) and commutes(edit stepper, outcomes) {
-      {
-        finished = finish(edit stepper, outcomes, reach)
-        return Refined { finished, companions: Limits { ..outcomes.limits, counters: reach } }
-      } catch found {
-        if found is :wrong_outcome(position, _) { mistake = position }
-        flaw = found
+    // One more counter often changes nothing.
+    if not (failures.last() is some(last) and last.draft == draft and not last.needs_more_reach()) {
+      var stepper = candidates.stepper(draft), flaw: Flaw? = none
+      if not repeats(edit stepper, outcomes, mistake) and commutes(edit stepper, outcomes) {
+        {
+          finished = finish(edit stepper, outcomes, reach, does_commute: true)
+          return Refined { finished, companions: Limits { ..outcomes.limits, counters: reach } }
+        } catch found {
+          if found is :wrong_outcome(position, _) { mistake = position }
+          flaw = found
+        }
       }
+
+      failures.push(Failure { draft, reach, flaw })
     }
 
-    // One more counter often changes nothing.
-    if failures.last() is some(last) and last.draft == draft { _ = failures.pop() }
-    failures.push(Failure { draft, reach, flaw })
     reach += 1
   }
 }
+
+// Whether its flaw is in the choice of companions, which is all that depends on the reach.
+fn Failure.needs_more_reach(self) -> Bool { @flaw is some(:untested_companion | :not_separated) }
 
 // Says what's wrong with the last draft. If a draft repeats the mistake that would be given for the
 // one before it, we give that, and otherwise its own first one.
@@ -69,7 +75,8 @@ fn explain(outcomes: Outcomes, candidates: Candidates, edit failures: [Failure])
 fn Failure.find_flaw(edit self, outcomes: Outcomes, candidates: Candidates) -> Flaw {
   if @flaw is some(known) { return known }
   var stepper = candidates.stepper(@draft)
-  _ = finish(edit stepper, outcomes, @reach) catch found {
+  does_commute = commutes(edit stepper, outcomes)
+  _ = finish(edit stepper, outcomes, @reach, does_commute) catch found {
     @flaw = found
     return found
   }
@@ -104,25 +111,33 @@ fn commutes(edit stepper: Stepper, outcomes: Outcomes) -> Bool {
   true
 }
 
-fn finish(edit stepper: Stepper, outcomes: Outcomes, reach: Size) -> Finished {
-  heaps = List.filled_by(outcomes.limits.heap, i => Collection.of([i + 1]))
-  steps = stepper.steps(outcomes, heaps)
-  check.compare(steps, outcomes)
+fn finish(edit stepper: Stepper, outcomes: Outcomes, reach: Size, does_commute: Bool) -> Finished {
+  count = stepper.classes()
+  is_loss = List.filled_by(count, class => stepper.is_loss(outcomes, class))
+  examples = heap_examples(edit stepper, outcomes)
+  table_differs = differs(edit stepper, examples)
 
   // A whole table takes the square of the classes in memory, and a game with no finite table can
-  // have tens of thousands. These tests don't need one.
-  if not commutes(edit stepper, outcomes) {
-    by_table = stepper.steps(outcomes, heap_examples(edit stepper, outcomes))
-    if by_table != steps { check.compare(by_table, outcomes) }
+  // have tens of thousands. So unless it's small, we first do the tests that don't need one.
+  if table_differs or not does_commute or count * count > outcomes.large.size() {
+    compare(outcomes, is_loss, (class, heap) => stepper.plus(class, heap))
+  }
+
+  if not does_commute {
+    if table_differs {
+      compare(outcomes, is_loss, (class, heap) => stepper.plus_all(class, examples[heap - 1].heaps))
+    }
+
     fail Flaw.inconsistent
   }
 
-  classes = List.filled_by(stepper.classes(), class => {
-    Class { example: stepper.example(class), is_loss: steps.is_loss[class] }
+  classes = List.filled_by(count, class => Class {
+    example: stepper.example(class),
+    is_loss: is_loss[class],
   })
 
   table = Table {
-    of_heap: steps.with_heap[0],
+    of_heap: List.filled_by(examples.size, i => stepper.plus(0, i + 1)),
     products: List.filled_by(
       classes.size,
       a => classes.map(b => stepper.plus_all(a, b.example.heaps)),
@@ -132,6 +147,24 @@ fn finish(edit stepper: Stepper, outcomes: Outcomes, reach: Size) -> Finished {
   }
 
   check.certify(table, outcomes)
+}
+
+// Whether adding some heap's example to a class ever isn't the same as adding the heap.
+fn differs(edit stepper: Stepper, examples: [Collection]) -> Bool {
+  for i, example in examples {
+    if example.heaps == [i + 1] { continue }
+    for class in 0..stepper.classes() {
+      if stepper.plus(class, i + 1) != stepper.plus_all(class, example.heaps) { return true }
+    }
+  }
+
+  false
+}
+
+fn compare(outcomes: Outcomes, is_loss: [Bool], plus: fn(Size, Int) -> Size) {
+  if walk.first_disagreement(outcomes, is_loss, plus) is some(position) {
+    fail check.wrong_about(position, outcomes)
+  }
 }
 
 // Picks a short list of examples that do the work of all the companions. Each has to tell apart two

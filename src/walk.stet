@@ -7,21 +7,26 @@ import ./bit_array
 import ./blocks { Block }
 import ./collection { Collection, Heap }
 import ./outcomes { Outcomes }
-import ./quotient { Steps }
 import ./ranks { Kind }
+import ./visits { Visits }
 
-// Returns the first position that the steps and direct solving disagree on.
-pub fn first_disagreement(steps: Steps, solved: Outcomes) -> Collection? {
+// Returns the first position that a table and direct solving disagree on. The table has an outcome
+// for each class, and `plus` gives the class after adding a heap. The empty collection's is 0.
+pub fn first_disagreement(
+  solved: Outcomes,
+  is_loss: [Bool],
+  plus: fn(Size, Int) -> Size,
+) -> Collection? {
   largest = solved.limits.heap
   var walk = Walk {
-    steps,
     solved,
+    is_loss,
     largest_small: if solved.large.heaps.first() is some(heap) { heap - 1 } else { largest },
     largest_repeat: largest_repeat(solved),
   }
 
   start = Place { class: 0, large: 0, small: 0, star: false }
-  heaps = try walk.add_large(start, solved.limits.counters, -1, largest)
+  heaps = try walk.add_large(start, solved.limits.counters, -1, largest, plus)
   Collection.of(heaps)
 }
 
@@ -36,64 +41,57 @@ fn largest_repeat(solved: Outcomes) -> Int {
 // A class, and the ranks of a position that's in it.
 type Place { class: Size, large: u32, small: u32, star: Bool }
 
-// Everything that fits in this room has been tried, or is being, with heaps of up to this size.
-type Tried { largest: Int, room: Int }
+// Tells positions apart, by packing the ranks.
+inline fn Place.position(self) -> u64 { (u64(@large) << 32) | u64(2 * @small + u32(Int(@star))) }
 
 type Walk {
-  steps: read Steps,
   solved: read Outcomes,
+  is_loss: [Bool],
   largest_small: Int,  // no heap up to this size has a large part
   largest_repeat: Int,
   small_heaps: List<Kind> = [],  // those that the current place has
-  places: Map<Place, Tried> = Map(),
-  blocks: Map<(Size, Block), Tried> = Map(),  // by class and block
+  places: Visits = Visits.new(),
+  blocks: Visits = Visits.new(),
 }
-
-// Notes a visit, and returns the size of heap up to which an earlier one has covered it.
-inline fn Tried.visit(edit self, largest: Int, room: Int) -> Int {
-  covered = if room <= @room { @largest } else { -1 }
-  if covered < largest { self = Tried { largest, room } }
-  covered
-}
-
-const untried = Tried { largest: -1, room: -1 }
 
 // Tries the additions whose largest heap is above `covered` and at most `largest`, and returns the
 // first that's wrong.
-fn Walk.add_large(edit self, from: Place, room: Int, covered: Int, largest: Int) -> List<Heap>? {
-  if covered < @largest_small {
-    block = @solved.blocks.plus(@solved.block_of[from.large], @small_heaps, from.star)
-    done = @blocks.get_or_insert((from.class, block), untried).visit(@largest_small, room)
-    if done < @largest_small
-        and @add_small(from.class, block, room, done, @largest_small) is some(heaps) {
-      return heaps
-    }
-  }
-
+fn Walk.add_large(
+  edit self,
+  from: Place,
+  room: Int,
+  covered: Int,
+  largest: Int,
+  plus: fn(Size, Int) -> Size,
+) -> List<Heap>? {
+  if covered < @largest_small and @try_block(from, room, plus) is some(heaps) { return heaps }
   for heap in max(covered, @largest_small) + 1..min(largest, room) + 1 {
     parts = @solved.parts[heap]
     had = @small_heaps.size
-    var place = from
-    for count in 1..=room / heap {
-      place = Place {
-        class: @steps.with_heap[place.class][heap - 1],
-        large: @solved.large.plus(place.large, parts.large),
-        small: @solved.blocks.small.plus(place.small, parts.small),
-        star: place.star != parts.star,
-      }
-
-      @small_heaps.extend(parts.small)
-      left = room - count * heap
-      done = if heap > @largest_repeat {
-        -1
+    var place = from, left = room
+    while left >= heap {
+      left -= heap
+      place.class = plus(place.class, heap)
+      var done = -1
+      if heap > @largest_repeat {
+        place.large = @solved.large.adding(parts.large[0])[place.large]
       } else {
-        @places.get_or_insert(place, untried).visit(heap, left)
+        place.large = @solved.large.plus(place.large, parts.large)
+        place.small = @solved.blocks.small.plus(place.small, parts.small)
+        place.star = place.star != parts.star
+        @small_heaps.extend(parts.small)
+        done = @places.visit(place.class, place.position(), heap, left)
+        if done >= heap { break }
       }
 
-      if done >= heap { break }
-      if @add_large(place, left, done, heap - 1) is some(heaps) {
-        return heaps + List.filled(count, Heap(heap))
+      // Most places have no room for a smaller large heap, and a call would take longer.
+      wrong = if min(heap - 1, left) > @largest_small {
+        @add_large(place, left, done, heap - 1, plus)
+      } else {
+        @try_block(place, left, plus)
       }
+
+      if wrong is some(heaps) { return heaps + List.filled((room - left) / heap, Heap(heap)) }
     }
 
     @small_heaps.truncate(had)
@@ -102,7 +100,20 @@ fn Walk.add_large(edit self, from: Place, room: Int, covered: Int, largest: Int)
   none
 }
 
-// The same, for heaps that only move a position to another block. Adding none counts as size 0.
+// Tries a place with all additions that have no large part.
+inline fn Walk.try_block(
+  edit self,
+  place: Place,
+  room: Int,
+  plus: fn(Size, Int) -> Size,
+) -> List<Heap>? {
+  block = @solved.blocks.plus(@solved.block_of[place.large], @small_heaps, place.star)
+  done = @blocks.visit(place.class, block, @largest_small, room)
+  if done >= @largest_small { return none }
+  @add_small(place.class, block, room, done, @largest_small, plus)
+}
+
+// This is like add_large, for heaps that only move a position to another block.
 fn Walk.add_small(
   edit self,
   from: Size,
@@ -110,19 +121,20 @@ fn Walk.add_small(
   room: Int,
   covered: Int,
   largest: Int,
+  plus: fn(Size, Int) -> Size,
 ) -> List<Heap>? {
-  if @steps.is_loss[from] != bit_array.is_set(@solved.blocks.bits(start), 0) { return [] }
+  if @is_loss[from] != bit_array.is_set(@solved.blocks.bits(start), 0) { return [] }
   for heap in max(covered, 0) + 1..min(largest, room) + 1 {
     parts = @solved.parts[heap]
-    var class = from, block = start
-    for count in 1..=room / heap {
-      class = @steps.with_heap[class][heap - 1]
+    var class = from, block = start, left = room
+    while left >= heap {
+      left -= heap
+      class = plus(class, heap)
       block = @solved.blocks.plus(block, parts.small, parts.star)
-      left = room - count * heap
-      done = @blocks.get_or_insert((class, block), untried).visit(heap, left)
+      done = @blocks.visit(class, block, heap, left)
       if done >= heap { break }
-      if @add_small(class, block, left, done, heap - 1) is some(heaps) {
-        return heaps + List.filled(count, Heap(heap))
+      if @add_small(class, block, left, done, heap - 1, plus) is some(heaps) {
+        return heaps + List.filled((room - left) / heap, Heap(heap))
       }
     }
   }

@@ -5,6 +5,19 @@ import ./plain { Game, Player }
 import ./limits { Limits }
 import ./simplify { Simplified }
 
+// Both lists are by class.
+type Steps { is_loss: List<Bool>, with_heap: List<List<Size>> }
+
+fn Steps.loses(self, heaps: [Int]) -> Bool {
+  var class: Size = 0
+  for heap in heaps { class = @with_heap[class][heap - 1] }
+  @is_loss[class]
+}
+
+fn Steps.first_mistake(self, solved: Outcomes) -> Collection? {
+  first_disagreement(solved, @is_loss, (class, heap) => @with_heap[class][heap - 1])
+}
+
 fn solved_with(game: Game, limits: Limits, small_kinds: Size) -> Outcomes {
   simplified = Simplified.new(rules_of(game), limits.heap)
   solver.solve_with(simplified, limits, min(small_kinds, simplified.ranked().size))
@@ -61,15 +74,15 @@ test "the first mistake is the one that a plain search finds" (
   solved = solved_with(game, limits, small_kinds)
   var player = Player { game }
   right = right_steps(edit player, limits)
-  expect first_disagreement(right, solved) is none
+  expect right.first_mistake(solved) is none
 
   positions = plain.collections(heap, limits.counters)
   for _ in 0..8 {
     var steps = copy right
     class = Sim.below(steps.is_loss.size)
     steps.with_heap[class][Sim.below(heap)] = Sim.below(steps.is_loss.size)
-    first = positions.first_where(heaps => steps.loses(collection_of(heaps)) != player.loses(heaps))
-    expect first_disagreement(steps, solved) == first.map(heaps => collection_of(heaps))
+    first = positions.first_where(heaps => steps.loses(heaps) != player.loses(heaps))
+    expect steps.first_mistake(solved) == first.map(heaps => collection_of(heaps))
   }
 }
 
@@ -95,6 +108,6 @@ test "no position escapes, even if it's like one that was tried" {
   var player = Player { game }
   right = right_steps(edit player, limits)
   for heaps in plain.collections(limits.heap, limits.counters) {
-    expect first_disagreement(wrong_about(right, heaps), solved) == collection_of(heaps)
+    expect wrong_about(right, heaps).first_mistake(solved) == collection_of(heaps)
   }
 }
