@@ -22,6 +22,7 @@ pub type Blocks {
   pub readonly rooms: List<Size> = [],  // by block, the counters that it has bits for
   with_heap: List<List<Block>>,  // by kind and block, the block with one more small heap
   sieves: List<Sieve>,  // by kind, picks the bits of the collections that have such a heap
+  origins: List<(Block, Kind)?> = [],  // by pair, the block and the heap that it came from, if any
   tree: PrefixTree,
   room: Size,  // that of the blocks that are being added, which only goes down
 }
@@ -74,6 +75,7 @@ pub fn Blocks.add(edit self, bits: [u64]) -> Block {
   starred = bits.map(word => with_star(word))
   _ = @tree.add(block + 1, starred, length, @words, @starts)
   @store(starred)
+  @origins.push(none)
   block
 }
 
@@ -91,13 +93,23 @@ pub inline fn with_star(word: u64) -> u64 {
 pub fn Blocks.lower_room(edit self, room: Size) {
   while @room > room {
     @room -= 1
-    for kind in 0..@with_heap.size {
-      heap = @small.heaps[kind]
-      while @rooms.get(@with_heap[kind].size) == @room + heap {
-        bits = @bits(Block(@with_heap[kind].size))
-        block = @add(@sieves[kind].pick(bits, @length(@room), @width(@room)))
+    for kind in reverse 0..@with_heap.size {
+      while @rooms.get(@with_heap[kind].size) == @room + @small.heaps[kind] {
+        block = @add_heap(Block(@with_heap[kind].size), Kind(kind))
         @with_heap[kind].extend([block, block ^ 1])
       }
     }
   }
+}
+
+fn Blocks.add_heap(edit self, block: Block, kind: Kind) -> Block {
+  // If this block came from adding a larger heap, the other order has been tried already.
+  if @origins[block / 2] is some((parent, larger)) and larger > kind {
+    return @plus(parent, [kind, larger], false)
+  }
+
+  count = @starts.size
+  result = @add(@sieves[kind].pick(@bits(block), @length(@room), @width(@room)))
+  if result == count { @origins[result / 2] = (block, kind) }
+  result
 }

@@ -43,7 +43,21 @@ pub inline fn Outcomes.blocks_beside(self, parts: Parts, first: Size, edit found
 }
 
 pub fn Outcomes.is_loss(self, position: Collection) -> Bool {
-  require @limits.contains(position)
+  @loses_beside(position, Collection.empty())
+}
 
-  bit_array.is_set(@blocks.bits(@block_beside(parts_of(@parts, position.heaps), 0)), 0)
+// Whether two collections side by side are a loss.
+pub fn Outcomes.loses_beside(self, a: Collection, b: Collection) -> Bool {
+  require @limits.contains(a), @limits.contains(b), a.counters() + b.counters() <= @limits.counters
+
+  var large: u32 = 0, bit: u32 = 0
+  for heaps in [a.heaps[..], b.heaps[..]] {
+    for heap in heaps {
+      parts = @parts[heap]
+      large = @large.plus(large, parts.large)
+      bit = 2 * @blocks.small.plus(bit / 2, parts.small) + ((bit & 1) ^ u32(Int(parts.star)))
+    }
+  }
+
+  bit_array.is_set(@blocks.bits(@block_of[large]), bit)
 }

@@ -60,6 +60,13 @@ pub inline fn Ranks.plus(self, start: u32, kinds: [Kind]) -> u32 {
   rank
 }
 
+pub inline fn Ranks.add_to_each(self, edit ranks: [u32], kinds: [Kind]) {
+  for kind in kinds {
+    with_heap = @with_heap[kind][..]
+    for edit rank in ranks { rank = with_heap[rank] }
+  }
+}
+
 // A row is a run of ranks that have the same counters, and differ only in the two smallest kinds.
 // Adding a heap to a row keeps it in a run. This returns each row's first rank, and then the size.
 // It's only for ranks that aren't by heap count.
@@ -100,11 +107,7 @@ pub fn Ranks.look_up(self, table: [u32], first: Size, kinds: [Kind], edit items:
   }
 
   items.copy_from(ranks)
-  for kind in kinds[1..kinds.size - 1] {
-    next = @with_heap[kind][..]
-    for edit item in items { item = next[item] }
-  }
-
+  @add_to_each(edit items, kinds[1..kinds.size - 1])
   for edit item in items { item = table[last[item]] }
 }
 
@@ -156,14 +159,14 @@ simd fn Grades.ranks_with(self, kind: Int, highest: Int) -> List<u32> {
       (from, size) = (@starts[grade - weight], @count(grade - weight, largest + 1))
       to = start + @count(grade, largest)
       offset = u32(@starts[target] + @count(target, largest) - @starts[target - weight])
-      add_to_each(edit ranks[to..][..size], ranks[..to][from..from + size], offset)
+      add_offset(edit ranks[to..][..size], ranks[..to][from..from + size], offset)
     }
   }
 
   ranks
 }
 
-inline fn add_to_each(edit sums: [u32], ranks: [u32], offset: u32) {
+inline fn add_offset(edit sums: [u32], ranks: [u32], offset: u32) {
   require ranks.size == sums.size
 
   for i in 0..sums.size { sums[i] = ranks[i] + offset }

@@ -173,14 +173,15 @@ fn few_companions(classes: [Class], outcomes: Outcomes, reach: Size) -> List<Siz
   var chosen = List<Size>(), groups = List.filled(classes.size, 0), group_count = 0
   for companion, class in classes {
     if group_count == classes.size or class.example.counters() > reach { break }
-    var finer = Map<(Int, Bool), Int>()
+    var finer = List.filled(2 * classes.size, -1), count = 0  // by group and outcome
     for i, edit group in groups {
-      is_loss = outcomes.is_loss(classes[i].example.plus(class.example))
-      group = finer.get_or_insert((group, is_loss), finer.size)
+      edit part = finer[2 * group + Int(outcomes.loses_beside(classes[i].example, class.example))]
+      if part < 0 { (part, count) = (count, count + 1) }
+      group = part
     }
 
-    if finer.size > group_count { chosen.push(companion) }
-    group_count = finer.size
+    if count > group_count { chosen.push(companion) }
+    group_count = count
   }
 
   chosen

@@ -28,47 +28,72 @@ pub type SmallMoves {
 
 // `options` has the results of the moves on each kind of small heap.
 pub fn SmallMoves.new(small: Ranks, options: [List<Parts>]) -> SmallMoves {
+  strips = strips_of(small, options)
+  var kinds = List<Kind>()
+  for kind, results in options { kinds.grow_by(results.size.ceil_div(group_size), Kind(kind)) }
+
+  var moves = SmallMoves {
+    masks: List.filled(strips.size * options.size, u64(0)),
+    targets: List.filled(strips.size * kinds.size, [u32(0); group_size]),
+    strips,
+    kinds,
+    starred: u32(small.size() + 2 * strip_size),
+    solved: PrefixTree.new(),
+  }
+
+  for kind, results in options { moves.aim(small, Kind(kind), results) }
+  moves
+}
+
+fn strips_of(small: Ranks, options: [List<Parts>]) -> List<u32> {
   // A strip can't have a move into itself, as it would if a heap of 4 split into 2+2.
   stays_in_row = options.size > 1
     and options[1].any(result => result.small.size * small.heaps[0] == small.heaps[1])
+  longest: u32 = if stays_in_row { 1 } else { strip_size }
   rows = small.row_starts()
   var strips = List<u32>()
   for row in 1..rows.size {
-    for start in rows[row - 1]..rows[row] by if stays_in_row { 1 } else { strip_size } {
-      strips.push(start)
-    }
+    for start in rows[row - 1]..rows[row] by longest { strips.push(start) }
   }
 
-  var kinds = List<Kind>()
-  for kind, results in options { kinds.grow_by(results.size.ceil_div(group_size), Kind(kind)) }
-  starred = u32(small.size() + 2 * strip_size)
-  var masks = List.filled(strips.size * options.size, u64(0))
-  var targets = List.filled(strips.size * kinds.size, [u32(0); group_size])
-  for kind, results in options {
-    adding = small.adding(Kind(kind))
-    (column, groups) = (kinds.count(other => other < kind), results.size.ceil_div(group_size))
-    var rest = 0
-    for strip, start in strips {
-      end = strips.get(strip + 1) else u32(small.size())
-      if rest == adding.size or adding[rest] >= end { continue }
+  strips
+}
 
-      // Only a row's first rank and its last can lack a heap that the others have.
-      skipped = adding[rest] - start
-      count = Int(end - adding[rest]) - Int(adding.get(rest + end - adding[rest] - 1) != end - 1)
-      masks[strip * options.size + kind] =
-        (u64.max_value() >> (64 - 8 * count)) <<% (8 * Int(skipped))
-      for i in 0..groups * group_size {
-        result = results[min(i, results.size - 1)]
-        first = strip_size + small.plus(u32(rest), result.small) - skipped
-        targets[strip * kinds.size + column + i / group_size][i % group_size] = first
-          + if result.star { starred } else { 0 }
-      }
+// Fills in the masks and the targets for one kind of heap.
+fn SmallMoves.aim(edit self, small: Ranks, kind: Kind, results: [Parts]) {
+  // For each strip with such a heap, we find its first rank that has one, and take that heap away.
+  adding = small.adding(kind)
+  var having = List<(u32, u32)>(), rests = List<u32>(), rest = 0
+  for strip, start in @strips {
+    end = @strips.get(strip + 1) else u32(small.size())
+    if rest == adding.size or adding[rest] >= end { continue }
 
-      rest += count
-    }
+    // Only a row's first rank and its last can lack a heap that the others have.
+    skipped = adding[rest] - start
+    most = Int(end - adding[rest])
+    count = most - Int(adding.get(rest + most - 1) != end - 1)
+    @masks[strip * small.heaps.size + kind] =
+      (u64.max_value() >> (64 - 8 * count)) <<% (8 * Int(skipped))
+    having.push((u32(strip * @kinds.size), strip_size - skipped))
+    rests.push(u32(rest))
+    rest += count
   }
 
-  SmallMoves { strips, masks, targets, kinds, starred, solved: PrefixTree.new() }
+  first_group = @kinds.count(other => other < kind)
+  var reached = copy rests
+  for move in 0..results.size.round_up(group_size) {
+    result = results[min(move, results.size - 1)]
+    if move < results.size {
+      reached.copy_from(rests)
+      small.add_to_each(edit reached, result.small)
+    }
+
+    (group, lane) = (first_group + move / group_size, move % group_size)
+    offset = if result.star { @starred } else { 0 }
+    for i, (groups, margin) in having {
+      @targets[Int(groups) + group][lane] = reached[i] + margin + offset
+    }
+  }
 }
 
 // Pushes the block for each `width` words of open positions.

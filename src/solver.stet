@@ -153,7 +153,7 @@ simd fn Solver.open_positions(self, start: Size, end: Size, width: Size) -> List
   // With no move at all, the other player made the last one, and has lost.
   if start == 0 { open[0] = ~1 }
 
-  var reached = List.filled(end - start, Block(0)), won = List.filled(open.size, u64(0))
+  var reached = List.filled(end - start, Block(0))
   for kind, groups in @moves {
     // The positions that have this heap are those that it's added to.
     adding = @large.adding(Kind(kind))
@@ -161,24 +161,16 @@ simd fn Solver.open_positions(self, start: Size, end: Size, width: Size) -> List
     count = adding[low..].first_items(end - start).partition_point(rank => rank < end)
     if count == 0 { continue }
 
-    won[..count * width].fill(0)
     for group in groups {
       @large.look_up(@block_of, low, group.large, edit reached[..count])
       for scrap in group.scraps {
-        add_losses(
-          edit won[..count * width],
-          width,
-          @blocks.words,
-          @scraps[scrap].starts,
-          reached[..count],
-        )
-      }
-    }
+        losses = Losses {
+          words: @blocks.words,
+          starts: @scraps[scrap].starts,
+          blocks: reached[..count],
+        }
 
-    for i, rank in adding[low..low + count] {
-      for at in 0..width / line_words {
-        (from, to) = (i * width + at * line_words, (Int(rank) - start) * width + at * line_words)
-        close(edit open[to..to + line_words], won[from..from + line_words])
+        close(edit open, width, u32(start), adding[low..low + count], losses)
       }
     }
   }
@@ -186,52 +178,41 @@ simd fn Solver.open_positions(self, start: Size, end: Size, width: Size) -> List
   open
 }
 
+// Where one move leads from each of some ranks. A block's words begin at `starts[block]`.
+type Losses { words: [u64], starts: [u32], blocks: [Block] }
+
 type Width = Int where 0 <= it < 1 << 30
 
-// Adds the losses of each block that's reached to its own `width` words of `won`.
-simd fn add_losses(edit won: [u64], width: Width, words: [u64], starts: [u32], reached: [Block]) {
+// Clears the positions that a move wins. `open` has `width` words for each rank from `first` on.
+simd fn close(edit open: [u64], width: Width, first: u32, ranks: [u32], losses: Losses) {
+  require ranks.size == losses.blocks.size
+
   hint.no_inline()
 
-  // Most positions have little room.
-  if width == line_words {
-    lines = won.size / line_words
-    for i, block in reached[..lines] {
-      from = Int(starts[block])
-      add_line(
-        edit won[i * line_words..i * line_words + line_words],
-        words[from..from + line_words],
-      )
-    }
-
-    return
+  // Most positions have little room, and these widths get a loop of their own.
+  match width / line_words {
+    1 => close_lines(edit open, 1, first, ranks, losses)
+    2 => close_lines(edit open, 2, first, ranks, losses)
+    3 => close_lines(edit open, 3, first, ranks, losses)
+    4 => close_lines(edit open, 4, first, ranks, losses)
+    else => close_lines(edit open, width / line_words, first, ranks, losses)
   }
+}
 
-  var to = 0
-  for block in reached {
-    from = Int(starts[block])
-    edit sums = won[to..to + width]
-    losses = words[from..from + width]
-    for line in 0..width / line_words {
+inline fn close_lines(edit open: [u64], lines: Width, first: u32, ranks: [u32], losses: Losses) {
+  require ranks.size == losses.blocks.size
+
+  Losses { words, starts, blocks } = losses
+  width = lines * line_words
+  for i, block in blocks {
+    (from, to) = (Int(starts[block]), (Int(ranks[i]) - first) * width)
+    edit own = open[to..to + width]
+    reached = words[from..from + width]
+    for line in 0..lines {
       at = line * line_words
-      add_line(edit sums[at..at + line_words], losses[at..at + line_words])
+      var left = [u64(0); line_words]
+      for k in 0..line_words { left[k] = own[at + k] & ~reached[at + k] }
+      for k in 0..line_words { own[at + k] = left[k] }
     }
-
-    to += width
   }
-}
-
-inline fn add_line(edit won: [u64], losses: [u64]) {
-  require won.size == line_words, losses.size == line_words
-
-  var line = [u64(0); line_words]
-  for k in 0..line_words { line[k] = won[k] | losses[k] }
-  for k in 0..line_words { won[k] = line[k] }
-}
-
-inline fn close(edit open: [u64], won: [u64]) {
-  require open.size == line_words, won.size == line_words
-
-  var line = [u64(0); line_words]
-  for k in 0..line_words { line[k] = open[k] & ~won[k] }
-  for k in 0..line_words { open[k] = line[k] }
 }
