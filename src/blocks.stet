@@ -3,7 +3,7 @@
 // A position's block has its outcome beside every collection of small heaps that there's room for.
 // Bit 2r is for the one of rank r, and bit 2r + 1 for the same with a star. Very many positions
 // have the same block, or the start of one, so each block is stored only once.
-import ./prefix_tree { PrefixTree }
+import ./prefix_table { PrefixTable }
 import ./ranks { Kind, Ranks }
 import ./sieve { Sieve }
 
@@ -23,16 +23,16 @@ pub type Blocks {
   with_heap: List<List<Block>>,  // by kind and block, the block with one more small heap
   sieves: List<Sieve>,  // by kind, picks the bits of the collections that have such a heap
   origins: List<(Block, Kind)?> = [],  // by pair, the block and the heap that it came from, if any
-  tree: PrefixTree,
+  known: PrefixTable,
   room: Size,  // that of the blocks that are being added, which only goes down
 }
 
 pub fn Blocks.new(take small: Ranks, room: Size) -> Blocks {
   Blocks {
     with_heap: List.filled(small.heaps.size, []),
+    known: PrefixTable.new(2 * small.count(room)),
     sieves: List.filled_by(small.heaps.size, kind => Sieve.new(small.adding(Kind(kind)))),
     small,
-    tree: PrefixTree.new(),
     room,
   }
 }
@@ -43,6 +43,9 @@ pub inline fn Blocks.length(self, room: Int) -> Size { 2 * @small.count(room) }
 pub inline fn Blocks.width(self, room: Int) -> Size {
   @length(room).ceil_div(64 * line_words) * line_words
 }
+
+// Returns roughly how much memory the blocks take.
+pub fn Blocks.bytes(self) -> Int { 8 * @words.size + 100 * @starts.size }
 
 // The words go on past the block's end.
 pub inline fn Blocks.bits(self, block: Block) -> [u64] { @words[@starts[block]..] }
@@ -69,11 +72,11 @@ pub fn Blocks.add(edit self, bits: [u64]) -> Block {
   require bits.size == @width(@room)
 
   block = Block(@starts.size)
-  length = @length(@room)
-  if @tree.add(block, bits, length, @words, @starts) is some(known) { return known }
+  @known.shorten(@length(@room), @words, @starts)
+  if @known.add(block, bits, @words, @starts) is some(known) { return known }
   @store(bits)
   starred = bits.map(word => with_star(word))
-  _ = @tree.add(block + 1, starred, length, @words, @starts)
+  _ = @known.add(block + 1, starred, @words, @starts)
   @store(starred)
   @origins.push(none)
   block

@@ -32,13 +32,38 @@ type Solver {
   block_of: List<Block>,
 }
 
+// Blocks may always take this much memory.
+const spare_bytes = 16 << 20
+
 pub fn solve(game: Rules, limits: Limits) -> Outcomes {
-  simplified = Simplified.new(game, limits.heap)
-  solve_with(simplified, limits, best_small_kinds(simplified, limits.counters))
+  solve_sparing(Simplified.new(game, limits.heap), limits, spare_bytes)
+}
+
+// In a very wild game, few blocks are alike. Once they take half the memory that it would to count
+// one more heap as large, we start again that way.
+fn solve_sparing(simplified: Simplified, limits: Limits, spare: Int) -> Outcomes {
+  divisions = divisions_of(simplified, limits.counters)
+  best = divisions.find_min_by(division => division.cost) else panic("there's always a division")
+  for small_kinds in reverse 1..best + 1 {
+    most_bytes = max(spare, divisions[small_kinds - 1].large_bytes / 2)
+    return solve_within(simplified, limits, small_kinds, most_bytes) else continue
+  }
+
+  solve_with(simplified, limits, 0)
 }
 
 // Counts this many basic heaps as small, besides the star. Any number gives the same outcomes.
 pub fn solve_with(simplified: Simplified, limits: Limits, small_kinds: Size) -> Outcomes {
+  solve_within(simplified, limits, small_kinds, Int.max_value()) else panic("it had no limit")
+}
+
+// Returns none if the blocks take more than `most_bytes`.
+fn solve_within(
+  simplified: Simplified,
+  limits: Limits,
+  small_kinds: Size,
+  most_bytes: Int,
+) -> Outcomes? {
   ranked = simplified.ranked()
   (small_heaps, large_heaps) = (ranked[..small_kinds], ranked[small_kinds..])
   var parts = List.filled(limits.heap + 1, Parts {})
@@ -71,31 +96,36 @@ pub fn solve_with(simplified: Simplified, limits: Limits, small_kinds: Size) -> 
     block_of: [],
   }
 
-  solver.run(limits.counters)
+  if not solver.run(limits.counters, most_bytes) { return none }
   Solver { large, block_of, blocks, .. } = take solver
   Outcomes { limits, star: simplified.star(), parts, large, block_of, blocks }
 }
 
-// More small heaps leave fewer blocks to find, but each new one is longer. The costs are roughly in
-// nanoseconds.
-fn best_small_kinds(simplified: Simplified, counters: Size) -> Size {
+// A way to divide the heaps into small and large. Its cost is roughly in nanoseconds.
+type Division { cost: Int = 0, large_bytes: Int = 0 }
+
+// Lists them by the number of small kinds. More leave fewer blocks to find, but each is longer.
+fn divisions_of(simplified: Simplified, counters: Size) -> List<Division> {
   ranked = simplified.ranked()
-  var costs = List.filled(ranked.size + 1, 0), ways = List.filled(counters + 1, 1)
+  var divisions = List.filled(ranked.size + 1, Division {}), ways = List.filled(counters + 1, 1)
   for kind, heap in reverse ranked {
     allow_heap(edit ways, heap)
-    moves = ranked[kind..].sum(
-      size => (ways.get(counters - size) else 0) * simplified.options_of(size).size
-    )
-    costs[kind] = moves + 20 * ways[counters]
+    edit division = divisions[kind]
+    division = Division { cost: 20 * ways[counters], large_bytes: 4 * ways[counters] }
+    for size in ranked[kind..] {
+      having = ways.get(counters - size) else 0
+      division.cost += having * simplified.options_of(size).size
+      division.large_bytes += 4 * having
+    }
   }
 
   ways.fill(1)
   for kind, heap in ranked {
     allow_heap(edit ways, heap)
-    costs[kind + 1] += 70 * ways[counters]
+    divisions[kind + 1].cost += 70 * ways[counters]
   }
 
-  costs.find_min_by(cost => cost) else panic("there's always a cost")
+  divisions
 }
 
 fn grouped(results: [Parts], small_heaps: [Heap], edit scraps: List<Scrap>) -> List<Moves> {
@@ -118,12 +148,14 @@ fn grouped(results: [Parts], small_heaps: [Heap], edit scraps: List<Scrap>) -> L
   groups
 }
 
-simd fn Solver.run(edit self, counters: Size) {
+// Returns false if it gave up, because the blocks took more than `most_bytes`.
+simd fn Solver.run(edit self, counters: Size, most_bytes: Int) -> Bool {
   @block_of.reserve(@large.size())
   for i in 0..@large.layers.size {
     layer = @large.layers[i]
     room = counters - layer.counters
     @lower_room(room)
+    if @blocks.bytes() > most_bytes { return false }
     (length, width) = (@blocks.length(room), @blocks.width(room))
     batch = batch_words.ceil_div(width)
     for start in layer.start..layer.end by batch {
@@ -133,6 +165,7 @@ simd fn Solver.run(edit self, counters: Size) {
   }
 
   @blocks.lower_room(0)
+  true
 }
 
 fn Solver.lower_room(edit self, room: Size) {

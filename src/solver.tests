@@ -27,6 +27,18 @@ test "blocks of many words are solved as plain recursion solves them" {
   expect_plain_outcomes(Game.of(code), heap, counters)
 }
 
+test "a game whose blocks take too much memory is solved again with fewer small heaps" {
+  (game, limits) = (Game.of("4.3712"), Limits { heap: 10, counters: 20 })
+  simplified = Simplified.new(rules_of(game), limits.heap)
+  sparing = solve_sparing(simplified, limits, 0)
+  expect sparing.blocks.small.heaps.size < solve(rules_of(game), limits).blocks.small.heaps.size
+
+  var player = Player { game }
+  for heaps in plain.collections(limits.heap, limits.counters) {
+    expect sparing.is_loss(collection_of(heaps)) == player.loses(heaps)
+  }
+}
+
 test "long runs of equal heaps are solved as plain recursion solves them" {
   game = Game {
     splits_freely: each(false, true),
