@@ -14,8 +14,8 @@ pub inline fn is_set(words: [u64], at: Size) -> Bool {
 // Compares the first `length` bits a whole word at a time, in the places that `mask` has set.
 pub inline fn first_difference(a: [u64], b: [u64], length: Size, mask: u64) -> Size? {
   require length <= 64 * a.size, length <= 64 * b.size
-  tested claim if result is some(at) { at < length and differ(a, b, mask, at) }
-  tested claim every at in 0..(result else length) { not differ(a, b, mask, at) }
+  claim if result is some(at) { at < length and differ(a, b, mask, at) }
+  claim every at in 0..(result else length) { not differ(a, b, mask, at) }
 
   for i in 0..(length + 63) >> 6 {
     differences = (a[i] ^ b[i]) & mask
