@@ -20,9 +20,12 @@ pub type Blocks {
   pub readonly words: List<u64> = [],
   pub readonly starts: List<u32> = [],  // by block, its first word
   pub readonly rooms: List<Size> = [],  // by block, the counters that it has bits for
-  with_heap: List<List<Block>>,  // by kind and block, the block with one more small heap
-  sieves: List<Sieve>,  // by kind, picks the bits of the collections that have such a heap
-  origins: List<(Block, Kind)?> = [],  // by pair, the block and the heap that it came from, if any
+  // By kind and block, the block with one more small heap.
+  with_heap: List<List<Block>>,
+  // By kind, what picks the bits of the collections that have such a heap.
+  sieves: List<Sieve>,
+  // By pair, the block and the heap that it came from, unless it was solved.
+  origins: List<(Block, Kind)?> = [],
   known: PrefixTable,
   room: Size,  // that of the blocks that are being added, which only goes down
 }
@@ -40,6 +43,7 @@ pub fn Blocks.new(take small: Ranks, room: Size) -> Blocks {
 // Returns the number of bits in a block with this much room.
 pub inline fn Blocks.length(self, room: Int) -> Size { 2 * @small.count(room) }
 
+// Returns the number of words that it takes.
 pub inline fn Blocks.width(self, room: Int) -> Size {
   @length(room).ceil_div(64 * line_words) * line_words
 }

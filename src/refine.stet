@@ -84,6 +84,7 @@ fn Failure.find_flaw(edit self, outcomes: Outcomes, candidates: Candidates) -> F
   panic("a draft that fails a quick test fails its check")
 }
 
+// Whether a draft is wrong about the same position as an earlier one.
 fn repeats(edit stepper: Stepper, outcomes: Outcomes, mistake: Collection?) -> Bool {
   position = mistake else return false
   stepper.is_loss(outcomes, stepper.plus_all(0, position.heaps)) != outcomes.is_loss(position)
@@ -111,6 +112,7 @@ fn commutes(edit stepper: Stepper, outcomes: Outcomes) -> Bool {
   true
 }
 
+// Returns the draft's table, or fails with the first flaw that `certify` or a walk finds in it.
 fn finish(edit stepper: Stepper, outcomes: Outcomes, reach: Size, does_commute: Bool) -> Finished {
   count = stepper.classes()
   is_loss = List.filled_by(count, class => stepper.is_loss(outcomes, class))

@@ -160,8 +160,8 @@ simd fn SmallMoves.solve(edit self, edit blocks: Blocks, open: [u64], length: Si
   block
 }
 
-// Of the positions that no other move wins, those that can't take a star and leave a loss are
-// losses.
+// Returns the losses among the positions that no other move wins. Where a position is one of those
+// both with a star and without, taking the star wins.
 inline fn after_star(unwon: u64) -> u64 { unwon & ~((unwon & without_star) <<% 1) }
 
 // Gives each pair of bits a byte, and adds a spare word.
@@ -177,6 +177,7 @@ simd fn spread(words: [u64]) -> List<u8> {
   bytes
 }
 
+// Undoes `spread`, for this many words.
 simd fn packed(bytes: [u8], words: Size) -> List<u64> {
   List.filled_by(words, i => {
     var word: u64 = 0

@@ -5,9 +5,10 @@
 // tried for a whole block at once.
 import hint
 import ./blocks { Block, Blocks, line_words }
-import ./collection { Heap }
-import ./outcomes { Outcomes, Parts }
-import ./limits { Limits, allow_heap }
+import ./collection { Collection, Heap }
+import ./division { all_divisions }
+import ./limits { Limits }
+import ./outcomes { Outcomes, Parts, parts_of }
 import ./ranks { Kind, Ranks }
 import ./rules { Rules }
 import ./simplify { Simplified }
@@ -15,6 +16,9 @@ import ./small_moves { SmallMoves }
 
 // A batch of blocks has about this many words, so that it stays in the cache.
 const batch_words = 1024
+
+// Blocks may always take this much memory.
+const spare_bytes = 16 << 20
 
 // The moves on a large heap that leave the same large heaps. They differ in what else they leave.
 type Moves { large: List<Kind>, scraps: List<Size> }
@@ -32,9 +36,6 @@ type Solver {
   block_of: List<Block>,
 }
 
-// Blocks may always take this much memory.
-const spare_bytes = 16 << 20
-
 pub fn solve(game: Rules, limits: Limits) -> Outcomes {
   solve_sparing(Simplified.new(game, limits.heap), limits, spare_bytes)
 }
@@ -42,7 +43,7 @@ pub fn solve(game: Rules, limits: Limits) -> Outcomes {
 // In a very wild game, few blocks are alike. Once they take half the memory that it would to count
 // one more heap as large, we start again that way.
 fn solve_sparing(simplified: Simplified, limits: Limits, spare: Int) -> Outcomes {
-  divisions = divisions_of(simplified, limits.counters)
+  divisions = all_divisions(simplified, limits.counters)
   best = divisions.find_min_by(division => division.cost) else panic("there's always a division")
   for small_kinds in reverse 1..best + 1 {
     most_bytes = max(spare, divisions[small_kinds - 1].large_bytes / 2)
@@ -66,26 +67,20 @@ fn solve_within(
 ) -> Outcomes? {
   ranked = simplified.ranked()
   (small_heaps, large_heaps) = (ranked[..small_kinds], ranked[small_kinds..])
-  var parts = List.filled(limits.heap + 1, Parts {})
-  for heap in 1..=limits.heap {
-    for basic in simplified.form(heap).heaps {
-      if small_heaps.find(basic) is some(kind) { parts[heap].small.push(Kind(kind)) }
-      if large_heaps.find(basic) is some(kind) { parts[heap].large.push(Kind(kind)) }
-      if basic == simplified.star() { parts[heap].star = true }
-    }
-  }
+  parts = List.filled_by(limits.heap + 1, heap => {
+    if heap == 0 { Parts {} } else { divide(simplified.form(heap), small_heaps, large_heaps) }
+  })
 
-  options = ranked.map(
-    heap => simplified.options_of(heap).map(option => outcomes.parts_of(parts, option.heaps))
-  )
+  options =
+    ranked.map(heap => simplified.options_of(heap).map(option => parts_of(parts, option.heaps)))
   small = Ranks.new(small_heaps, limits.counters)
   var scraps = List<Scrap>()
   moves = options[small_kinds..].map(results => grouped(results, small_heaps, edit scraps))
-  keeps_counters = large_heaps.any(heap => {
-    simplified.options_of(heap).any(
-      option => option.counters() == heap and large_heaps.has(option.heaps[option.heaps.size - 1])
-    )
-  })
+
+  // A split that takes nothing, and leaves only large heaps, keeps their counters.
+  keeps_counters = large_heaps.any(heap => simplified.options_of(heap).any(option => {
+    option.heaps.sum(size => if size >= large_heaps[0] { Int(size) } else { 0 }) == heap
+  }))
 
   var solver = Solver {
     large: Ranks.new(large_heaps, limits.counters, by_heap_count: keeps_counters),
@@ -101,33 +96,22 @@ fn solve_within(
   Outcomes { limits, star: simplified.star(), parts, large, block_of, blocks }
 }
 
-// A way to divide the heaps into small and large. Its cost is roughly in nanoseconds.
-type Division { cost: Int = 0, large_bytes: Int = 0 }
-
-// Lists them by the number of small kinds. More leave fewer blocks to find, but each is longer.
-fn divisions_of(simplified: Simplified, counters: Size) -> List<Division> {
-  ranked = simplified.ranked()
-  var divisions = List.filled(ranked.size + 1, Division {}), ways = List.filled(counters + 1, 1)
-  for kind, heap in reverse ranked {
-    allow_heap(edit ways, heap)
-    edit division = divisions[kind]
-    division = Division { cost: 20 * ways[counters], large_bytes: 4 * ways[counters] }
-    for size in ranked[kind..] {
-      having = ways.get(counters - size) else 0
-      division.cost += having * simplified.options_of(size).size
-      division.large_bytes += 4 * having
+fn divide(simple: Collection, small_heaps: [Heap], large_heaps: [Heap]) -> Parts {
+  var parts = Parts {}
+  for heap in simple.heaps {
+    if large_heaps.find(heap) is some(kind) {
+      parts.large.push(Kind(kind))
+    } else if small_heaps.find(heap) is some(kind) {
+      parts.small.push(Kind(kind))
+    } else {
+      parts.star = true
     }
   }
 
-  ways.fill(1)
-  for kind, heap in ranked {
-    allow_heap(edit ways, heap)
-    divisions[kind + 1].cost += 70 * ways[counters]
-  }
-
-  divisions
+  parts
 }
 
+// Groups the results of a large heap's moves, and adds any new scraps to the list.
 fn grouped(results: [Parts], small_heaps: [Heap], edit scraps: List<Scrap>) -> List<Moves> {
   var groups = List<Moves>()
   for result in results {
@@ -168,6 +152,7 @@ simd fn Solver.run(edit self, counters: Size, most_bytes: Int) -> Bool {
   true
 }
 
+// Also finds each scrap's blocks, as far as this much room is left beside it.
 fn Solver.lower_room(edit self, room: Size) {
   @blocks.lower_room(room)
   for edit scrap in @scraps {
