@@ -16,6 +16,15 @@ expect() {
   fi
 }
 
+# Takes a checksum, and the arguments. Each is of what the first version printed, which solved every
+# position by itself and kept every signature.
+expect_sum() {
+  expected_sum=$1
+  shift
+  sum=$("$PROGRAM" "$@" | cksum)
+  [ "$sum" = "$expected_sum" ] || { echo "$*: the output has changed"; exit 1; }
+}
+
 # The whole quotient of Kayles. Its heaps that lose are 1, 4, 9, 12 and 20.
 expect 0 'Finished: 40 classes' 0.77 --heap 27 --counters 88
 losing_heaps=$(awk '
@@ -29,6 +38,19 @@ expect 0 'Finished: 34 classes' 0.3... --heap 16           # Nim
 expect 0 'Finished: 6 classes' 0.3... --heap 2 --counters 65535  # the most counters
 expect 1 'Not finished' 0.31011                            # a game with no finite quotient
 expect 2 'misere: these limits hold over' 0.77 --heap 65535 --counters 65535
+expect 0 'Finished: 6 classes' 0.31 --heap 3 --counters 13500    # nearly 2^36 positions
+
+expect_sum '3918949783 15341' 0.77 --heap 27 --counters 88
+expect_sum '2721319010 522' 0.07 --heap 30 --counters 100
+expect_sum '522997207 423' --split 0 --unequal --heap 20 --counters 100
+expect_sum '460756013 571' 4.361 --heap 12 --counters 105
+expect_sum '72010421 2517516' 4.323 --heap 12               # 678 classes
+expect_sum '1737821630 535' 0.71443 --heap 33 --counters 110  # so wild that it starts again
+
+survey=$(for a in 0 1 2 3 4 5 6 7; do
+  for b in 0 1 2 3 4 5 6 7; do "$PROGRAM" "0.$a$b" --heap 15 || true; done
+done | cksum)
+[ "$survey" = '3606154830 156826' ] || { echo 'the survey has changed'; exit 1; }
 
 if [ -w /dev/full ]; then
   code=0
