@@ -1,6 +1,5 @@
 // A crit-bit tree, which finds the one string of bits that could begin with some given ones. It
 // holds only their numbers. No string may be longer than those that were added before it.
-import hint
 import ./bit_array
 
 pub type PrefixTree { nodes: List<Node> = [] }
@@ -20,8 +19,6 @@ pub inline fn PrefixTree.closest(self, bits: [u64], length: Size) -> u32? {
 // Does the same for each `width` words, and gives 0 if the tree is empty. They all take a step at a
 // time, so that the processor needn't wait for one or guess where it stops.
 pub simd fn PrefixTree.closest_to_each(self, bits: [u64], width: Size, length: Size) -> List<u32> {
-  hint.no_inline()
-
   count = bits.size / width
   var places = List.filled(count, u32(0))
   nodes = @nodes[..]

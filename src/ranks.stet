@@ -3,7 +3,6 @@
 // Those with fewer counters come first, so the ones that fit in any room are the lowest ranks. Ties
 // go by the largest heap, then the next, and so on. So a move always leads to a lower rank, and
 // adding a heap to two collections never changes their order.
-import hint
 import ./collection { Heap }
 
 // A size of heap, by its place in the list that's ranked.
@@ -91,8 +90,6 @@ pub fn Ranks.row_starts(self) -> List<u32> {
 // Adds some heaps to each rank from `first` on, and reads the result's item of `table` into
 // `items`.
 pub fn Ranks.look_up(self, table: [u32], first: Size, kinds: [Kind], edit items: [u32]) {
-  hint.no_inline()
-
   if kinds.is_empty() { return items.copy_from(table[first..first + items.size]) }
   ranks = @with_heap[kinds[0]][first..first + items.size]
   if kinds.size == 1 {

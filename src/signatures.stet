@@ -7,7 +7,6 @@
 //
 // To find the one signature that's worth comparing with, we keep a tree of the companions that have
 // told two apart. They still do when the reach grows, so the tree serves every draft.
-import hint
 import ./bit_array
 import ./blocks { Block, without_star }
 import ./outcomes { Outcomes, Parts }
@@ -66,8 +65,6 @@ pub inline fn Signatures.first_alike(edit self, outcomes: Outcomes, id: Id, reac
 }
 
 fn Signatures.sift(edit self, outcomes: Outcomes, id: Id, reach: Size) -> Id {
-  hint.no_inline()
-
   var at = @entries[id].node
   entry = @entries[id]
   while @nodes[at] is :branch(companion, children) {

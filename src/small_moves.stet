@@ -1,6 +1,5 @@
 // Finishes solving a block, once the moves on its large heaps have been tried. The positions that
 // none of those wins are "open", and the moves on small heaps stay within the block.
-import hint
 import ./blocks { Block, Blocks, with_star, without_star }
 import ./outcomes { Parts }
 import ./prefix_tree { PrefixTree }
@@ -131,8 +130,6 @@ inline fn SmallMoves.fits(self, blocks: Blocks, block: Block, open: [u64], lengt
 
 // Solves a new block, going up the ranks.
 simd fn SmallMoves.solve(edit self, edit blocks: Blocks, open: [u64], length: Size) -> Block {
-  hint.no_inline()
-
   // A strip writes a whole word, and those that come later write over what's past its end.
   open_bytes = spread(open)
   var quiet_bytes = List.filled(open_bytes.size, u8(0))

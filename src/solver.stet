@@ -3,7 +3,6 @@
 // A position is a loss for the player to move if it has a move, and none leads to a loss. We go up
 // the ranks of the large heaps, so every move on one leads to a block that's already solved, and is
 // tried for a whole block at once.
-import hint
 import ./blocks { Block, Blocks, line_words }
 import ./collection { Collection, Heap }
 import ./division { all_divisions }
@@ -204,8 +203,6 @@ type Width = Int where 0 <= it < 1 << 30
 // Clears the positions that a move wins. `open` has `width` words for each rank from `first` on.
 simd fn close(edit open: [u64], width: Width, first: u32, ranks: [u32], losses: Losses) {
   require ranks.size == losses.blocks.size
-
-  hint.no_inline()
 
   // Most positions have little room, and these widths get a loop of their own.
   match width / line_words {
