@@ -8,6 +8,9 @@
   of those limits, whereas a split would lead out of a limit on the number of heaps.
 - **How small is a "small" table?** There's no cap. The search stops at the first table that passes
   its checks, and a few games give hundreds of classes.
+- **Does each position need a bit of its own?** SPEC.md has collections ranked and solved into a bit
+  array. They are, but positions that are the same game share a bit, and equal blocks of bits are
+  stored once. Both are exact, so "direct solving" is taken to allow them.
 
 ## Rules that must always hold
 1. The table never tells me that I win a position within its limits when I lose it, or the reverse.
@@ -23,6 +26,8 @@
   That number starts at 0, and goes up by one until a table passes its checks.
 - The search gives up as soon as a collection that it has to test doesn't fit within `--counters`
   beside every companion. It then prints why, and no part of a table.
+- The mistake that it then prints is the last draft's first in dictionary order, largest heaps first,
+  unless that draft repeats the mistake of the one before it.
 - Classes are named A, B and so on, in the order of their examples. An example is the member with the
   fewest counters, and in a tie the one with the smaller largest heap.
 - The companions that are printed are a few of those tested, enough to tell all the classes apart.

@@ -9,7 +9,7 @@ companion that it tests, and prints the table.
     tmp/main --take 1- --heap 3 --counters 20     # Nim
     tmp/main --take 1,2 --split 1,2 --heap 12     # Kayles, which is also the octal code 0.77
     tmp/main --split 0 --unequal --heap 12        # Grundy's game
-    tmp/main 0.77 --heap 27 --counters 88         # all 40 classes of Kayles, in about 20 s
+    tmp/main 0.77 --heap 27 --counters 88         # all 40 classes of Kayles
 
 | Argument | Meaning |
 |-|-|
@@ -18,7 +18,7 @@ companion that it tests, and prints the table.
 | `--unequal` | Those two heaps must differ in size. |
 | `CODE` | The rules as an octal code, such as `0.123` or `4.7`. In `0.3...`, the last digit repeats. |
 | `--heap N` | The largest heap, which is 7 by default. |
-| `--counters N` | The most counters in a position. By default, as many as take a second or two. |
+| `--counters N` | The most counters in a position. By default, as many as give 50 million positions, up to 120. |
 
 It exits with 0 for a finished table, 1 if it found none within the limits, 2 for a bad command line
 and 3 if output was lost.
@@ -68,13 +68,23 @@ them makes C a loss and leaves D a win.
 
 "Finished" is only about the stated limits. With more counters, a class may turn out to be two.
 
+## How it solves so many positions
+- **Equal heaps are solved once.** In Kayles a heap of 4 plays just like a heap of 1, whatever is
+  beside it, and two heaps of 1 cancel out. Conway's rule finds such heaps from the moves alone. That
+  leaves 2.4 million of Kayles' 316 million positions to solve, and the rest share their bits.
+- **Equal blocks of bits are stored once.** The rank of a position's large heaps picks a block of the
+  bit array, and the rank of its small heaps picks a bit. A move on a large heap is tried for a whole
+  block at once. Most games have only a few hundred different blocks.
+- **Signatures are compared where they lie,** a word at a time, and only with the one other signature
+  that could be equal.
+- **The check skips what it has covered.** If two positions have the same class and the same block,
+  what can be added to them is tried only once.
+
 ## What's proved
 - The moves listed for a heap are exactly those that the rules allow. Reading the rules from the
   command line is only tested.
-- Two signatures compare as equal, by whole words, exactly when all of their bits are equal. Reading
-  and writing 64 bits at a time gives the same as doing it bit by bit.
-- The addition that settles the heaps of 1 for 64 positions at once gives the same as doing them in
-  turn.
+- Comparing two runs of bits by whole words finds the first bit that differs, among those asked for,
+  and finds none only if they all agree. Choosing the runs that make up a signature is only tested.
 
 ## What's checked on every run
 It's proved that no table becomes a finished one without passing these checks.
@@ -86,20 +96,35 @@ It's proved that no table becomes a finished one without passing these checks.
 The first two checks are proved to test just that. The third is only tested.
 
 ## What's only tested
-The ranking, the rest of the solver, finding the classes, and the printing. They're compared with
-plain recursion on generated games, with Bouton's rule for Nim, and with the published sizes of the
-quotients of Nim, Kayles, Dawson's Kayles and 0.123.
+Replacing heaps by equal ones, the ranking, the solver, finding the classes, and the printing. They're
+compared with plain recursion and a plain search on generated games, with Bouton's rule for Nim, and
+with the published sizes of the quotients of Nim, Kayles, Dawson's Kayles and 0.123. For some large
+limits, the output is compared with that of an earlier version, which solved each position by itself.
 
 ## Size and speed
-A position takes one bit. Solving 50 million takes a second or two, and the most that's allowed, 2^36,
-takes 8 GiB. That is about 45 s with heaps of up to 3, and far longer with large ones. A game with
-thousands of classes spends longer on grouping them than on solving.
+It runs on one core.
+
+| Run | Positions | Time | Memory |
+|-|-|-|-|
+| `0.77 --heap 27 --counters 88` | 316 million | 6 ms | 2.5 MB |
+| `0.07 --heap 30 --counters 100` | 1.5 billion | 1 ms | 0.6 MB |
+| `--split 0 --unequal --heap 20 --counters 100` | 928 million | 1 ms | 0.6 MB |
+| `4.361 --heap 12 --counters 105` | 303 million | 45 ms | 9 MB |
+| All 64 codes from 0.00 to 0.77, with `--heap 15` | 47 million each | 60 ms in all | 2.6 MB |
+| `4.37120 --heap 45 --counters 105` | 3.0 billion | 8 s | 700 MB |
+
+The last is a very wild game, whose blocks seldom repeat, and it takes about two bits for each
+position. At the most that's allowed, 2^36 positions, it takes 5 minutes and 12 GB.
 
 | File in src/ | What it has |
 |-|-|
-| rules.stet, collection.stet | The moves of a game, and a collection of heaps |
-| ranking.stet, bit_array.stet | A number for each position, and a bit for each number |
-| solver.stet | Direct solving, 64 positions at a time |
-| refine.stet, quotient.stet | Signatures, grouping, and the table |
-| check.stet | The checks that make a table a finished one |
+| rules.stet, collection.stet, limits.stet | The moves of a game, a collection of heaps, and the limits |
+| simplify.stet | The heaps that equal smaller ones |
+| ranks.stet, division.stet | A number for each collection, and which heaps count as small |
+| outcomes.stet, blocks.stet | The bit array, and a position's place in it |
+| bit_array.stet, sieve.stet, prefix_table.stet, prefix_tree.stet | Comparing, picking out and looking up bits |
+| solver.stet, small_moves.stet | Direct solving, by the moves on large heaps and then on small ones |
+| signatures.stet, drafts.stet | Comparing signatures, and grouping by them |
+| refine.stet, quotient.stet | The search for a table, and the table |
+| check.stet, walk.stet, visits.stet | The checks that make a table a finished one |
 | report.stet, main.stet | The output and the command line |

@@ -9,7 +9,7 @@ import ./report
 import ./rules { Rules }
 import ./solver
 
-// Without --counters, a run should take about a second.
+// Without --counters, a run should be quick, however wild the game.
 const usual_counters = 120
 const usual_positions = 50_000_000
 
