@@ -1,6 +1,6 @@
 // Decides whether a table is finished. Nothing here depends on how the table was found.
 import ./collection { Collection }
-import ./quotient { Table }
+import ./quotient { Table, is_consistent }
 import ./limits { Limits }
 import ./outcomes { Outcomes }
 import ./walk
@@ -9,18 +9,6 @@ import ./walk
 pub type Finished { pub readonly table: Table, pub readonly limits: Limits }
   claim is_consistent(@table)
   claim is_separated(@table)
-
-// The first class changes nothing, and neither the order nor the grouping of a product matters.
-spec fn is_consistent(table: Table) -> Bool {
-  products = table.products
-  every a in 0..products.size {
-    products[a][0] == a and every b in 0..products.size {
-      products[a][b] == products[b][a] and every c in 0..products.size {
-        products[products[a][b]][c] == products[a][products[b][c]]
-      }
-    }
-  }
-}
 
 spec fn is_separated(table: Table) -> Bool {
   every a in 0..table.classes.size {
@@ -140,4 +128,12 @@ proof fn parts_multiply(table: Table, left: [Size], right: [Size]) {
     == table.products[combined(table, left)][combined(table, right)]
 
   if right.size > 0 { parts_multiply(table, left, right[..right.size - 1]) }
+}
+
+// However a reader orders the heaps of a position, they get the same class.
+pub proof fn order_of_heaps_is_ignored(finished: Finished, heaps: [Int], reordered: [Int]) {
+  require is_permutation(heaps, reordered)
+  claim finished.table.read_class(heaps) == finished.table.read_class(reordered)
+
+  quotient.reordering_keeps_class(finished.table, heaps, reordered)
 }

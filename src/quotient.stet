@@ -19,6 +19,8 @@ pub data Table {
 pub fn Table.times(self, a: Size, b: Size) -> Size { @products[a][b] }
 
 pub fn Table.class_of(self, position: Collection) -> Size {
+  claim result == @read_class(position.heaps)
+
   var class: Size = 0
   for heap in position.heaps { class = @times(class, @of_heap[heap - 1]) }
   class
@@ -31,4 +33,64 @@ pub fn Table.loses_beside(self, class: Size, companion: Size) -> Bool {
 // Returns a companion that makes one of two classes a win and the other a loss.
 pub fn Table.separator(self, a: Size, b: Size) -> Size? {
   @companions.first_where(companion => @loses_beside(a, companion) != @loses_beside(b, companion))
+}
+
+// The class that a reader gets by looking up each heap, and combining them from left to right.
+pub spec fn Table.read_class(self, heaps: [Int]) -> Int {
+  claim 0 <= result < @classes.size
+
+  last = heaps.last() else return 0
+  @products[@read_class(heaps[..heaps.size - 1])][@read_heap(last)]
+}
+
+// A size that isn't listed, such as 0, counts as no heap.
+pub spec fn Table.read_heap(self, heap: Int) -> Int {
+  claim 0 <= result < @classes.size
+
+  if 1 <= heap <= @of_heap.size { @of_heap[heap - 1] } else { 0 }
+}
+
+// The first class changes nothing, and neither the order nor the grouping of a product matters.
+pub spec fn is_consistent(table: Table) -> Bool {
+  products = table.products
+  every a in 0..products.size {
+    products[a][0] == a and every b in 0..products.size {
+      products[a][b] == products[b][a] and every c in 0..products.size {
+        products[products[a][b]][c] == products[a][products[b][c]]
+      }
+    }
+  }
+}
+
+pub proof fn classes_multiply(table: Table, left: [Int], right: [Int]) {
+  require is_consistent(table)
+  claim table.read_class(left + right)
+    == table.products[table.read_class(left)][table.read_class(right)]
+
+  if right.size > 0 { classes_multiply(table, left, right[..right.size - 1]) }
+}
+
+pub proof fn any_heap_can_go_last(table: Table, heaps: [Int], at: Int) {
+  require is_consistent(table), 0 <= at < heaps.size
+  claim table.read_class(heaps)
+    == table.products[table.read_class(heaps.without(at))][table.read_heap(heaps[at])]
+
+  if at < heaps.size - 1 {
+    any_heap_can_go_last(table, heaps[..heaps.size - 1], at)
+    prove heaps.without(at) == heaps[..heaps.size - 1].without(at) + [heaps[heaps.size - 1]]
+  }
+}
+
+pub proof fn reordering_keeps_class(table: Table, a: [Int], b: [Int]) {
+  require is_consistent(table), is_permutation(a, b)
+  decreases a.size
+  claim table.read_class(a) == table.read_class(b)
+
+  if a.last() is some(last) {
+    prove b.has(last)
+    if b.find(last) is some(at) {
+      any_heap_can_go_last(table, b, at)
+      reordering_keeps_class(table, a[..a.size - 1], b.without(at))
+    }
+  }
 }
