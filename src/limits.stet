@@ -8,7 +8,14 @@ pub type Counters = Int where 0 <= it <= 65_535
 pub data Limits { heap: Heap, counters: Counters }
 
 pub fn Limits.contains(self, position: Collection) -> Bool {
+  claim result == @admits(position.heaps)
+
   position.counters() <= @counters and position.heaps.all(heap => heap <= @heap)
+}
+
+// The same for a list of sizes in any order, where 0 stands for no heap.
+pub spec fn Limits.admits(self, heaps: [Int]) -> Bool {
+  heaps.sum() <= @counters and every heap in heaps { 0 <= heap <= @heap }
 }
 
 // Returns none if there are more than max_positions.

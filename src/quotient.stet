@@ -43,6 +43,8 @@ pub spec fn Table.read_class(self, heaps: [Int]) -> Int {
   @products[@read_class(heaps[..heaps.size - 1])][@read_heap(last)]
 }
 
+pub spec fn Table.read_loss(self, heaps: [Int]) -> Bool { @classes[@read_class(heaps)].is_loss }
+
 // A size that isn't listed, such as 0, counts as no heap.
 pub spec fn Table.read_heap(self, heap: Int) -> Int {
   claim 0 <= result < @classes.size

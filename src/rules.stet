@@ -101,7 +101,7 @@ pub fn Rules.moves(self, heap: Size) -> List<Move> {
 }
 
 // What the rules mean, said of one move.
-spec fn Rules.is_legal(self, heap: Int, move: Move) -> Bool {
+pub spec fn Rules.is_legal(self, heap: Int, move: Move) -> Bool {
   taken = heap - move.larger - move.smaller
   if move.smaller < 0 or move.smaller > move.larger or taken < 0 { return false }
   if move.smaller > 0 {
