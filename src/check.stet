@@ -1,14 +1,22 @@
 // Decides whether a table is finished. Nothing here depends on how the table was found.
+import ./audit
 import ./collection { Collection }
 import ./quotient { Table, is_consistent }
 import ./limits { Limits }
 import ./outcomes { Outcomes }
+import ./play
+import ./rules { Rules }
 import ./walk
 
 // Only `certify` can make one of these, and the report prints no other table.
-pub type Finished { pub readonly table: Table, pub readonly limits: Limits }
+pub type Finished {
+  pub readonly table: Table,
+  pub readonly game: Rules,
+  pub readonly limits: Limits,
+}
   claim is_consistent(@table)
   claim is_separated(@table)
+  claim audit.is_right(@table, @game, @limits)
 
 spec fn is_separated(table: Table) -> Bool {
   every a in 0..table.classes.size {
@@ -30,13 +38,13 @@ pub type Flaw =
 
 pub fn certify(take table: Table, outcomes: Outcomes) -> Finished {
   claim if succeeds {
-    result.table == old table and result.limits == outcomes.limits
+    result.table == old table and result.game == outcomes.game and result.limits == outcomes.limits
   }
 
   claim if succeeds { companions_are_tested(result.table, outcomes) }
   claim if succeeds { first_mistake(result.table, outcomes) is none }
 
-  limits = outcomes.limits
+  (game, limits) = (outcomes.game, outcomes.limits)
   if first_mistake(table, outcomes) is some(position) { fail wrong_about(position, outcomes) }
   if not obeys_laws(table) { fail Flaw.inconsistent }
   for class, each in table.classes {
@@ -45,7 +53,13 @@ pub fn certify(take table: Table, outcomes: Outcomes) -> Finished {
 
   if not companions_are_tested(table, outcomes) { fail Flaw.untested_companion }
   if not separates_all(table) { fail Flaw.not_separated }
-  Finished { table, limits }
+
+  // The checks above trust the solver. This one doesn't, so it can only fail by a bug.
+  if not audit.follows_rules(table, game, limits) {
+    panic("the table agrees with the solver, but not with the rules")
+  }
+
+  Finished { table, game, limits }
 }
 
 // Compares the table with direct solving, on every position within the limits.

@@ -1,3 +1,5 @@
+import sim
+import tasks
 import ./fixtures { collection_of, solved }
 import ./quotient { Class }
 
@@ -76,4 +78,10 @@ test "a companion doesn't count if it takes an example beyond the limits" {
 
 test "every two classes need a companion" {
   expect certify(Table { ..nim_table(), companions: [0, 1] }, nim(12)) fails :not_separated
+}
+
+test "a table isn't finished if it only agrees with a faulty solver" {
+  sim.allow_panics(1)
+  faulty = Outcomes { ..nim(12), game: solved("0.3", 2, 12).game }
+  expect tasks.isolated(() => certify(nim_table(), faulty)) fails tasks.StopReport { .. }
 }

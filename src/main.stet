@@ -87,6 +87,13 @@ fn usual_limits(heap: Heap) -> Limits {
 
 // Returns what to print, and the exit code.
 fn run(game: Rules, limits: Limits) -> (Text, u8) {
+  // A table is only printed for the game and the limits that were asked for.
+  claim before report.finished(shown) {
+    shown.finished.game == game and shown.finished.limits == limits
+  }
+
+  claim (result.1 == 0) == report.finished called
+
   rules_text = report.game(game, limits.heap)
   refined = refine.refine(solver.solve(game, limits)) catch stop {
     return ("{rules_text}\n{report.unfinished(limits, stop)}", 1)

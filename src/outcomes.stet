@@ -7,11 +7,13 @@ import ./blocks { Block, Blocks }
 import ./collection { Collection, Heap }
 import ./limits { Limits }
 import ./ranks { Kind, Ranks }
+import ./rules { Rules }
 
 // A simple collection, with its heaps sorted by where they're ranked.
 pub data Parts { large: List<Kind> = [], small: List<Kind> = [], star: Bool = false }
 
 pub data Outcomes {
+  game: Rules,
   limits: Limits,
   star: Heap?,
   parts: List<Parts>,  // by size, what a heap comes to

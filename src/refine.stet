@@ -22,6 +22,10 @@ pub data OutOfRoom { collection: Collection, companion_counters: Size, last_draf
 type Failure { draft: Draft, reach: Size, flaw: Flaw? }
 
 pub fn refine(outcomes: Outcomes) -> Refined {
+  claim if succeeds {
+    result.finished.game == outcomes.game and result.finished.limits == outcomes.limits
+  }
+
   var candidates = Candidates.new(outcomes), failures = List<Failure>()
   var mistake: Collection? = none, reach = 0
   loop {
@@ -114,6 +118,10 @@ fn commutes(edit stepper: Stepper, outcomes: Outcomes) -> Bool {
 
 // Returns the draft's table, or fails with the first flaw that `certify` or a walk finds in it.
 fn finish(edit stepper: Stepper, outcomes: Outcomes, reach: Size, does_commute: Bool) -> Finished {
+  claim if succeeds {
+    result.game == outcomes.game and result.limits == outcomes.limits
+  }
+
   count = stepper.classes()
   is_loss = List.filled_by(count, class => stepper.is_loss(outcomes, class))
   examples = heap_examples(edit stepper, outcomes)

@@ -13,13 +13,16 @@ import ./collection { Collection, Heap }
 import ./rules { Rules }
 
 pub type Simplified {
+  pub readonly game: Rules,
   pub readonly basics: List<Heap>,  // smallest first
   forms: List<Collection>,          // by size, the simple collection that a heap equals
   options: List<List<Collection>>,  // by size, the simple collections that a basic heap moves to
 }
 
 pub fn Simplified.new(game: Rules, largest: Heap) -> Simplified {
-  var simplified = Simplified { basics: [], forms: [Collection.empty()], options: [[]] }
+  claim result.game == game
+
+  var simplified = Simplified { game, basics: [], forms: [Collection.empty()], options: [[]] }
   for heap in 1..=largest {
     var options = Set<Collection>()
     for move in game.moves(heap) {

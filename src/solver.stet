@@ -36,6 +36,8 @@ type Solver {
 }
 
 pub fn solve(game: Rules, limits: Limits) -> Outcomes {
+  claim result.game == game and result.limits == limits
+
   solve_sparing(Simplified.new(game, limits.heap), limits, spare_bytes)
 }
 
@@ -64,6 +66,8 @@ fn solve_within(
   small_kinds: Size,
   most_bytes: Int,
 ) -> Outcomes? {
+  claim if result is some(found) { found.game == simplified.game and found.limits == limits }
+
   ranked = simplified.ranked()
   (small_heaps, large_heaps) = (ranked[..small_kinds], ranked[small_kinds..])
   parts = List.filled_by(limits.heap + 1, heap => {
@@ -92,7 +96,15 @@ fn solve_within(
 
   if not solver.run(limits.counters, most_bytes) { return none }
   Solver { large, block_of, blocks, .. } = take solver
-  Outcomes { limits, star: simplified.star(), parts, large, block_of, blocks }
+  Outcomes {
+    game: simplified.game,
+    limits,
+    star: simplified.star(),
+    parts,
+    large,
+    block_of,
+    blocks,
+  }
 }
 
 fn divide(simple: Collection, small_heaps: [Heap], large_heaps: [Heap]) -> Parts {
