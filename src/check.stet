@@ -17,6 +17,8 @@ pub type Finished {
   claim is_consistent(@table)
   claim is_separated(@table)
   claim audit.is_right(@table, @game, @limits)
+  claim has_true_examples(@table)
+  claim companions_fit(@table, @limits)
 
 spec fn is_separated(table: Table) -> Bool {
   every a in 0..table.classes.size {
@@ -26,6 +28,23 @@ spec fn is_separated(table: Table) -> Bool {
           != table.classes[table.products[b][companion]].is_loss
       }
     }
+  }
+}
+
+spec fn has_true_examples(table: Table) -> Bool {
+  every class, each in table.classes { table.read_class(each.example.heaps) == class }
+}
+
+// The position that a cell of the printed grid of companions is about.
+spec fn beside(table: Table, class: Size, companion: Size) -> [Int] {
+  require class < table.classes.size, companion < table.classes.size
+
+  table.classes[class].example.heaps + table.classes[companion].example.heaps
+}
+
+spec fn companions_fit(table: Table, limits: Limits) -> Bool {
+  every companion in table.companions {
+    every class in 0..table.classes.size { limits.admits(beside(table, class, companion)) }
   }
 }
 
@@ -95,6 +114,17 @@ fn obeys_laws(table: Table) -> Bool {
 
 // Each example fits within the limits beside each companion, and was solved as the table says.
 fn companions_are_tested(table: Table, outcomes: Outcomes) -> Bool {
+  claim if result { companions_fit(table, outcomes.limits) }
+  claim if result {
+    every companion in table.companions {
+      every class, each in table.classes {
+        if outcomes.is_loss(each.example.plus(table.classes[companion].example)) returns is_loss {
+          is_loss == table.loses_beside(class, companion)
+        }
+      }
+    }
+  }
+
   for companion in table.companions {
     for class, each in table.classes {
       position = each.example.plus(table.classes[companion].example)
@@ -116,6 +146,49 @@ fn separates_all(table: Table) -> Bool {
   }
 
   true
+}
+
+// Each cell of the grid of companions is the real outcome of a position within the limits.
+pub proof fn companions_are_true(finished: Finished, class: Size, companion: Size) {
+  spec table = finished.table
+
+  require class < table.classes.size, table.companions.has(companion)
+
+  claim finished.limits.admits(beside(table, class, companion))
+  claim play.loses(finished.game, beside(table, class, companion))
+    == table.loses_beside(class, companion)
+
+  quotient.classes_multiply(
+    table,
+    table.classes[class].example.heaps,
+    table.classes[companion].example.heaps,
+  )
+}
+
+// No class is there for nothing: in the real game, a listed companion tells any two apart.
+pub proof fn classes_really_differ(finished: Finished, a: Size, b: Size) {
+  spec table = finished.table
+
+  require a < table.classes.size, b < table.classes.size, a != b
+
+  claim any companion in table.companions {
+    play.loses(finished.game, beside(table, a, companion))
+      != play.loses(finished.game, beside(table, b, companion))
+  }
+
+  prove any companion in table.companions {
+    table.loses_beside(a, companion) != table.loses_beside(b, companion)
+  } by {
+    cases a < b
+  }
+
+  prove every companion in table.companions {
+    play.loses(finished.game, beside(table, a, companion)) == table.loses_beside(a, companion)
+      and play.loses(finished.game, beside(table, b, companion)) == table.loses_beside(b, companion)
+  } by {
+    companions_are_true(finished, a, companion)
+    companions_are_true(finished, b, companion)
+  }
 }
 
 // Returns the class that a reader gets by combining these, from left to right.

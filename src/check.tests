@@ -85,3 +85,8 @@ test "a table isn't finished if it only agrees with a faulty solver" {
   faulty = Outcomes { ..nim(12), game: solved("0.3", 2, 12).game }
   expect tasks.isolated(() => certify(nim_table(), faulty)) fails tasks.StopReport { .. }
 }
+
+test "a companion's outcomes are compared with the solved ones" {
+  expect companions_are_tested(nim_table(), nim(12))
+  expect not companions_are_tested(nim_table(), solved("0.3", 2, 12))
+}

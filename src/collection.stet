@@ -14,6 +14,8 @@ pub fn Collection.empty() -> Collection { Collection { heaps: [] } }
 pub fn Collection.counters(self) -> Int { @heaps.sum() }
 
 pub fn Collection.plus(self, other: Collection) -> Collection {
+  claim is_permutation(result.heaps, @heaps + other.heaps)
+
   Collection.of(@heaps + other.heaps)
 }
 
