@@ -1,8 +1,10 @@
 // Shorthand for building the program's values in tests.
+import sim
 import ./collection { Collection, Heap }
 import ./plain { Game }
-import ./limits { Counters, Limits }
+import ./limits { Counters, Limits, allow_heap }
 import ./rules { Rules }
+import ./simplify { Simplified }
 import ./solver
 import ./outcomes { Outcomes }
 
@@ -20,4 +22,27 @@ pub fn rules_of(game: Game) -> Rules {
 
 pub fn solved_game(game: Game, heap: Heap, counters: Counters) -> Outcomes {
   solver.solve(rules_of(game), Limits { heap, counters })
+}
+
+pub type RealHeap = Int where 12 <= it <= 40
+
+// Gives a tame game 120 counters, and a wild one as many as leave 10 million positions to solve.
+pub fn real_limits(game: Game, heap: Heap) -> Limits {
+  var ways = List.filled(121, 1)
+  for size in Simplified.new(rules_of(game), heap).ranked() { allow_heap(edit ways, size) }
+  Limits { heap, counters: ways.partition_point(count => count <= 10_000_000) - 1 }
+}
+
+// It has all the counters that are allowed, or nearly. Its heaps may be small or of any size.
+pub fn any_full_position(limits: Limits) -> List<Int> {
+  var heaps = List<Int>(), room = limits.counters - Sim.below(3)
+  largest = min(sim.one_of([4, 9, 65_535, 65_535]), limits.heap)
+  while room > 0 {
+    heap = 1 + Sim.below(min(largest, room))
+    count = min(sim.one_of([1, 1, 1, 2, 9]), room / heap)
+    heaps.grow_by(count, heap)
+    room -= count * heap
+  }
+
+  heaps.sorted().reversed()
 }

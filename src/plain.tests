@@ -16,25 +16,57 @@ pub fn collections(largest: Int, counters: Int) -> List<List<Int>> {
 
 pub type Digit = Int where 0 <= it <= 7
 
+pub type Digits = List<Digit> where 1 <= it.size <= 40
+
 // The digits of an octal code. The last one applies to all larger amounts too, if it repeats.
-pub data Game { splits_freely: Bool, digits: [Digit; 4], repeats: Bool, unequal: Bool = false }
+pub data Game { splits_freely: Bool, digits: Digits, repeats: Bool, unequal: Bool = false }
 
 pub fn Game.code(self) -> Text {
   digits = @digits.map(digit => "{digit}").join("")
   "{if @splits_freely { 4 } else { 0 }}.{digits}{if @repeats { "..." } else { "" }}"
 }
 
-// Reads a code of up to four digits, such as 4.361.
+// Reads a code such as 4.361 or 0.3...
 pub fn Game.of(code: Str) -> Game {
-  var digits: [Digit; 4] = [0; 4]
-  for i, symbol in code[2..].bytes { digits[i] = symbol - '0' }
-  Game { splits_freely: code[0] == '4', digits, repeats: false }
+  digits = code.trim_suffix("...")[2..].bytes.map(symbol => Digit(symbol - '0'))
+  Game { splits_freely: code[0] == '4', digits, repeats: code.ends_with("...") }
 }
 
-fn Game.allows(self, taken: Int, heaps_left: Int) -> Bool {
+pub fn Game.allows(self, taken: Int, heaps_left: Int) -> Bool {
   if taken == 0 { return @splits_freely and heaps_left == 2 }
-  if taken > 4 and not @repeats { return false }
-  (@digits[min(taken, 4) - 1] >> heaps_left) % 2 == 1
+  if taken > @digits.size and not @repeats { return false }
+  (@digits[min(taken, @digits.size) - 1] >> heaps_left) % 2 == 1
+}
+
+// Lists what each move on a heap leaves, the larger part first, with 0 for no heap.
+pub fn Game.moves(self, heap: Int) -> List<(Int, Int)> {
+  var moves = List<(Int, Int)>()
+  for first in 0..heap {
+    for second in 0..min(first, heap - first) + 1 {
+      if not @allows(heap - first - second, Int(first > 0) + Int(second > 0)) { continue }
+      if @unequal and second > 0 and first == second { continue }
+      moves.push((first, second))
+    }
+  }
+
+  moves
+}
+
+// Lists the positions that one move leads to.
+pub fn Game.options(self, heaps: [Int]) -> List<List<Int>> {
+  var options = List<List<Int>>()
+  for i, heap in heaps {
+    if heaps[..i].has(heap) { continue }
+    for (first, second) in @moves(heap) {
+      var next = copy heaps
+      next[i] = first
+      next.push(second)
+      next.retain(size => size > 0)
+      options.push(next)
+    }
+  }
+
+  options
 }
 
 // Solves one position at a time by recursion, and remembers the answers.
@@ -43,22 +75,8 @@ pub data Player { game: Game, known: Map<List<Int>, Bool> = Map() }
 pub fn Player.loses(edit self, heaps: [Int]) -> Bool {
   position = heaps.filter(heap => heap > 0).sorted()
   if @known.get(position) is some(answer) { return answer }
-  var has_move = false, can_win = false
-  for i, heap in position {
-    if i > 0 and position[i - 1] == heap { continue }
-    for first in 0..heap {
-      for second in 0..min(first, heap - first) + 1 {
-        if not @game.allows(heap - first - second, Int(first > 0) + Int(second > 0)) { continue }
-        if @game.unequal and second > 0 and first == second { continue }
-        var next = copy position
-        next[i] = first
-        next.push(second)
-        has_move = true
-        if @loses(next) { can_win = true }
-      }
-    }
-  }
-
-  @known[position] = has_move and not can_win
-  has_move and not can_win
+  options = @game.options(position)
+  answer = not options.is_empty() and not options.any(next => @loses(next))
+  @known[position] = answer
+  answer
 }

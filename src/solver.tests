@@ -1,5 +1,6 @@
+import sim
 import ./collection { Collection }
-import ./fixtures { collection_of, rules_of, solved }
+import ./fixtures { RealHeap, any_full_position, collection_of, real_limits, rules_of, solved }
 import ./plain { Game, Player }
 
 // Tries every way to divide the heaps into small and large.
@@ -62,4 +63,41 @@ test "a player who can't move has won, even with counters left" {
   outcomes = solved("0.07", 3, 6)
   expect not outcomes.is_loss(Collection.empty()) and not outcomes.is_loss(Collection.of([1, 1, 1]))
   expect outcomes.is_loss(Collection.of([2, 1, 1]))
+}
+
+// Real sizes are too large for plain recursion, but the rule that it follows can still be checked
+// at any one position. This returns the best moves.
+fn expect_rule_holds(game: Game, outcomes: Outcomes, heaps: [Int]) -> List<List<Int>> {
+  options = game.options(heaps)
+  winning = options.filter(next => outcomes.is_loss(collection_of(next)))
+  expect (heaps, outcomes.is_loss(collection_of(heaps)))
+    == (heaps, not options.is_empty() and winning.is_empty())
+  if winning.is_empty() { options } else { winning }
+}
+
+fn expect_sound_outcomes(game: Game, outcomes: Outcomes) {
+  // This would show a heap that was replaced by something that doesn't equal it.
+  for heap in 1..=outcomes.limits.heap {
+    for beside in plain.collections(4, 4) { _ = expect_rule_holds(game, outcomes, beside + [heap]) }
+  }
+
+  // Few positions are losses, but a game that's played well goes through many.
+  for _ in 0..10 {
+    var best: List<List<Int>> = [any_full_position(outcomes.limits)]
+    while not best.is_empty() { best = expect_rule_holds(game, outcomes, sim.one_of(best)) }
+  }
+}
+
+test "any game is solved by its rules at a real size" (game: Game, heap: RealHeap) {
+  expect_sound_outcomes(game, solve(rules_of(game), real_limits(game, heap)))
+}
+
+test "well-known games are solved by their rules at their real sizes" {
+  (game, heap, counters) = each(
+    (Game.of("0.77"), 27, 88),
+    (Game.of("0.07"), 30, 100),
+    (Game { ..Game.of("4.0"), unequal: true }, 20, 100),
+    (Game.of("4.361"), 12, 105),
+  )
+  expect_sound_outcomes(game, solve(rules_of(game), Limits { heap, counters }))
 }
