@@ -8,7 +8,15 @@ pub type Visits { slots: List<Slot>, used: Size = 0 }
 // 0 in a free slot.
 type Slot { position: u64 = 0, class: u32 = 0, largest: u16 = 0, room: u16 = 0 }
 
-pub fn Visits.new() -> Visits { Visits { slots: List.filled(256, Slot {}) } }
+spec fn Slot.is_for(self, class: Int, position: u64) -> Bool {
+  @class == class and @position == position
+}
+
+pub fn Visits.new() -> Visits {
+  claim every slot in result.slots { slot.largest == 0 }
+
+  Visits { slots: List.filled(256, Slot {}) }
+}
 
 // Notes a visit. Returns the size of heap up to which an earlier one has covered it, or else -1.
 pub inline fn Visits.visit(
@@ -19,6 +27,18 @@ pub inline fn Visits.visit(
   room: Counters,
 ) -> Int {
   require largest > 0
+
+  // Only a visit to the same pair, with at least as much room, can cover this one.
+  claim result == -1 or any slot in old @slots {
+    slot.is_for(class, position) and slot.room >= room and slot.largest == result
+  }
+
+  // It notes nothing but this visit.
+  claim every slot in @slots {
+    slot.largest == 0
+      or (old @slots).has(slot)
+      or (slot.is_for(class, position) and slot.room == room and slot.largest == largest)
+  }
 
   at = find(@slots, u32(class), position)
   earlier = @slots[at]
@@ -43,6 +63,8 @@ inline fn find(slots: [Slot], class: u32, position: u64) -> Int {
 }
 
 fn Visits.grow(edit self) {
+  claim every slot in @slots { slot.largest == 0 or (old @slots).has(slot) }
+
   for slot in replace(edit @slots, List.filled(2 * @slots.size, Slot {})) {
     if slot.largest > 0 { @slots[find(@slots, slot.class, slot.position)] = slot }
   }

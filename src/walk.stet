@@ -44,6 +44,13 @@ type Place { class: Size, large: u32, small: u32, star: Bool }
 // Tells positions apart, by packing the ranks.
 inline fn Place.position(self) -> u64 { (u64(@large) << 32) | u64(2 * @small + u32(Int(@star))) }
 
+// Two different positions never count as one visit.
+pub proof fn positions_differ(a: Place, b: Place) {
+  require a.small < 1 << 31, b.small < 1 << 31
+  claim (a.position() == b.position())
+    == (a.large == b.large and a.small == b.small and a.star == b.star)
+}
+
 type Walk {
   solved: read Outcomes,
   is_loss: [Bool],

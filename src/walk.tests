@@ -1,8 +1,9 @@
 import sim
 import ./solver
-import ./fixtures { collection_of, rules_of }
+import ./fixtures { RealHeap, any_full_position, collection_of, real_limits, rules_of }
 import ./plain { Game, Player }
 import ./limits { Limits }
+import ./refine
 import ./simplify { Simplified }
 
 // Both lists are by class.
@@ -110,4 +111,39 @@ test "no position escapes, even if it's like one that was tried" {
   for heaps in plain.collections(limits.heap, limits.counters) {
     expect wrong_about(right, heaps).first_mistake(solved) == collection_of(heaps)
   }
+}
+
+// Takes the steps of the finished table, if there is one, and hides a mistake in some full
+// positions. Returns whether there was a table.
+fn expect_mistakes_at_the_limit(game: Game, limits: Limits) -> Bool {
+  solved = solver.solve(rules_of(game), limits)
+  table = refine.refine(solved).finished.table catch _ { return false }
+  right = Steps {
+    is_loss: table.classes.map(class => class.is_loss),
+    with_heap: table.products.map(row => table.of_heap.map(class => row[class])),
+  }
+
+  ones = List.filled(limits.counters, 1)
+  largest = List.filled(limits.counters / limits.heap, Int(limits.heap))
+  for heaps in [ones, largest] + List.filled_by(4, _ => any_full_position(limits)) {
+    expect wrong_about(right, heaps).first_mistake(solved) == collection_of(heaps)
+  }
+
+  expect wrong_about(right, ones + [1]).first_mistake(solved) is none
+  true
+}
+
+test "no position escapes in well-known games, up to the most counters" {
+  (code, heap, counters) = each(
+    ("0.77", 27, 88),
+    ("0.07", 24, 120),
+    ("0.123", 6, 400),
+    ("0.31", 3, 3000),
+    ("0.3...", 2, 65_535),
+  )
+  expect expect_mistakes_at_the_limit(Game.of(code), Limits { heap, counters })
+}
+
+test "no position escapes in any game at a real size" (game: Game, heap: RealHeap) {
+  _ = expect_mistakes_at_the_limit(game, real_limits(game, heap))
 }
