@@ -1,6 +1,7 @@
 // These tests run the real main on a simulated machine.
 import server/scenarios { CommandResult, run_command }
-import ./plain { Game, Player }
+import ./plain { Game }
+import ./reader
 
 fn with_tool(scene: fn()) { scenarios.run(main, autostart: false, scene) }
 
@@ -138,58 +139,23 @@ test "a draft that gets every position right, but is inconsistent, isn't printed
   })
 }
 
-// Reads the grid under a heading as a student would, into cells by their row and column.
-fn read_grid(output: Str, heading: Str) -> Map<(Text, Text), Text> {
-  var cells = Map<(Text, Text), Text>(), columns = List<Str>()
-  for line in (output.cut_text(heading).1 else panic("no such heading")).lines()[1..] {
-    if not line.is_empty() and not line.starts_with(" ") { break }
-    words = line.words().list()
-    if columns.is_empty() or words.is_empty() {
-      columns = words
-      continue
-    }
-
-    for i in 1..words.size { cells[("{words[0]}", "{columns[i]}")] = words[i] }
-  }
-
-  cells
-}
-
-fn cell(grid: Map<(Text, Text), Text>, row: Str, column: Str) -> Text {
-  grid.get(("{row}", "{column}")) else panic("no such cell")
-}
-
-fn read_heaps(text: Str) -> List<Int> {
-  if text == "nothing" { return [] }
-  text.split('+').map(heap => heap.to_int() else panic("not a heap"))
-}
-
 test "what's printed for Kayles agrees with plain recursion" with scenarios {
   with_tool(() => {
     output = run_command("0.77 --heap 9 --counters 45").stdout
-    classes = read_grid(output, "Classes,")
-    heaps = read_grid(output, "To find")
-    products = read_grid(output, "Then combine")
-    var player = Player {
-      game: Game { splits_freely: false, digits: [7, 7, 0, 0], repeats: false },
-    }
+    reader.expect_true_table(output, Game.of("0.77"), 9, 45, 20)
+  })
+}
 
-    for position in plain.collections(9, 20) {
-      var class = "A"
-      for heap in position {
-        class = cell(products, cell(heaps, "class", "{heap}"), class)
-      }
-
-      expect (cell(classes, class, "outcome") == "loss") == player.loses(position)
-    }
-
-    var signatures = Map<Text, Text>()
-    for (class, companion), outcome in read_grid(output, "Any two") {
-      position = read_heaps(cell(classes, class, "example")) + read_heaps(companion)
-      expect (outcome == "loss") == player.loses(position)
-      signatures.get_or_insert(class, "").add(outcome)
-    }
-
-    expect output.contains("Finished: {Set.of(signatures.values()).size} classes.")
+test "a table with classes past Z, and grids in several parts, reads back" with scenarios {
+  // The last of each is the start of a grid's heading.
+  (code, heap, counters, tried, heading) = each(
+    ("4.361", 6, 21, 21, "  *  "),
+    ("4.323", 4, 18, 18, "  beside  "),
+    ("0.71", 36, 120, 18, "  heap  "),
+  )
+  with_tool(() => {
+    output = run_command("{code} --heap {heap} --counters {counters}").stdout
+    expect output.contains("\n  AB  ") and output.count("\n{heading}") > 1
+    reader.expect_true_table(output, Game.of(code), heap, counters, tried)
   })
 }
