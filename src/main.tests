@@ -1,6 +1,6 @@
 // These tests run the real main on a simulated machine.
 import server/scenarios { CommandResult, run_command }
-import ./plain { Game }
+import ./plain { Digit, Game }
 import ./reader
 
 fn with_tool(scene: fn()) { scenarios.run(main, autostart: false, scene) }
@@ -157,5 +157,85 @@ test "a table with classes past Z, and grids in several parts, reads back" with 
     output = run_command("{code} --heap {heap} --counters {counters}").stdout
     expect output.contains("\n  AB  ") and output.count("\n{heading}") > 1
     reader.expect_true_table(output, Game.of(code), heap, counters, tried)
+  })
+}
+
+type Amount = Int where 0 <= it <= 12
+type Amounts = one(Amount) | range(low: Amount, more: Amount) | from(Amount)
+type AmountList = List<Amounts> where 1 <= it.size <= 3
+type Flag = takes(AmountList) | splits(AmountList)
+type Flags = List<Flag> where it.size <= 4
+
+// The rules as a user might give them.
+type Spelling { code: Game?, flags: Flags, unequal: Bool }
+
+// Returns the arguments, and the game that they mean for heaps of up to 40.
+fn Spelling.spell(self) -> (Text, Game) {
+  code = @code else Game.of("0.0")
+  var digits =
+    List.filled_by(40, i => Digit([0, 1, 2].sum(left => Int(code.allows(i + 1, left)) << left)))
+  var splits_freely = code.splits_freely, words = List<Text>()
+  if @code is not none or @flags.is_empty() { words.push(code.code()) }
+  for flag in @flags {
+    (name, list, least, bits) = match flag {
+      :takes(list) => ("--take", list, 1, 3)
+      :splits(list) => ("--split", list, 0, 4)
+    }
+
+    var parts = List<Text>()
+    for amounts in list {
+      (low, high, text) = match amounts {
+        :one(n) => (least + n, least + n, "{least + n}")
+        :range(n, more) => (least + n, least + n + more, "{least + n}-{least + n + more}")
+        :from(n) => (least + n, 40, "{least + n}-")
+      }
+
+      parts.push(text)
+      for taken in low..=high {
+        if taken == 0 { splits_freely = true } else { digits[taken - 1] |= bits }
+      }
+    }
+
+    words.push("{name} {parts.join(",")}")
+  }
+
+  unequal = @unequal and (splits_freely or digits.any(digit => digit >= 4))
+  if unequal { words.push("--unequal") }
+  (words.join(" "), Game { splits_freely, digits, repeats: false, unequal })
+}
+
+type WordedHeap = Int where 1 <= it <= 24
+
+test "the moves that are solved and put in words are those that were given" (
+  spelling: Spelling,
+  heap: WordedHeap,
+) {
+  (arguments, game) = spelling.spell()
+  chosen = chosen_rules(cli.parse<Options>("misere", arguments.words().list()))
+  worded = reader.read_game(report.game(chosen, heap))
+  for size in 1..=40 {
+    expect chosen.moves(size).map(move => (move.larger, move.smaller)).sorted() == game.moves(size)
+    if size <= heap { expect worded.moves(size) == game.moves(size) }
+  }
+}
+
+type PlainHeap = Int where 1 <= it <= 8
+type PlainCounters = Int where 8 <= it <= 22
+
+test "whatever is printed for any rules is true by plain recursion" (
+  spelling: Spelling,
+  heap: PlainHeap,
+  counters: PlainCounters,
+) with scenarios {
+  (arguments, game) = spelling.spell()
+  with_tool(() => {
+    result = run_command("{arguments} --heap {heap} --counters {counters}")
+    expect result.stderr == "" and reader.read_game(result.stdout).moves(heap) == game.moves(heap)
+    if result.exit_code == 0 {
+      reader.expect_true_table(result.stdout, game, heap, counters, counters)
+    } else {
+      expect result.exit_code == 1
+      reader.expect_true_excuse(result.stdout, game, heap, counters)
+    }
   })
 }

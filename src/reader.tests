@@ -1,6 +1,6 @@
 // Reads the command's output as a student would, and checks it by plain recursion. It calls nothing
 // of the program's.
-import ./plain { Game, Player }
+import ./plain { Digit, Game, Player }
 
 // The cells by the names of their row and their column.
 type Grid = Map<(Text, Text), Text>
@@ -92,4 +92,48 @@ pub fn expect_true_table(output: Str, game: Game, heap: Int, counters: Int, trie
   }
 
   expect Set.of(signatures.values()).size == names.size
+}
+
+// Checks all that's said when there's no table.
+pub fn expect_true_excuse(output: Str, game: Game, heap: Int, counters: Int) {
+  expect output.contains("Not finished, for positions with no heap above {heap} and at most {counters} counter")
+  expect not output.contains("Finished") and not output.contains("outcome")
+  expect number(between(output, "which takes ", " in all") else panic("no reason")) > counters
+  if between(output, "wrong about ", ",") is some(text) {
+    var player = Player { game }
+    position = read_heaps(text)
+    expect position.sum() <= counters and position.all(size => size <= heap)
+    expect output.contains("which is a {if player.loses(position) { "loss" } else { "win" }}.")
+  }
+}
+
+// Reads amounts such as "1, 2 or 4 to 7".
+fn read_amounts(text: Str) -> List<Int> {
+  var amounts = List<Int>()
+  for part in text.replace(" or ", ", ").split_text(", ") {
+    (low, high) = part.cut_text(" to ")
+    for amount in number(low)..=number(high else low) { amounts.push(amount) }
+  }
+
+  amounts
+}
+
+// Returns the game that the output puts in words, for heaps of up to 40.
+pub fn read_game(output: Str) -> Game {
+  var digits = List.filled(40, Digit(0)), splits_freely = false, unequal = false
+  for line in output.cut_text("\n\n").0.lines()[1..] {
+    unequal = unequal or line.ends_with("two unequal heaps")
+    if line.starts_with("  split a heap into two") {
+      splits_freely = true
+    } else if line.strip_prefix("  take a whole heap of ") is some(sizes) {
+      for amount in read_amounts(sizes) { digits[amount - 1] += 1 }
+    } else {
+      bit = if line.ends_with("leave the rest as one heap") { 2 } else { 4 }
+      expect bit == 2 or line.contains("split the rest into two")
+      taken = between(line, "  take ", " from a heap") else panic("not a move")
+      for amount in read_amounts(taken) { digits[amount - 1] += bit }
+    }
+  }
+
+  Game { splits_freely, digits, repeats: false, unequal }
 }
