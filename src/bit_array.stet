@@ -1,6 +1,6 @@
 // Packed arrays of bits, in which bit i is bit i % 64 of word i / 64.
 
-spec fn bit_of(words: [u64], at: Int) -> Bool {
+pub spec fn bit_of(words: [u64], at: Int) -> Bool {
   0 <= at < 64 * words.size and has_bit(words[at / 64], at % 64)
 }
 

@@ -18,7 +18,9 @@ fn read_grid(output: Str, heading: Str) -> Grid {
     }
 
     expect words.size == columns.size
-    for i in 1..words.size { expect cells.put(("{words[0]}", "{columns[i]}"), words[i]) is none }
+    for i in 1..words.size {
+      expect cells.put(("{words[0]}", "{columns[i]}"), words[i]) is none
+    }
   }
 
   cells
@@ -49,7 +51,10 @@ type Page { classes: Grid, heaps: Grid, products: Grid }
 
 fn Page.class_of(self, heaps: [Int]) -> Text {
   var class = "A"
-  for heap in heaps { class = cell(@products, cell(@heaps, "class", "{heap}"), class) }
+  for heap in heaps {
+    class = cell(@products, cell(@heaps, "class", "{heap}"), class)
+  }
+
   class
 }
 
@@ -69,9 +74,13 @@ pub fn expect_true_table(output: Str, game: Game, heap: Int, counters: Int, trie
 
   var player = Player { game }
   positions = plain.collections(heap, tried)
-  if tried == counters { expect output.contains("for all {positions.size.with_commas()} positions") }
+  if tried == counters {
+    expect output.contains("for all {positions.size.with_commas()} positions")
+  }
+
   for position in positions {
-    expect (cell(page.classes, page.class_of(position), "outcome") == "loss") == player.loses(position)
+    expect (cell(page.classes, page.class_of(position), "outcome") == "loss")
+      == player.loses(position)
   }
 
   // Any two positions side by side have the product of their classes, so the order can't matter.
@@ -96,7 +105,9 @@ pub fn expect_true_table(output: Str, game: Game, heap: Int, counters: Int, trie
 
 // Checks all that's said when there's no table.
 pub fn expect_true_excuse(output: Str, game: Game, heap: Int, counters: Int) {
-  expect output.contains("Not finished, for positions with no heap above {heap} and at most {counters} counter")
+  expect output.contains(
+    "Not finished, for positions with no heap above {heap} and at most {counters} counter"
+  )
   expect not output.contains("Finished") and not output.contains("outcome")
   expect number(between(output, "which takes ", " in all") else panic("no reason")) > counters
   if between(output, "wrong about ", ",") is some(text) {
