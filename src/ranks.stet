@@ -3,6 +3,8 @@
 // Those with fewer counters come first, so the ones that fit in any room are the lowest ranks. Ties
 // go by the largest heap, then the next, and so on. So a move always leads to a lower rank, and
 // adding a heap to two collections never changes their order.
+part proofs/ranks
+
 import ./collection { Heap }
 
 // A size of heap, by its place in the list that's ranked.
@@ -17,10 +19,54 @@ pub type Ranks {
   within: List<Size>,          // by counters, how many collections have no more than that
   with_heap: List<List<u32>>,  // by kind and rank, the rank after adding such a heap if it fits
 }
+  claim @within.size > 0, @with_heap.size == @heaps.size
+  claim is_ascending(@within)
+  claim every kind in 0..@heaps.size { adds_a_heap(@within, @heaps[kind], @with_heap[kind]) }
+  // Two heaps give the same rank in either order.
+  claim every b in 0..@heaps.size {
+    every a in 0..b {
+      commute(@within, @heaps[a] + @heaps[b], @with_heap[a], @with_heap[b])
+    }
+  }
+
+// Adding a heap keeps the ranks in order, and takes no more room than the heap has counters.
+spec fn adds_a_heap(within: [Int], heap: Int, table: [u32]) -> Bool {
+  table.size == count_in(within, within.size - 1 - heap)
+    and (every j in 0..table.size {
+      every i in 0..j { table[i] < table[j] }
+    })
+    and every room in 0..within.size {
+      every rank in 0..min(count_in(within, room - heap), table.size) { table[rank] < within[room] }
+    }
+}
+
+spec fn commute(within: [Int], counters: Int, a: [u32], b: [u32]) -> Bool {
+  every rank in 0..count_in(within, within.size - 1 - counters) {
+    rank < a.size
+      and rank < b.size
+      and a[rank] < b.size
+      and b[rank] < a.size
+      and b[a[rank]] == a[b[rank]]
+  }
+}
+
+spec fn is_ascending(counts: [Int]) -> Bool {
+  every j in 0..counts.size {
+    every i in 0..j { counts[i] <= counts[j] }
+  }
+}
+
+spec fn count_in(within: [Int], counters: Int) -> Int {
+  if 0 <= counters < within.size { within[counters] } else { 0 }
+}
 
 // A split that takes nothing keeps a collection's counters. To have it lead to an earlier layer
 // too, pass `by_heap_count`, which puts the collections with more heaps first.
 pub fn Ranks.new(heaps: [Heap], counters: Size, by_heap_count: Bool = false) -> Ranks {
+  require every j in 0..heaps.size {
+    every i in 0..j { heaps[i] < heaps[j] }
+  }
+
   // A collection's grade is the sum of its heaps' weights, and each grade is a layer.
   scale = if by_heap_count and heaps.first() is some(least) { counters / least + 2 } else { 1 }
   grades = Grades.new(heaps.map(heap => heap * scale - Int(scale > 1)), counters * scale)
@@ -33,14 +79,13 @@ pub fn Ranks.new(heaps: [Heap], counters: Size, by_heap_count: Bool = false) -> 
     }
   }
 
-  Ranks {
-    heaps,
-    layers,
-    within: List.filled_by(counters + 1, most => grades.starts[most * scale + 1]),
-    with_heap: List.filled_by(heaps.size, kind => {
-      grades.ranks_with(kind, (counters - heaps[kind]) * scale)
-    }),
-  }
+  within = List.filled_by(counters + 1, most => grades.starts[most * scale + 1])
+  with_heap = List.filled_by(heaps.size, kind => {
+    grades.ranks_with(kind, (counters - heaps[kind]) * scale)
+  })
+
+  proof tables_keep_laws(heaps, grades.weights, scale, within, with_heap)
+  Ranks { heaps, layers, within, with_heap }
 }
 
 pub fn Ranks.size(self) -> Size { @within[@within.size - 1] }
@@ -113,18 +158,36 @@ type Grades {
   starts: List<Size>,  // the first rank of each grade, and of the one after the last
   counts: List<Size>,  // see `count`
 }
+  claim is_sorted(@weights), has_counts(@weights, @counts, @counts.size)
+  claim every grade in 0..@starts.size { @starts[grade] == first_rank(@weights, grade) }
 
 fn Grades.new(take weights: List<Int>, highest: Size) -> Grades {
+  proved require is_sorted(weights)
+  claim result.weights == weights
+
   width = weights.size + 1
   var counts = List.filled((highest + 1) * width, Size(0)), starts: List<Size> = [0]
   counts[0] = 1
-  for grade in 0..=highest {
+  for grade in 0..highest + 1 {
+    invariant has_counts(weights, counts, grade * width), starts.size == grade + 1
+    invariant every lower in 0..starts.size { starts[lower] == first_rank(weights, lower) }
+
     at = grade * width
+    proof cell_of(width, grade, 0)
     for kind, weight in weights {
+      invariant has_counts(weights, counts, at + kind + 1)
+
+      proof {
+        cell_of(width, grade, kind)
+        cell_of(width, grade, kind + 1)
+        if weight <= grade { cell_of(width, grade - weight, kind + 1) }
+      }
+
       using_it = if weight <= grade { counts[at - weight * width + kind + 1] } else { 0 }
       counts[at + kind + 1] = counts[at + kind] + using_it
     }
 
+    proof cell_of(width, grade, weights.size)
     starts.push(starts[grade] + counts[at + weights.size])
   }
 
@@ -133,14 +196,23 @@ fn Grades.new(take weights: List<Int>, highest: Size) -> Grades {
 
 // Counts the collections of a grade that use only the first few kinds. They come first in it.
 fn Grades.count(self, grade: Int, kinds: Int) -> Size {
+  claim if grade >= 0 and 0 <= kinds <= @weights.size { result == ways(@weights, grade, kinds) }
+
+  proof if grade >= 0 and 0 <= kinds <= @weights.size { cell_of(@weights.size + 1, grade, kinds) }
   @counts[grade * (@weights.size + 1) + kinds]
 }
 
 // Returns the rank after adding a heap of this kind, for every collection up to a grade.
 simd fn Grades.ranks_with(self, kind: Int, highest: Int) -> List<u32> {
+  require 0 <= kind < @weights.size
+  claim result.size == first_rank(@weights, highest + 1)
+  claim is_done(@weights, kind, highest, result, result.size)
+
   if highest < 0 { return [] }
   var ranks = List.filled(@starts[highest + 1], u32(0))
-  for grade in 0..=highest {
+  for grade in 0..highest + 1 {
+    invariant is_done(@weights, kind, highest, ranks, first_rank(@weights, grade))
+
     start = @starts[grade]
     if start == @starts[grade + 1] { continue }
 
@@ -148,15 +220,31 @@ simd fn Grades.ranks_with(self, kind: Int, highest: Int) -> List<u32> {
     target = grade + @weights[kind]
     first = @starts[target] + @count(target, kind)
     for i, edit rank in ranks[start..start + @count(grade, kind + 1)] { rank = u32(first + i) }
+    prove every at in start..start + ways(@weights, grade, kind + 1) {
+      ranks[at] == rank_with(@weights, kind, highest, at)
+    } by {
+      new_heap_is_largest(@weights, kind, highest, grade, at - start)
+    }
 
     // The others are in the same order as they are without their largest heap.
     for largest in kind + 1..@weights.size {
+      invariant is_done(@weights, kind, highest, ranks, start + ways(@weights, grade, largest))
+
       weight = @weights[largest]
-      if weight > grade { break }
+      if weight > grade {
+        proof heavy_kinds(@weights, grade, largest, @weights.size)
+        break
+      }
+
       (from, size) = (@starts[grade - weight], @count(grade - weight, largest + 1))
       to = start + @count(grade, largest)
       offset = u32(@starts[target] + @count(target, largest) - @starts[target - weight])
+      spec before = ranks
       add_offset(edit ranks[to..][..size], ranks[..to][from..from + size], offset)
+      prove every at in to..to + size { ranks[at] == rank_with(@weights, kind, highest, at) } by {
+        other_heap_is_largest(@weights, kind, highest, grade, largest, at - to)
+        prove ranks[at] == before[from + at - to] + offset
+      }
     }
   }
 
@@ -165,6 +253,7 @@ simd fn Grades.ranks_with(self, kind: Int, highest: Int) -> List<u32> {
 
 inline fn add_offset(edit sums: [u32], ranks: [u32], offset: u32) {
   require ranks.size == sums.size
+  claim every i in 0..sums.size { sums[i] == ranks[i] + offset }
 
   for i in 0..sums.size { sums[i] = ranks[i] + offset }
 }
