@@ -3,10 +3,10 @@
 //
 // A clash of hashes can hide a string. That wastes room, but never makes two strings count as
 // equal.
-import ./bit_array
+import ./bit_array { bit_of }
 
 pub type PrefixTable {
-  length: Size,
+  pub readonly length: Size,
   members: List<Member> = [],
   slots: List<u32> = [0, 0],  // one more than a member's place in the list, or 0 if free
 }
@@ -18,6 +18,12 @@ pub fn PrefixTable.new(length: Size) -> PrefixTable { PrefixTable { length } }
 
 // Adds a string, unless one in the table begins with the same bits, and then returns that one.
 pub fn PrefixTable.add(edit self, number: u32, bits: [u64], words: [u64], starts: [u32]) -> u32? {
+  claim @length == old @length
+  claim if result is some(other) {
+    other < starts.size
+      and every at in 0..@length { bit_of(words, 64 * starts[other] + at) == bit_of(bits, at) }
+  }
+
   sum = hash_words(bits, 0, @length / 64)
   member = Member { number, sum, key: sum +% hash_rest(bits, @length) }
   if 2 * @members.size + 2 >= @slots.size { @refill() }
@@ -32,6 +38,7 @@ pub fn PrefixTable.add(edit self, number: u32, bits: [u64], words: [u64], starts
 // Of strings that now begin alike, it keeps the first.
 pub fn PrefixTable.shorten(edit self, length: Size, words: [u64], starts: [u32]) {
   require length <= @length
+  claim @length == length
 
   if length == @length { return }
   for edit member in @members {

@@ -88,11 +88,24 @@ pub fn Ranks.new(heaps: [Heap], counters: Size, by_heap_count: Bool = false) -> 
   Ranks { heaps, layers, within, with_heap }
 }
 
+pub fn Ranks.counters(self) -> Int { @within.size - 1 }
+
 pub fn Ranks.size(self) -> Size { @within[@within.size - 1] }
 
 // Counts the collections that have at most this many counters.
 pub fn Ranks.count(self, counters: Int) -> Size {
   if counters < 0 { 0 } else { @within[counters] }
+}
+
+// These are `count` and `adding` for claims, with a value for any argument.
+pub spec fn Ranks.fitting(self, room: Int) -> Int { count_in(@within, room) }
+
+pub spec fn Ranks.added(self, kind: Int, rank: Int) -> Int {
+  if 0 <= kind < @with_heap.size and 0 <= rank < @with_heap[kind].size {
+    @with_heap[kind][rank]
+  } else {
+    0
+  }
 }
 
 // For each rank that has room for one more such heap, this has the rank of the result. They rise.
