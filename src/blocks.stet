@@ -99,7 +99,11 @@ pub inline fn Blocks.width(self, room: Int) -> Size {
 pub fn Blocks.bytes(self) -> Int { 8 * @words.size + 100 * @starts.size }
 
 // The words go on past the block's end.
-pub inline fn Blocks.bits(self, block: Block) -> [u64] { @words[@starts[block]..] }
+pub inline fn Blocks.bits(self, block: Block) -> [u64] {
+  claim every at in 0..64 * result.size { bit_of(result, at) == @bit(block, at) }
+
+  @words[@starts[block]..]
+}
 
 // Returns the block of the same position with some small heaps added, which have to fit in its
 // room.

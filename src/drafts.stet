@@ -32,7 +32,11 @@ type Fate = u32
 
 const untested: Fate = 0xffff_fffe
 
+pub spec fn Candidates.is_for(self, outcomes: Outcomes) -> Bool { @signatures.is_for(outcomes) }
+
 pub fn Candidates.new(outcomes: Outcomes) -> Candidates {
+  claim result.is_for(outcomes)
+
   var signatures = Signatures.new()
   _ = signatures.add(outcomes, parts_of(outcomes.parts, []))
   largest_heap = outcomes.limits.heap
@@ -69,6 +73,9 @@ inline fn Candidates.odd_part(self, fates: [Fate], id: Id, heap: Int) -> Part? {
 
 // Makes a candidate of an example and a heap that's at least as large as any of its own.
 fn Candidates.add(edit self, outcomes: Outcomes, example: Id, heap: Heap) -> Id {
+  proved require @is_for(outcomes)
+  claim @is_for(outcomes)
+
   id = @signatures.add(
     outcomes,
     parts_of(outcomes.parts, @collection(example).with_heap(heap).heaps),
@@ -93,6 +100,9 @@ fn Candidates.add(edit self, outcomes: Outcomes, example: Id, heap: Heap) -> Id 
 
 // Groups by the companions of up to `reach` counters, which has to rise with each call.
 pub fn Candidates.group(edit self, outcomes: Outcomes, reach: Size) -> Draft {
+  proved require @is_for(outcomes)
+  claim @is_for(outcomes)
+
   if reach > outcomes.limits.counters { fail Untestable { collection: Collection.empty() } }
   _ = @signatures.first_alike(outcomes, 0, reach)
   var fates = List.filled(@count(), untested)

@@ -3,7 +3,7 @@
 // A position is first made simple. The rank of its large heaps then picks a block, and the rank of
 // its small heaps, with its star, picks a bit of that block.
 import ./bit_array
-import ./blocks { Block, Blocks }
+import ./blocks { Block, Blocks, with_star_at }
 import ./collection { Collection, Heap }
 import ./limits { Limits }
 import ./ranks { Kind, Ranks }
@@ -33,13 +33,23 @@ pub fn parts_of(by_size: [Parts], heaps: [Heap]) -> Parts {
   all
 }
 
+// What the next two functions find, for claims.
+pub spec fn Outcomes.block_for(self, parts: Parts, rank: Int) -> Int {
+  start = @block_of.get(@large.added_all(parts.large, rank)) else 0
+  with_star_at(@blocks.linked(start, parts.small), parts.star)
+}
+
 // Returns the block of a collection beside the large heaps of this rank.
 pub inline fn Outcomes.block_beside(self, parts: Parts, rank: u32) -> Block {
+  claim result == @block_for(parts, rank)
+
   @blocks.plus(@block_of[@large.plus(rank, parts.large)], parts.small, parts.star)
 }
 
 // Does the same for each rank from `first` on.
 pub inline fn Outcomes.blocks_beside(self, parts: Parts, first: Size, edit found: [Block]) {
+  claim every i in 0..found.size { found[i] == @block_for(parts, first + i) }
+
   @large.look_up(@block_of, first, parts.large, edit found)
   @blocks.add_to_each(edit found, parts.small, parts.star)
 }

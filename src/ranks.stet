@@ -108,17 +108,28 @@ pub spec fn Ranks.added(self, kind: Int, rank: Int) -> Int {
   }
 }
 
+pub spec fn Ranks.added_all(self, kinds: [Kind], rank: Int) -> Int {
+  kind = kinds.last() else return rank
+  @added(kind, @added_all(kinds[..kinds.size - 1], rank))
+}
+
 // For each rank that has room for one more such heap, this has the rank of the result. They rise.
 pub fn Ranks.adding(self, kind: Kind) -> [u32] { @with_heap[kind] }
 
 pub inline fn Ranks.plus(self, start: u32, kinds: [Kind]) -> u32 {
+  claim result == @added_all(kinds, start)
+
   var rank = start
   for kind in kinds { rank = @with_heap[kind][rank] }
   rank
 }
 
 pub inline fn Ranks.add_to_each(self, edit ranks: [u32], kinds: [Kind]) {
-  for kind in kinds {
+  claim every i in 0..ranks.size { ranks[i] == @added_all(kinds, (old ranks)[i]) }
+
+  for done, kind in kinds {
+    invariant every i in 0..ranks.size { ranks[i] == @added_all(kinds[..done], (old ranks)[i]) }
+
     with_heap = @with_heap[kind][..]
     for edit rank in ranks { rank = with_heap[rank] }
   }
@@ -148,6 +159,8 @@ pub fn Ranks.row_starts(self) -> List<u32> {
 // Adds some heaps to each rank from `first` on, and reads the result's item of `table` into
 // `items`.
 pub fn Ranks.look_up(self, table: [u32], first: Size, kinds: [Kind], edit items: [u32]) {
+  claim every i in 0..items.size { table.get(@added_all(kinds, first + i)) == items[i] }
+
   if kinds.is_empty() { return items.copy_from(table[first..first + items.size]) }
   ranks = @with_heap[kinds[0]][first..first + items.size]
   if kinds.size == 1 {
@@ -163,6 +176,10 @@ pub fn Ranks.look_up(self, table: [u32], first: Size, kinds: [Kind], edit items:
 
   items.copy_from(ranks)
   @add_to_each(edit items, kinds[1..kinds.size - 1])
+  prove every i in 0..items.size { items[i] == @added_all(kinds[..kinds.size - 1], first + i) } by {
+    first_heap_first(self, kinds[..kinds.size - 1], first + i)
+  }
+
   for edit item in items { item = table[last[item]] }
 }
 

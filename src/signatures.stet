@@ -7,7 +7,7 @@
 //
 // To find the one signature that's worth comparing with, we keep a tree of the companions that have
 // told two apart. They still do when the reach grows, so the tree serves every draft.
-import ./bit_array
+import ./bit_array { bit_of }
 import ./blocks { Block, without_star }
 import ./outcomes { Outcomes, Parts }
 
@@ -39,9 +39,60 @@ type Node =
   | branch(companion: Companion, children: [u32; 2])  // for a win beside it, and for a loss
   | leaf(first: Id, reach: i32)                       // the first to get here with that reach
 
+// Whether the small heaps and the star that a bit stands for fit in this much room.
+spec fn fits(outcomes: Outcomes, bit: Int, room: Int) -> Bool {
+  if bit % 2 == 0 { return 0 <= bit < 2 * outcomes.blocks.small.fitting(room) }
+  outcomes.star is some(star) and 0 <= bit < 2 * outcomes.blocks.small.fitting(room - star)
+}
+
+spec fn is_within(outcomes: Outcomes, large: Int, bit: Int, reach: Int) -> Bool {
+  any counters in 0..reach + 1 {
+    0 <= large < outcomes.large.fitting(counters) and fits(outcomes, bit, reach - counters)
+  }
+}
+
+spec fn agree_beside(outcomes: Outcomes, a: Parts, b: Parts, large: Int, bit: Int) -> Bool {
+  outcomes.blocks.bit(outcomes.block_for(a, large), bit)
+    == outcomes.blocks.bit(outcomes.block_for(b, large), bit)
+}
+
+// They have the same bit beside every companion with the first few ranks of large heaps.
+spec fn agree_below(outcomes: Outcomes, a: Parts, b: Parts, reach: Int, end: Int) -> Bool {
+  every large in 0..end {
+    every bit: Size {
+      if is_within(outcomes, large, bit, reach) { agree_beside(outcomes, a, b, large, bit) }
+    }
+  }
+}
+
+spec fn Signatures.are_equal(self, outcomes: Outcomes, a: Id, b: Id, reach: Int) -> Bool {
+  a < @entries.size
+    and b < @entries.size
+    and agree_below(
+      outcomes,
+      @entries[a].parts,
+      @entries[b].parts,
+      reach,
+      outcomes.large.fitting(reach),
+    )
+}
+
+// What it remembers about twins is true of these outcomes.
+pub spec fn Signatures.is_for(self, outcomes: Outcomes) -> Bool {
+  every entry in @entries {
+    entry.twin < @entries.size and every large in 0..entry.shared {
+      outcomes.block_for(entry.parts, large)
+        == outcomes.block_for(@entries[entry.twin].parts, large)
+    }
+  }
+}
+
 pub fn Signatures.new() -> Signatures { Signatures {} }
 
 pub fn Signatures.add(edit self, outcomes: Outcomes, take parts: Parts) -> Id {
+  proved require @is_for(outcomes)
+  claim @is_for(outcomes)
+
   @entries.push(Entry { block: outcomes.block_beside(parts, 0), parts })
   Id(@entries.size - 1)
 }
@@ -54,6 +105,10 @@ pub fn Signatures.is_loss(self, outcomes: Outcomes, id: Id) -> Bool {
 // may be this one. It has to fit within the limits beside every companion, and the reach can't
 // fall.
 pub inline fn Signatures.first_alike(edit self, outcomes: Outcomes, id: Id, reach: Size) -> Id {
+  proved require @is_for(outcomes)
+  claim @is_for(outcomes)
+  claim result == id or @are_equal(outcomes, id, result, reach)
+
   // Most collections are still alone where the last draft left them.
   at = @entries[id].node
   if @nodes[at] is :leaf(_, its_reach) and its_reach != reach {
@@ -65,6 +120,10 @@ pub inline fn Signatures.first_alike(edit self, outcomes: Outcomes, id: Id, reac
 }
 
 fn Signatures.sift(edit self, outcomes: Outcomes, id: Id, reach: Size) -> Id {
+  proved require @is_for(outcomes)
+  claim @is_for(outcomes)
+  claim result == id or @are_equal(outcomes, id, result, reach)
+
   var at = @entries[id].node
   entry = @entries[id]
   while @nodes[at] is :branch(companion, children) {
@@ -101,20 +160,57 @@ fn Signatures.separator(
   other: Id,
   reach: Size,
 ) -> Companion? {
+  require id < @entries.size, other < @entries.size, reach <= outcomes.blocks.small.counters()
+  proved require @is_for(outcomes)
+  spec my_parts = old @entries[id].parts
+  spec their_parts = old @entries[other].parts
+  claim @is_for(outcomes)
+  claim if result is none { @are_equal(outcomes, id, other, reach) }
+  claim if result is some(Companion { large, bit }) {
+    is_within(outcomes, large, bit, reach)
+      and not agree_beside(outcomes, my_parts, their_parts, large, bit)
+  }
+
   var shared = if @entries[id].twin == other { Int(@entries[id].shared) } else { 0 }
   var start = shared, batch = 4, counters = 0
   while start < outcomes.large.count(reach) {
+    invariant agree_below(outcomes, my_parts, their_parts, reach, start)
+    invariant every large in 0..shared {
+      outcomes.block_for(my_parts, large) == outcomes.block_for(their_parts, large)
+    }
+
+    invariant 0 <= counters <= reach, outcomes.large.fitting(counters - 1) <= start
+    invariant 0 <= start, batch > 0
+
     count = min(batch, outcomes.large.count(reach) - start)
     outcomes.blocks_beside(@entries[id].parts, start, edit @mine[..count])
     outcomes.blocks_beside(@entries[other].parts, start, edit @theirs[..count])
     for i in 0..count {
+      invariant agree_below(outcomes, my_parts, their_parts, reach, start + i)
+      invariant every large in 0..shared {
+        outcomes.block_for(my_parts, large) == outcomes.block_for(their_parts, large)
+      }
+
+      invariant 0 <= counters <= reach, outcomes.large.fitting(counters - 1) <= start + i
+
       (a, b, large) = (@mine[i], @theirs[i], start + i)
       if a == b {
         shared += Int(shared == large)
         continue
       }
 
-      while outcomes.large.count(counters) <= large { counters += 1 }
+      while outcomes.large.count(counters) <= large {
+        invariant 0 <= counters <= reach, outcomes.large.fitting(counters - 1) <= large
+
+        counters += 1
+      }
+
+      prove every bit: Size {
+        is_within(outcomes, large, bit, reach) == fits(outcomes, bit, reach - counters)
+      } by {
+        fewest_counters(outcomes, large, bit, reach, counters)
+      }
+
       (my_bits, their_bits) = (outcomes.blocks.bits(a), outcomes.blocks.bits(b))
       if first_difference(outcomes, my_bits, their_bits, reach - counters) is some(bit) {
         return Companion { large: u32(large), bit: u32(bit) }
@@ -133,7 +229,32 @@ fn Signatures.separator(
 
 // Compares two blocks beside the small companions that fit in the room. A star takes up room too.
 inline fn first_difference(outcomes: Outcomes, a: [u64], b: [u64], room: Int) -> Size? {
+  claim if result is some(bit) {
+    fits(outcomes, bit, room)
+      and bit < 64 * min(a.size, b.size)
+      and bit_of(a, bit) != bit_of(b, bit)
+  }
+
+  claim if result is none {
+    every bit: Size {
+      if fits(outcomes, bit, room) {
+        bit < 64 * min(a.size, b.size) and bit_of(a, bit) == bit_of(b, bit)
+      }
+    }
+  }
+
+  prove every at in 0..64 {
+    has_bit(without_star, at) == (at % 2 == 0) and has_bit(~without_star, at) == (at % 2 == 1)
+  } by bits
+
   starred = if outcomes.star is some(star) { outcomes.blocks.length(room - star) } else { 0 }
   bit_array.first_difference(a, b, outcomes.blocks.length(room), without_star)
     else bit_array.first_difference(a, b, starred, ~without_star)
+}
+
+// The fewest counters that hold a rank of large heaps leave the most room for small ones.
+proof fn fewest_counters(outcomes: Outcomes, large: Int, bit: Int, reach: Int, counters: Int) {
+  require 0 <= counters <= reach, reach <= outcomes.blocks.small.counters()
+  require outcomes.large.fitting(counters - 1) <= large < outcomes.large.fitting(counters)
+  claim is_within(outcomes, large, bit, reach) == fits(outcomes, bit, reach - counters)
 }

@@ -470,3 +470,10 @@ proof fn tables_keep_laws(
     scaled_counts_rise(weights, scale, within, i, j)
   }
 }
+
+proof fn first_heap_first(ranks: Ranks, kinds: [Kind], rank: Int) {
+  require kinds.size > 0
+  claim ranks.added_all(kinds, rank) == ranks.added_all(kinds[1..], ranks.added(kinds[0], rank))
+
+  if kinds.size > 1 { first_heap_first(ranks, kinds[..kinds.size - 1], rank) }
+}
