@@ -177,6 +177,8 @@ fn Solver.lower_room(edit self, room: Size) {
 
 // Returns the positions that no move on a large heap wins, in the blocks of some ranks of a layer.
 simd fn Solver.open_positions(self, start: Size, end: Size, width: Size) -> List<u64> {
+  proved require width % line_words == 0
+
   var open = List.filled((end - start) * width, u64.max_value())
 
   // With no move at all, the other player made the last one, and has lost.
@@ -212,9 +214,48 @@ type Losses { words: [u64], starts: [u32], blocks: [Block] }
 
 type Width = Int where 0 <= it < 1 << 30
 
+// Whether one of the first few ranks has this bit of `open`, and the move takes it to a loss.
+spec fn is_won(
+  width: Int,
+  first: Int,
+  ranks: [u32],
+  losses: Losses,
+  count: Int,
+  word: Int,
+  bit: Int,
+) -> Bool {
+  any i in 0..min(count, min(ranks.size, losses.blocks.size)) {
+    place = word - (ranks[i] - first) * width
+    0 <= place < width
+      and losses.starts.get(losses.blocks[i]) is some(start)
+      and has_bit(losses.words.get(start + place) else 0, bit)
+  }
+}
+
+// A position is still open just if it was before, and the move doesn't win it.
+spec fn is_closed(
+  before: [u64],
+  after: [u64],
+  width: Int,
+  first: Int,
+  ranks: [u32],
+  losses: Losses,
+  count: Int,
+) -> Bool {
+  before.size == after.size and every word in 0..after.size {
+    every bit in 0..64 {
+      has_bit(after[word], bit)
+        == (has_bit(before[word], bit)
+          and not is_won(width, first, ranks, losses, count, word, bit))
+    }
+  }
+}
+
 // Clears the positions that a move wins. `open` has `width` words for each rank from `first` on.
 simd fn close(edit open: [u64], width: Width, first: u32, ranks: [u32], losses: Losses) {
   require ranks.size == losses.blocks.size
+  proved require width % line_words == 0
+  claim is_closed(old open, open, width, first, ranks, losses, ranks.size)
 
   // Most positions have little room, and these widths get a loop of their own.
   match width / line_words {
@@ -228,18 +269,30 @@ simd fn close(edit open: [u64], width: Width, first: u32, ranks: [u32], losses: 
 
 inline fn close_lines(edit open: [u64], lines: Width, first: u32, ranks: [u32], losses: Losses) {
   require ranks.size == losses.blocks.size
+  claim is_closed(old open, open, lines * line_words, first, ranks, losses, ranks.size)
 
   Losses { words, starts, blocks } = losses
   width = lines * line_words
   for i, block in blocks {
+    invariant is_closed(old open, open, width, first, ranks, losses, i)
+
     (from, to) = (Int(starts[block]), (Int(ranks[i]) - first) * width)
-    edit own = open[to..to + width]
-    reached = words[from..from + width]
-    for line in 0..lines {
-      at = line * line_words
-      var left = [u64(0); line_words]
-      for k in 0..line_words { left[k] = own[at + k] & ~reached[at + k] }
-      for k in 0..line_words { own[at + k] = left[k] }
+    clear_bits(edit open[to..to + width], words[from..from + width], lines)
+  }
+}
+
+inline fn clear_bits(edit own: [u64], reached: [u64], lines: Width) {
+  require own.size == lines * line_words, reached.size == own.size
+  claim every i in 0..own.size { own[i] == (old own)[i] & ~reached[i] }
+
+  for line in 0..lines {
+    invariant every i in 0..own.size {
+      own[i] == if i < line * line_words { (old own)[i] & ~reached[i] } else { (old own)[i] }
     }
+
+    at = line * line_words
+    var left = [u64(0); line_words]
+    for k in 0..line_words { left[k] = own[at + k] & ~reached[at + k] }
+    for k in 0..line_words { own[at + k] = left[k] }
   }
 }
