@@ -30,7 +30,7 @@ pub type Blocks {
   // By pair, the block and the heap that it came from, unless it was solved.
   origins: List<(Block, Kind)?> = [],
   known: PrefixTable,
-  room: Size,  // that of the blocks that are being added, which only goes down
+  pub readonly room: Size,  // that of the blocks that are being added, which only goes down
 }
   claim @is_laid_out()
   claim @are_paired()
@@ -77,6 +77,7 @@ pub spec fn Blocks.keeps_all_of(self, earlier: Blocks) -> Bool {
 
 pub fn Blocks.new(take small: Ranks, room: Size) -> Blocks {
   require room <= small.counters()
+  claim identical(result.small, small)
 
   Blocks {
     with_heap: List.filled(small.heaps.size, []),

@@ -1,6 +1,9 @@
 // Finishes solving a block, once the moves on its large heaps have been tried. The positions that
 // none of those wins are "open", and the moves on small heaps stay within the block.
-import ./blocks { Block, Blocks, with_star, without_star }
+part proofs/small_moves
+
+import ./bit_array { bit_of }
+import ./blocks { Block, Blocks, twin, with_star, without_star }
 import ./outcomes { Parts }
 import ./prefix_tree { PrefixTree }
 import ./ranks { Kind, Ranks }
@@ -25,8 +28,26 @@ pub type SmallMoves {
   unwon: List<List<u64>> = [],
 }
 
+// Goes through a block's positions one by one. An open one is a loss unless a move in the tables,
+// or taking its star, leads to a loss.
+spec fn loses_one_by_one(aims: Aims, open: [u64], at: Int) -> Bool {
+  opaque
+
+  decreases at
+
+  bit_of(open, at) and every to in 0..at {
+    if aims.leads_to(at, to) or (at % 2 == 1 and to == at - 1) {
+      not loses_one_by_one(aims, open, to)
+    }
+  }
+}
+
+pub spec fn SmallMoves.is_ready(self, blocks: Blocks) -> Bool { @aims(blocks.small).are_sound() }
+
 // `options` has the results of the moves on each kind of small heap.
 pub fn SmallMoves.new(small: Ranks, options: [List<Parts>]) -> SmallMoves {
+  claim result.aims(small).are_sound(), result.unwon.is_empty()
+
   strips = strips_of(small, options)
   var kinds = List<Kind>()
   for kind, results in options { kinds.grow_by(results.size.ceil_div(group_size), Kind(kind)) }
@@ -41,7 +62,56 @@ pub fn SmallMoves.new(small: Ranks, options: [List<Parts>]) -> SmallMoves {
   }
 
   for kind, results in options { moves.aim(small, Kind(kind), results) }
+  if not moves.only_go_down(small) { panic("a small move doesn't lead to an earlier strip") }
   moves
+}
+
+// A strip's ranks can only be solved together if none of them depends on another.
+simd fn SmallMoves.only_go_down(self, small: Ranks) -> Bool {
+  spec aims = @aims(small)
+  claim if result { aims.are_sound() }
+
+  if @strips.first() != 0 or @starred != small.size() + 2 * strip_size { return false }
+  for strip, start in @strips {
+    invariant every earlier in 0..strip { aims.is_strip_sound(earlier) }
+
+    end = Int(@strips.get(strip + 1) else u32(small.size()))
+    if end <= start or end > Int(start) + strip_size { return false }
+    masks = @masks.chunk(strip, small.heaps.size)
+    for group, targets in @targets.chunk(strip, @kinds.size) {
+      invariant every earlier in 0..group {
+        every i in 0..group_size {
+          goes_down(@starred, start, aims.mask(strip, earlier), aims.target(strip, earlier, i))
+        }
+      }
+
+      if not all_go_down(@starred, start, masks[@kinds[group]], targets) { return false }
+    }
+  }
+
+  true
+}
+
+inline fn all_go_down(starred: u32, start: u32, mask: u64, targets: [u32; group_size]) -> Bool {
+  claim if result {
+    every i in 0..group_size { goes_down(starred, start, mask, targets[i]) }
+  }
+
+  if mask == 0 { return true }
+  (first, last) = (mask.trailing_zeros() >> 3, (63 - mask.leading_zeros()) >> 3)
+  has_pairs = (mask ^ (mask >> 1)) & 0x0101_0101_0101_0101 == 0
+  prove every byte in 0..8 {
+    (not has_pairs or has_bit(mask, 8 * byte) == has_bit(mask, 8 * byte + 1))
+      and (not has_bit(mask, 8 * byte) or first <= byte <= last)
+  } by bits
+
+  var least = u32.max_value(), most: u32 = 0
+  for i in 0..group_size {
+    byte = min(targets[i], targets[i] -% starred)
+    (least, most) = (min(least, byte), max(most, byte))
+  }
+
+  has_pairs and Int(least) + first >= strip_size and Int(most) + last < Int(start) + strip_size
 }
 
 fn strips_of(small: Ranks, options: [List<Parts>]) -> List<u32> {
@@ -104,6 +174,9 @@ pub simd fn SmallMoves.finish(
   length: Size,
   edit found: List<Block>,
 ) {
+  proved require @is_ready(blocks)
+  claim @is_ready(blocks)
+
   // Where two solved blocks first differ, no small move wins, so being open means losing.
   for i, guess in @solved.closest_to_each(all_open, width, length) {
     open = all_open.chunk(i, width)
@@ -130,63 +203,171 @@ inline fn SmallMoves.fits(self, blocks: Blocks, block: Block, open: [u64], lengt
 
 // Solves a new block, going up the ranks.
 simd fn SmallMoves.solve(edit self, edit blocks: Blocks, open: [u64], length: Size) -> Block {
-  // A strip writes a whole word, and those that come later write over what's past its end.
-  open_bytes = spread(open)
-  var quiet_bytes = List.filled(open_bytes.size, u8(0))
-  var lost = List.filled(2 * Int(@starred), u8(0))
-  for strip, start in @strips[..@strips.partition_point(start => start < length / 2)] {
-    masks = @masks.chunk(strip, blocks.small.heaps.size)
-    var won: u64 = 0
-    for group, targets in @targets.chunk(strip, @kinds.size) {
-      var reached: u64 = 0
-      for i in 0..group_size { reached |= lost.load_le64(targets[i]) }
-      won |= reached & masks[@kinds[group]]
-    }
+  spec aims = (old self).aims(old blocks.small)
+  require length == blocks.length(blocks.room)
+  proved require aims.are_sound()
+  claim every at in 0..length { blocks.bit(result, at) == loses_one_by_one(aims, open, at) }
+  claim blocks.keeps_all_of(old blocks), blocks.room == old blocks.room, @aims(blocks.small) == aims
 
-    quiet_bytes.store_le64(start, ~won)
-    losses = after_star(open_bytes.load_le64(start) & ~won)
-    lost.store_le64(Int(start) + strip_size, losses)
-    lost.store_le64(Int(start) + strip_size + @starred, with_star(losses))
+  quiet = packed(@quiet_bytes(blocks.small, open, length), open.size)
+  losses = List.filled_by(open.size, i => after_star(open[i] & quiet[i]))
+  prove every at in 0..min(length, 64 * open.size) {
+    bit_of(losses, at) == loses_one_by_one(aims, open, at)
+  } by {
+    star_comes_last(aims, open, at)
   }
 
-  quiet = packed(quiet_bytes, open.size)
-  losses = List.filled_by(open.size, i => after_star(open[i] & quiet[i]))
   block = blocks.add(losses)
   @remember(blocks, block, quiet, length)
   @remember(blocks, block ^ 1, quiet.map(word => with_star(word)), length)
   block
 }
 
+// Finds the positions that no small move wins, leaving aside the star's. Each rank gets a byte.
+inline fn SmallMoves.quiet_bytes(self, small: Ranks, open: [u64], length: Size) -> List<u8> {
+  spec aims = @aims(small)
+  proved require aims.are_sound(), length <= 2 * aims.ranks, length % 2 == 0
+  claim has_quiet(aims, open, result, length)
+
+  // A strip writes a whole word, and those that come later write over what's past its end.
+  open_bytes = spread(open)
+  var quiet_bytes = List.filled(open_bytes.size, u8(0))
+  var lost = List.filled(2 * Int(@starred), u8(0))
+  for strip, start in @strips[..@strips.partition_point(start => start < length / 2)] {
+    invariant has_losses(aims, open, lost, 2 * aims.start(strip))
+    invariant has_quiet(aims, open, quiet_bytes, 2 * aims.start(strip))
+
+    won = @won_in(small, lost, strip)
+    opened = open_bytes.load_le64(start)
+    proof loads_pairs(open_bytes, start)
+    losses = after_star(opened & ~won)
+    spec (from, to) = (2 * aims.start(strip), 2 * aims.start(strip + 1))
+    prove every at in from..to {
+      at - from < 16
+        and lane_bit(~won, at - from) == is_quiet(aims, open, at)
+        and lane_bit(losses, at - from) == loses_one_by_one(aims, open, at)
+        and lane_bit(with_star(losses), twin(at) - from) == loses_one_by_one(aims, open, at)
+    } by {
+      lane_is_solved(aims, open, lost, strip, won, opened, losses, at - from)
+    }
+
+    proof strips_rise(aims, strip + 1, @strips.size)
+    store_pairs(edit quiet_bytes, start, ~won)
+    store_pairs(edit lost, Int(start) + strip_size, losses)
+    store_pairs(edit lost, Int(start) + strip_size + @starred, with_star(losses))
+  }
+
+  quiet_bytes
+}
+
+// Tries each move on all of a strip's ranks at once.
+inline fn SmallMoves.won_in(self, small: Ranks, lost: [u8], strip: Size) -> u64 {
+  spec aims = @aims(small)
+  claim every lane in 0..16 {
+    lane_bit(result, lane) == is_won_in(aims, lost, strip, @kinds.size, lane)
+  }
+
+  masks = @masks.chunk(strip, small.heaps.size)
+  var won: u64 = 0
+  for group, targets in @targets.chunk(strip, @kinds.size) {
+    invariant every lane in 0..16 {
+      lane_bit(won, lane) == is_won_in(aims, lost, strip, group, lane)
+    }
+
+    var reached: u64 = 0
+    for i in 0..group_size {
+      invariant every lane in 0..16 {
+        lane_bit(reached, lane)
+          == any k in 0..i { pair_bit(lost, 2 * aims.target(strip, group, k) + lane) }
+      }
+
+      proof if targets[i] + 8 <= lost.size { loads_pairs(lost, targets[i]) }
+      reached |= lost.load_le64(targets[i])
+    }
+
+    won |= reached & masks[@kinds[group]]
+  }
+
+  won
+}
+
+inline fn store_pairs(edit bytes: [u8], at: Int, word: u64) {
+  claim 0 <= at and at + 8 <= bytes.size and has_stored(old bytes, bytes, at, word)
+
+  bytes.store_le64(at, word)
+  prove bytes.load_le64(at) == word
+  proof loads_pairs(bytes, at)
+}
+
 // Returns the losses among the positions that no other move wins. Where a position is one of those
 // both with a star and without, taking the star wins.
-inline fn after_star(unwon: u64) -> u64 { unwon & ~((unwon & without_star) <<% 1) }
+inline fn after_star(unwon: u64) -> u64 {
+  claim every at in 0..64 {
+    has_bit(result, at) == (has_bit(unwon, at) and not (at % 2 == 1 and has_bit(unwon, at - 1)))
+  } by bits
+
+  unwon & ~((unwon & without_star) <<% 1)
+}
 
 // Gives each pair of bits a byte, and adds a spare word.
 simd fn spread(words: [u64]) -> List<u8> {
+  claim result.size == 32 * words.size + strip_size
+  claim every at in 0..2 * result.size { pair_bit(result, at) == bit_of(words, at) }
+
   var bytes = List.filled(32 * words.size + strip_size, u8(0))
   for i in 0..4 * words.size {
-    var pairs = (words[i >> 2] >> (16 * (i & 3))) & 0xffff
-    pairs = (pairs | (pairs << 24)) & 0x0000_00ff_0000_00ff
-    pairs = (pairs | (pairs << 12)) & 0x000f_000f_000f_000f
-    bytes.store_le64(8 * i, (pairs | (pairs << 6)) & 0x0303_0303_0303_0303)
+    invariant every at in 0..2 * bytes.size {
+      pair_bit(bytes, at) == (at < 16 * i and bit_of(words, at))
+    }
+
+    store_pairs(edit bytes, 8 * i, spread_quarter(words[i >> 2], i & 3))
   }
 
   bytes
 }
 
+inline fn spread_quarter(word: u64, quarter: Int) -> u64 {
+  require 0 <= quarter < 4
+  claim every lane in 0..16 { lane_bit(result, lane) == has_bit(word, 16 * quarter + lane) } by bits
+
+  var pairs = (word >> (16 * quarter)) & 0xffff
+  pairs = (pairs | (pairs << 24)) & 0x0000_00ff_0000_00ff
+  pairs = (pairs | (pairs << 12)) & 0x000f_000f_000f_000f
+  (pairs | (pairs << 6)) & 0x0303_0303_0303_0303
+}
+
 // Undoes `spread`, for this many words.
 simd fn packed(bytes: [u8], words: Size) -> List<u64> {
-  List.filled_by(words, i => {
-    var word: u64 = 0
-    for k in 0..4 {
-      var pairs = bytes.load_le64(32 * i + 8 * k) & 0x0303_0303_0303_0303
-      pairs = (pairs | (pairs >> 6)) & 0x000f_000f_000f_000f
-      pairs = (pairs | (pairs >> 12)) & 0x0000_00ff_0000_00ff
-      word |= ((pairs | (pairs >> 24)) & 0xffff) << (16 * k)
+  claim result.size == words
+  claim every at in 0..64 * words { bit_of(result, at) == pair_bit(bytes, at) }
+
+  List.filled_by(words, i => packed_word(bytes, i))
+}
+
+inline fn packed_word(bytes: [u8], i: Size) -> u64 {
+  claim every at in 0..64 { has_bit(result, at) == pair_bit(bytes, 64 * i + at) }
+
+  var word: u64 = 0
+  for k in 0..4 {
+    invariant every at in 0..64 {
+      has_bit(word, at) == (at < 16 * k and pair_bit(bytes, 64 * i + at))
     }
 
-    word
-  })
+    word |= packed_quarter(bytes.load_le64(32 * i + 8 * k), k)
+    proof loads_pairs(bytes, 32 * i + 8 * k)
+  }
+
+  word
+}
+
+inline fn packed_quarter(lanes: u64, quarter: Int) -> u64 {
+  require 0 <= quarter < 4
+  claim every at in 0..64 { has_bit(result, at) == lane_bit(lanes, at - 16 * quarter) } by bits
+
+  var pairs = lanes & 0x0303_0303_0303_0303
+  pairs = (pairs | (pairs >> 6)) & 0x000f_000f_000f_000f
+  pairs = (pairs | (pairs >> 12)) & 0x0000_00ff_0000_00ff
+  ((pairs | (pairs >> 24)) & 0xffff) << (16 * quarter)
 }
 
 // `quiet` has the positions that no small move wins, leaving aside the star's.

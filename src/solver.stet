@@ -145,6 +145,8 @@ fn grouped(results: [Parts], small_heaps: [Heap], edit scraps: List<Scrap>) -> L
 
 // Returns false if it gave up, because the blocks took more than `most_bytes`.
 simd fn Solver.run(edit self, counters: Size, most_bytes: Int) -> Bool {
+  proved require @small_moves.is_ready(@blocks)
+
   @block_of.reserve(@large.size())
   for i in 0..@large.layers.size {
     layer = @large.layers[i]

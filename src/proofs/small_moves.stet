@@ -1,0 +1,306 @@
+// Why solving a strip at a time, or reusing a solved block, gives what solving one by one does.
+part of small_moves
+
+// The tables of a SmallMoves that never change, with the numbers of kinds and of ranks.
+spec data Aims {
+  strips: List<u32>,
+  masks: List<u64>,
+  kinds: List<Kind>,
+  targets: List<[u32; group_size]>,
+  starred: Int,
+  kind_count: Int,
+  ranks: Int,
+}
+
+spec fn SmallMoves.aims(self, small: Ranks) -> Aims {
+  Aims {
+    strips: @strips,
+    masks: @masks,
+    kinds: @kinds,
+    targets: @targets,
+    starred: @starred,
+    kind_count: small.heaps.size,
+    ranks: small.fitting(small.counters()),
+  }
+}
+
+spec fn Aims.start(self, strip: Int) -> Int {
+  if 0 <= strip < @strips.size { @strips[strip] } else { @ranks }
+}
+
+spec fn Aims.mask(self, strip: Int, group: Int) -> u64 {
+  @masks.get(strip * @kind_count + (@kinds.get(group) else 0)) else 0
+}
+
+spec fn Aims.target(self, strip: Int, group: Int, i: Int) -> Int {
+  if @targets.get(strip * @kinds.size + group) is some(targets) and 0 <= i < group_size {
+    targets[i]
+  } else {
+    0
+  }
+}
+
+// The position that a move takes one of a strip's positions to.
+spec fn Aims.reached(self, target: Int, lane: Int) -> Int {
+  if target < @starred {
+    2 * (target - strip_size) + lane
+  } else {
+    twin(2 * (target - @starred - strip_size) + lane)
+  }
+}
+
+// Whether the tables have a move from this one of a strip's positions to `to`.
+spec fn Aims.lane_leads_to(self, strip: Int, lane: Int, to: Int) -> Bool {
+  any group in 0..@kinds.size {
+    lane_bit(@mask(strip, group), lane)
+      and any i in 0..group_size { to == @reached(@target(strip, group, i), lane) }
+  }
+}
+
+spec fn Aims.leads_to(self, from: Int, to: Int) -> Bool {
+  any strip in 0..@strips.size {
+    2 * @start(strip) <= from < 2 * @start(strip + 1)
+      and @lane_leads_to(strip, from - 2 * @start(strip), to)
+  }
+}
+
+// Every move of a mask's ranks leads to a rank before the strip.
+spec fn goes_down(starred: Int, start: Int, mask: u64, target: Int) -> Bool {
+  rank = (if target < starred { target } else { target - starred }) - strip_size
+  every byte in 0..8 {
+    has_bit(mask, 8 * byte) == has_bit(mask, 8 * byte + 1)
+      and if has_bit(mask, 8 * byte) { 0 <= rank + byte < start } else { true }
+  }
+}
+
+spec fn Aims.is_strip_sound(self, strip: Int) -> Bool {
+  @start(strip) < @start(strip + 1) <= @start(strip) + strip_size
+    and every group in 0..@kinds.size {
+      every i in 0..group_size {
+        goes_down(@starred, @start(strip), @mask(strip, group), @target(strip, group, i))
+      }
+    }
+}
+
+spec fn Aims.are_sound(self) -> Bool {
+  @start(0) == 0
+    and @starred == @ranks + 2 * strip_size
+    and every strip in 0..@strips.size { @is_strip_sound(strip) }
+}
+
+// A rank's two bits are the lowest of its byte.
+spec fn pair_bit(bytes: [u8], at: Int) -> Bool {
+  0 <= at < 2 * bytes.size and has_bit(bytes[at / 2], at % 2)
+}
+
+spec fn lane_bit(word: u64, lane: Int) -> Bool {
+  0 <= lane < 16 and has_bit(word, 8 * (lane / 2) + lane % 2)
+}
+
+proof fn loads_pairs(bytes: [u8], at: Int) {
+  require 0 <= at, at + 8 <= bytes.size
+  claim every lane in 0..16 {
+    lane_bit(bytes.load_le64(at), lane) == pair_bit(bytes, 2 * at + lane)
+  } by {
+    loaded_word_has_bytes(bytes, at)
+    bit_of_byte(bytes.load_le64(at), lane / 2, lane % 2)
+  }
+}
+
+proof fn bit_of_byte(word: u64, byte: Int, bit: Int) {
+  require 0 <= byte < 8, 0 <= bit < 8
+  claim has_bit(byte_of(word, byte), bit) == has_bit(word, 8 * byte + bit) by bits
+}
+
+spec fn is_quiet(aims: Aims, open: [u64], at: Int) -> Bool {
+  every to in 0..at {
+    if aims.leads_to(at, to) { not loses_one_by_one(aims, open, to) }
+  }
+}
+
+proof fn strips_rise(aims: Aims, low: Int, high: Int) {
+  require aims.are_sound(), 0 <= low <= high <= aims.strips.size
+  decreases high
+  claim aims.start(low) <= aims.start(high)
+
+  if low < high {
+    strips_rise(aims, low, high - 1)
+    prove aims.is_strip_sound(high - 1)
+  }
+}
+
+// A position is only in one strip.
+proof fn moves_of_lane(aims: Aims, strip: Int, lane: Int, to: Int) {
+  require aims.are_sound(),
+    0 <= strip < aims.strips.size,
+    0 <= lane < 2 * (aims.start(strip + 1) - aims.start(strip))
+  claim aims.leads_to(2 * aims.start(strip) + lane, to) == aims.lane_leads_to(strip, lane, to)
+
+  prove every other in 0..strip { aims.start(other + 1) <= aims.start(strip) } by {
+    strips_rise(aims, other + 1, strip)
+  }
+
+  prove every other in strip + 1..aims.strips.size {
+    aims.start(strip + 1) <= aims.start(other)
+  } by {
+    strips_rise(aims, strip + 1, other)
+  }
+}
+
+proof fn move_goes_down(aims: Aims, strip: Int, group: Int, i: Int, lane: Int) {
+  require aims.are_sound(),
+    0 <= strip < aims.strips.size,
+    0 <= group < aims.kinds.size,
+    0 <= i < group_size
+  require lane_bit(aims.mask(strip, group), lane)
+  claim 0 <= aims.reached(aims.target(strip, group, i), lane) < 2 * aims.start(strip)
+  claim lane_bit(aims.mask(strip, group), twin(lane))
+
+  prove aims.is_strip_sound(strip)
+  prove goes_down(
+    aims.starred,
+    aims.start(strip),
+    aims.mask(strip, group),
+    aims.target(strip, group, i),
+  )
+  prove has_bit(aims.mask(strip, group), 8 * (lane / 2))
+    == has_bit(aims.mask(strip, group), 8 * (lane / 2) + 1)
+}
+
+// Whether the bytes say that some move wins one of a strip's positions.
+spec fn is_won_in(aims: Aims, lost: [u8], strip: Int, groups: Int, lane: Int) -> Bool {
+  any group in 0..groups {
+    lane_bit(aims.mask(strip, group), lane)
+      and any i in 0..group_size { pair_bit(lost, 2 * aims.target(strip, group, i) + lane) }
+  }
+}
+
+// Both copies of the bytes have the losses below a position.
+spec fn has_losses(aims: Aims, open: [u64], lost: [u8], end: Int) -> Bool {
+  every at in 0..end {
+    pair_bit(lost, 2 * strip_size + at) == loses_one_by_one(aims, open, at)
+      and pair_bit(lost, 2 * (strip_size + aims.starred) + twin(at))
+        == loses_one_by_one(aims, open, at)
+  }
+}
+
+proof fn lane_is_quiet(aims: Aims, open: [u64], lost: [u8], strip: Int, lane: Int) {
+  require aims.are_sound(),
+    0 <= strip < aims.strips.size,
+    0 <= lane < 2 * (aims.start(strip + 1) - aims.start(strip))
+  require has_losses(aims, open, lost, 2 * aims.start(strip))
+
+  spec at = 2 * aims.start(strip) + lane
+  claim is_quiet(aims, open, at) == not is_won_in(aims, lost, strip, aims.kinds.size, lane)
+
+  prove every to in 0..at { aims.leads_to(at, to) == aims.lane_leads_to(strip, lane, to) } by {
+    moves_of_lane(aims, strip, lane, to)
+  }
+
+  prove every group in 0..aims.kinds.size {
+    every i in 0..group_size {
+      if lane_bit(aims.mask(strip, group), lane) {
+        to = aims.reached(aims.target(strip, group, i), lane)
+        0 <= to < at
+          and aims.leads_to(at, to)
+          and pair_bit(lost, 2 * aims.target(strip, group, i) + lane)
+            == loses_one_by_one(aims, open, to)
+      }
+    }
+  } by {
+    reads_its_target(aims, open, lost, strip, group, i, lane)
+  }
+}
+
+proof fn reads_its_target(
+  aims: Aims,
+  open: [u64],
+  lost: [u8],
+  strip: Int,
+  group: Int,
+  i: Int,
+  lane: Int,
+) {
+  require aims.are_sound(),
+    0 <= strip < aims.strips.size,
+    0 <= group < aims.kinds.size,
+    0 <= i < group_size
+  require lane_bit(aims.mask(strip, group), lane),
+    has_losses(aims, open, lost, 2 * aims.start(strip))
+
+  spec to = aims.reached(aims.target(strip, group, i), lane)
+  claim 0 <= to < 2 * aims.start(strip), aims.lane_leads_to(strip, lane, to)
+  claim pair_bit(lost, 2 * aims.target(strip, group, i) + lane) == loses_one_by_one(aims, open, to)
+
+  move_goes_down(aims, strip, group, i, lane)
+  prove pair_bit(lost, 2 * strip_size + to) == loses_one_by_one(aims, open, to)
+  prove pair_bit(lost, 2 * (strip_size + aims.starred) + twin(to))
+    == loses_one_by_one(aims, open, to)
+}
+
+proof fn star_comes_last(aims: Aims, open: [u64], at: Int) {
+  require at >= 0
+  claim loses_one_by_one(aims, open, at)
+    == (bit_of(open, at)
+      and is_quiet(aims, open, at)
+      and not (at % 2 == 1 and bit_of(open, at - 1) and is_quiet(aims, open, at - 1)))
+
+  unfold loses_one_by_one(aims, open, at)
+  unfold loses_one_by_one(aims, open, at - 1)
+}
+
+spec fn has_quiet(aims: Aims, open: [u64], quiet: [u8], end: Int) -> Bool {
+  every at in 0..end { pair_bit(quiet, at) == is_quiet(aims, open, at) }
+}
+
+// `after` is `before` with a word stored at a byte.
+spec fn has_stored(before: [u8], after: [u8], at: Int, word: u64) -> Bool {
+  after.size == before.size and every bit in 0..2 * after.size {
+    pair_bit(after, bit)
+      == if 2 * at <= bit < 2 * at + 16 {
+        lane_bit(word, bit - 2 * at)
+      } else {
+        pair_bit(before, bit)
+      }
+  }
+}
+
+proof fn lane_is_solved(
+  aims: Aims,
+  open: [u64],
+  lost: [u8],
+  strip: Int,
+  won: u64,
+  opened: u64,
+  losses: u64,
+  lane: Int,
+) {
+  require aims.are_sound(),
+    0 <= strip < aims.strips.size,
+    0 <= lane < 2 * (aims.start(strip + 1) - aims.start(strip))
+  require has_losses(aims, open, lost, 2 * aims.start(strip))
+  require every k in 0..16 {
+    lane_bit(won, k) == is_won_in(aims, lost, strip, aims.kinds.size, k)
+  }
+
+  require every k in 0..16 {
+    lane_bit(opened, k) == bit_of(open, 2 * aims.start(strip) + k)
+  }
+
+  require losses == after_star(opened & ~won)
+
+  spec at = 2 * aims.start(strip) + lane
+  claim lane < 16
+  claim lane_bit(~won, lane) == is_quiet(aims, open, at)
+  claim lane_bit(losses, lane) == loses_one_by_one(aims, open, at)
+  claim lane_bit(with_star(losses), twin(lane)) == loses_one_by_one(aims, open, at)
+
+  prove aims.is_strip_sound(strip)
+  lane_is_quiet(aims, open, lost, strip, lane)
+  if lane % 2 == 1 { lane_is_quiet(aims, open, lost, strip, lane - 1) }
+  star_comes_last(aims, open, at)
+  prove lane_bit(losses, lane)
+    == (lane_bit(opened, lane)
+      and not lane_bit(won, lane)
+      and not (lane % 2 == 1 and lane_bit(opened, lane - 1) and not lane_bit(won, lane - 1)))
+}
