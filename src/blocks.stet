@@ -212,7 +212,7 @@ pub inline fn with_star(word: u64) -> u64 {
 
 // Lowers the room. On the way it adds each small heap to each block, if that leaves enough room.
 pub fn Blocks.lower_room(edit self, room: Size) {
-  claim @keeps_all_of(old self)
+  claim @keeps_all_of(old self), @room <= old @room
 
   while @room > room {
     @room -= 1

@@ -19,6 +19,8 @@ pub inline fn PrefixTree.closest(self, bits: [u64], length: Size) -> u32? {
 // Does the same for each `width` words, and gives 0 if the tree is empty. They all take a step at a
 // time, so that the processor needn't wait for one or guess where it stops.
 pub simd fn PrefixTree.closest_to_each(self, bits: [u64], width: Size, length: Size) -> List<u32> {
+  claim result.size == bits.size / width
+
   count = bits.size / width
   var places = List.filled(count, u32(0))
   nodes = @nodes[..]

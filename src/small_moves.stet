@@ -36,13 +36,20 @@ spec fn loses_one_by_one(aims: Aims, open: [u64], at: Int) -> Bool {
   decreases at
 
   bit_of(open, at) and every to in 0..at {
-    if aims.leads_to(at, to) or (at % 2 == 1 and to == at - 1) {
-      not loses_one_by_one(aims, open, to)
-    }
+    if aims.is_move(at, to) { not loses_one_by_one(aims, open, to) }
   }
 }
 
-pub spec fn SmallMoves.is_ready(self, blocks: Blocks) -> Bool { @aims(blocks.small).are_sound() }
+spec fn is_solution(aims: Aims, blocks: Blocks, block: Int, open: [u64]) -> Bool {
+  0 <= block < blocks.rooms.size and every at in 0..bits_in_use(blocks) {
+    blocks.bit(block, at) == loses_one_by_one(aims, open, at)
+  }
+}
+
+// Its tables are sound, and what it remembers is true of these blocks.
+pub spec fn SmallMoves.is_ready(self, blocks: Blocks) -> Bool {
+  @aims(blocks.small).are_sound() and are_remembered(@aims(blocks.small), blocks, @unwon)
+}
 
 // `options` has the results of the moves on each kind of small heap.
 pub fn SmallMoves.new(small: Ranks, options: [List<Parts>]) -> SmallMoves {
@@ -174,18 +181,31 @@ pub simd fn SmallMoves.finish(
   length: Size,
   edit found: List<Block>,
 ) {
+  spec aims = (old self).aims(old blocks.small)
+  spec had = old found.size
+  require length == blocks.length(blocks.room), width > 0
   proved require @is_ready(blocks)
-  claim @is_ready(blocks)
+  claim @is_ready(blocks), blocks.keeps_all_of(old blocks), blocks.room == old blocks.room
+  claim found.size == had + all_open.size / width, (old found).is_prefix_of(found)
+  claim are_solutions(aims, blocks, found[had..], all_open, width)
 
   // Where two solved blocks first differ, no small move wins, so being open means losing.
   for i, guess in @solved.closest_to_each(all_open, width, length) {
+    invariant @is_ready(blocks), @aims(blocks.small) == aims
+    invariant blocks.keeps_all_of(old blocks), blocks.room == old blocks.room
+    invariant found.size == had + i, (old found).is_prefix_of(found)
+    invariant are_solutions(aims, blocks, found[had..], all_open, width)
+
     open = all_open.chunk(i, width)
     if @fits(blocks, guess, open, length) {
       found.push(guess)
     } else if @solved.closest(open, length) is some(newer) and @fits(blocks, newer, open, length) {
       found.push(newer)
     } else {
-      found.push(@solve(edit blocks, open, length))
+      spec before = blocks
+      block = @solve(edit blocks, open, length)
+      proof solutions_are_kept(aims, before, blocks, found[had..], all_open, width)
+      found.push(block)
     }
   }
 }
@@ -193,11 +213,38 @@ pub simd fn SmallMoves.finish(
 // A solved block is the answer for these open positions too, if its losses are just those of them
 // that no small move wins. Going up the ranks shows that only one block can be like that.
 inline fn SmallMoves.fits(self, blocks: Blocks, block: Block, open: [u64], length: Size) -> Bool {
+  spec aims = @aims(blocks.small)
+  proved require @is_ready(blocks), length == bits_in_use(blocks)
+  claim if result { is_solution(aims, blocks, block, open) }
+
   if block >= @unwon.size { return false }
   last = (length - 1) >> 6
   (losses, unwon) = (blocks.bits(block)[..last + 1], @unwon[block][..last + 1])
-  var wrong = ((open[last] & unwon[last]) ^ losses[last]) <<% (-length & 63)
-  for i in 0..last { wrong |= (open[i] & unwon[i]) ^ losses[i] }
+  is_same = is_overlap(losses, open, unwon, length)
+  proof if is_same { only_one_fits(aims, blocks, block, open, length) }
+  is_same
+}
+
+// Whether the first `length` bits of `both` are those that are set in both `a` and `b`.
+inline fn is_overlap(both: [u64], a: [u64], b: [u64], length: Size) -> Bool {
+  claim if result {
+    every at in 0..length { bit_of(both, at) == (bit_of(a, at) and bit_of(b, at)) }
+  }
+
+  last = (length - 1) >> 6
+  tail = (a[last] & b[last]) ^ both[last]
+  var wrong = tail <<% (-length & 63)
+  prove -length & 63 == 64 * last + 64 - length
+  proof shifted_out(tail, 64 * last + 64 - length)
+  for i in 0..last {
+    invariant if wrong == 0 {
+      (every at in 0..length - 64 * last { not has_bit(tail, at) })
+        and every k in 0..i { both[k] == a[k] & b[k] }
+    }
+
+    wrong |= (a[i] & b[i]) ^ both[i]
+  }
+
   wrong == 0
 }
 
@@ -205,9 +252,10 @@ inline fn SmallMoves.fits(self, blocks: Blocks, block: Block, open: [u64], lengt
 simd fn SmallMoves.solve(edit self, edit blocks: Blocks, open: [u64], length: Size) -> Block {
   spec aims = (old self).aims(old blocks.small)
   require length == blocks.length(blocks.room)
-  proved require aims.are_sound()
-  claim every at in 0..length { blocks.bit(result, at) == loses_one_by_one(aims, open, at) }
-  claim blocks.keeps_all_of(old blocks), blocks.room == old blocks.room, @aims(blocks.small) == aims
+  proved require @is_ready(blocks)
+  claim is_solution(aims, blocks, result, open)
+  claim @is_ready(blocks), @aims(blocks.small) == aims
+  claim blocks.keeps_all_of(old blocks), blocks.room == old blocks.room
 
   quiet = packed(@quiet_bytes(blocks.small, open, length), open.size)
   losses = List.filled_by(open.size, i => after_star(open[i] & quiet[i]))
@@ -218,8 +266,20 @@ simd fn SmallMoves.solve(edit self, edit blocks: Blocks, open: [u64], length: Si
   }
 
   block = blocks.add(losses)
+  proof stays_ready(self, old blocks, blocks)
+  prove every at in 0..length { bit_of(quiet, at) == is_quiet_in(aims, blocks, block, at) }
   @remember(blocks, block, quiet, length)
-  @remember(blocks, block ^ 1, quiet.map(word => with_star(word)), length)
+
+  starred = quiet.map(word => with_star(word))
+  prove block ^ 1 == twin(block)
+  prove every at in 0..length {
+    bit_of(starred, at) == is_quiet_in(aims, blocks, twin(block), at)
+  } by {
+    twin_is_quiet(aims, blocks, block, at)
+    prove bit_of(starred, at) == bit_of(quiet, twin(at))
+  }
+
+  @remember(blocks, block ^ 1, starred, length)
   block
 }
 
@@ -301,12 +361,15 @@ inline fn store_pairs(edit bytes: [u8], at: Int, word: u64) {
 
 // Returns the losses among the positions that no other move wins. Where a position is one of those
 // both with a star and without, taking the star wins.
-inline fn after_star(unwon: u64) -> u64 {
+inline fn after_star(unwon: u64) -> u64 { unwon & ~won_by_star(unwon) }
+
+// Returns the positions in which taking the star leads to one of these losses.
+inline fn won_by_star(losses: u64) -> u64 {
   claim every at in 0..64 {
-    has_bit(result, at) == (has_bit(unwon, at) and not (at % 2 == 1 and has_bit(unwon, at - 1)))
+    has_bit(result, at) == (at % 2 == 1 and has_bit(losses, at - 1))
   } by bits
 
-  unwon & ~((unwon & without_star) <<% 1)
+  (losses & without_star) <<% 1
 }
 
 // Gives each pair of bits a byte, and adds a spare word.
@@ -372,8 +435,18 @@ inline fn packed_quarter(lanes: u64, quarter: Int) -> u64 {
 
 // `quiet` has the positions that no small move wins, leaving aside the star's.
 fn SmallMoves.remember(edit self, blocks: Blocks, block: Block, quiet: [u64], length: Size) {
+  spec aims = (old self).aims(blocks.small)
+  proved require @is_ready(blocks), length == bits_in_use(blocks), length <= 64 * quiet.size
+  proved require every at in 0..length { bit_of(quiet, at) == is_quiet_in(aims, blocks, block, at) }
+  claim @is_ready(blocks), @aims(blocks.small) == aims
+
   losses = blocks.bits(block)
   if @solved.add(block, losses, length, blocks.words, blocks.starts) is not none { return }
   @unwon.grow_to(blocks.starts.size, [])
-  @unwon[block] = List.filled_by(quiet.size, i => quiet[i] & ~((losses[i] & without_star) <<% 1))
+  unwon = List.filled_by(quiet.size, i => quiet[i] & ~won_by_star(losses[i]))
+  prove every at in 0..length { bit_of(unwon, at) == is_unwon(aims, blocks, block, at) } by {
+    prove bit_of(unwon, at) == (bit_of(quiet, at) and not (at % 2 == 1 and bit_of(losses, at - 1)))
+  }
+
+  @unwon[block] = unwon
 }

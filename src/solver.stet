@@ -167,7 +167,11 @@ simd fn Solver.run(edit self, counters: Size, most_bytes: Int) -> Bool {
 
 // Also finds each scrap's blocks, as far as this much room is left beside it.
 fn Solver.lower_room(edit self, room: Size) {
+  proved require @small_moves.is_ready(@blocks)
+  claim @small_moves.is_ready(@blocks)
+
   @blocks.lower_room(room)
+  proof small_moves.stays_ready(@small_moves, old @blocks, @blocks)
   for edit scrap in @scraps {
     while @blocks.rooms.get(scrap.starts.size) is some(had) and had - scrap.counters >= room {
       scrap.starts.push(

@@ -304,3 +304,165 @@ proof fn lane_is_solved(
       and not lane_bit(won, lane)
       and not (lane % 2 == 1 and lane_bit(opened, lane - 1) and not lane_bit(won, lane - 1)))
 }
+
+spec fn Aims.is_move(self, from: Int, to: Int) -> Bool {
+  @leads_to(from, to) or (from % 2 == 1 and to == from - 1)
+}
+
+spec fn bits_in_use(blocks: Blocks) -> Int { 2 * blocks.small.fitting(blocks.room) }
+
+spec fn are_solutions(
+  aims: Aims,
+  blocks: Blocks,
+  found: [Block],
+  all_open: [u64],
+  width: Int,
+) -> Bool {
+  every i, block in found {
+    0 <= i * width <= i * width + width <= all_open.size
+      and is_solution(aims, blocks, block, all_open[i * width..i * width + width])
+  }
+}
+
+spec fn is_quiet_in(aims: Aims, blocks: Blocks, block: Int, at: Int) -> Bool {
+  every to in 0..at {
+    if aims.leads_to(at, to) { not blocks.bit(block, to) }
+  }
+}
+
+spec fn is_unwon(aims: Aims, blocks: Blocks, block: Int, at: Int) -> Bool {
+  every to in 0..at {
+    if aims.is_move(at, to) { not blocks.bit(block, to) }
+  }
+}
+
+spec fn are_remembered(aims: Aims, blocks: Blocks, unwon: [List<u64>]) -> Bool {
+  every block, bits in unwon {
+    bits.is_empty()
+      or (block < blocks.rooms.size and every at in 0..bits_in_use(blocks) {
+        bit_of(bits, at) == is_unwon(aims, blocks, block, at)
+      })
+  }
+}
+
+proof fn shifted_out(word: u64, count: Int) {
+  require 0 <= count < 64
+  claim every at in 0..64 {
+    if word <<% count == 0 and at < 64 - count { not has_bit(word, at) }
+  } by bits
+}
+
+proof fn only_one_fits(aims: Aims, blocks: Blocks, block: Int, open: [u64], end: Int) {
+  require every at in 0..end {
+    blocks.bit(block, at) == (bit_of(open, at) and is_unwon(aims, blocks, block, at))
+  }
+
+  decreases end
+  claim every at in 0..end { blocks.bit(block, at) == loses_one_by_one(aims, open, at) }
+
+  if end > 0 {
+    only_one_fits(aims, blocks, block, open, end - 1)
+    unfold loses_one_by_one(aims, open, end - 1)
+  }
+}
+
+proof fn bits_in_use_are_kept(earlier: Blocks, later: Blocks, block: Int) {
+  require later.keeps_all_of(earlier), later.room <= earlier.room, 0 <= block < earlier.rooms.size
+  claim bits_in_use(later) <= bits_in_use(earlier)
+  claim every at in 0..bits_in_use(later) { later.bit(block, at) == earlier.bit(block, at) } by {
+    blocks.bits_are_kept(earlier, later, block, at)
+  }
+}
+
+proof fn solutions_are_kept(
+  aims: Aims,
+  earlier: Blocks,
+  later: Blocks,
+  found: [Block],
+  all_open: [u64],
+  width: Int,
+) {
+  require later.keeps_all_of(earlier), later.room == earlier.room
+  require are_solutions(aims, earlier, found, all_open, width)
+  claim are_solutions(aims, later, found, all_open, width)
+
+  prove every i, block in found {
+    is_solution(aims, later, block, all_open[i * width..i * width + width])
+  } by {
+    bits_in_use_are_kept(earlier, later, block)
+  }
+}
+
+// What's remembered stays true as blocks are added, and as the room goes down.
+pub proof fn stays_ready(moves: SmallMoves, earlier: Blocks, later: Blocks) {
+  require moves.is_ready(earlier), later.keeps_all_of(earlier), later.room <= earlier.room
+  claim moves.is_ready(later)
+
+  aims = moves.aims(later.small)
+  prove every block in 0..earlier.rooms.size {
+    every at in 0..bits_in_use(later) {
+      is_unwon(aims, later, block, at) == is_unwon(aims, earlier, block, at)
+    }
+  } by {
+    bits_in_use_are_kept(earlier, later, block)
+  }
+}
+
+// A move is the same with a star or without.
+proof fn twin_moves(aims: Aims, from: Int, to: Int) {
+  require aims.are_sound(), aims.leads_to(from, to)
+  claim aims.leads_to(twin(from), twin(to)), 0 <= twin(to) < twin(from)
+
+  prove every strip in 0..aims.strips.size {
+    if 2 * aims.start(strip) <= from
+        and aims.lane_leads_to(strip, from - 2 * aims.start(strip), to) {
+      aims.lane_leads_to(strip, twin(from) - 2 * aims.start(strip), twin(to))
+        and 0 <= to < 2 * aims.start(strip)
+    }
+  } by {
+    twin_lane_moves(aims, strip, from - 2 * aims.start(strip), to)
+  }
+}
+
+proof fn twin_lane_moves(aims: Aims, strip: Int, lane: Int, to: Int) {
+  require aims.are_sound(), 0 <= strip < aims.strips.size, aims.lane_leads_to(strip, lane, to)
+  claim aims.lane_leads_to(strip, twin(lane), twin(to)), 0 <= to < 2 * aims.start(strip)
+
+  prove every group in 0..aims.kinds.size {
+    every i in 0..group_size {
+      if lane_bit(aims.mask(strip, group), lane)
+          and to == aims.reached(aims.target(strip, group, i), lane) {
+        lane_bit(aims.mask(strip, group), twin(lane))
+          and twin(to) == aims.reached(aims.target(strip, group, i), twin(lane))
+          and 0 <= to < 2 * aims.start(strip)
+      }
+    }
+  } by {
+    move_goes_down(aims, strip, group, i, lane)
+  }
+}
+
+proof fn twin_is_quiet(aims: Aims, blocks: Blocks, block: Int, at: Int) {
+  require aims.are_sound(), 0 <= block < blocks.rooms.size, 0 <= at < bits_in_use(blocks)
+  claim is_quiet_in(aims, blocks, twin(block), at) == is_quiet_in(aims, blocks, block, twin(at))
+
+  prove every to in 0..at {
+    if aims.leads_to(at, to) {
+      aims.leads_to(twin(at), twin(to))
+        and 0 <= twin(to) < twin(at)
+        and blocks.bit(twin(block), to) == blocks.bit(block, twin(to))
+    }
+  } by {
+    twin_moves(aims, at, to)
+  }
+
+  prove every to in 0..twin(at) {
+    if aims.leads_to(twin(at), to) {
+      aims.leads_to(at, twin(to))
+        and 0 <= twin(to) < at
+        and blocks.bit(twin(block), twin(to)) == blocks.bit(block, to)
+    }
+  } by {
+    twin_moves(aims, twin(at), to)
+  }
+}
