@@ -38,7 +38,6 @@ pub fn follows_rules(table: Table, game: Rules, limits: Limits) -> Bool {
     return false
   }
 
-  prove is_audit(table, game, limits, singles, profiles)
   prove every heaps: List<Int> {
     if limits.admits(heaps) { table.read_loss(heaps) == play.loses(game, heaps) }
   } by {
@@ -58,10 +57,6 @@ fn single(table: Table, game: Rules, heap: Size) -> Profile {
   for done, move in moves {
     invariant every i in 0..done {
       any option in options { option == left_by(table, moves[i]) }
-    }
-
-    invariant every option in options {
-      any i in 0..done { option == left_by(table, moves[i]) }
     }
 
     options.push_unique(
@@ -90,6 +85,8 @@ fn all_profiles(table: Table, singles: [Profile], most_counters: Size) -> List<P
   for heap in 1..singles.size {
     invariant are_classes(table, profiles), starts_empty(profiles)
     invariant every profile in profiles { profile.largest < heap }
+
+    // Each smaller heap has been added to every profile that it may be.
     invariant every i in 0..profiles.size {
       every size in 1..heap {
         is_followed(table, singles, most_counters, profiles, i, size)

@@ -115,7 +115,6 @@ pub inline fn Blocks.plus(self, start: Block, kinds: [Kind], star: Bool) -> Bloc
   var block = start
   for done, kind in kinds {
     invariant block == @linked(start, kinds[..done])
-    invariant if start < @rooms.size { @is_beside(block, start, kinds[..done], false) }
 
     proof if start < @rooms.size and kind < @with_heap.size and block < @with_heap[kind].size {
       one_more_heap(self, @with_heap[kind][block], block, start, kinds[..done + 1])
@@ -254,11 +253,9 @@ fn Blocks.add_heap(edit self, block: Block, kind: Kind) -> Block {
   prove every at in 0..@length(@room) {
     @bit(result, at) == @bit(block, with_heap_at(@small, kind, at))
   } by {
-    heap_fits(@small, kind, @rooms[block], at)
     bits_are_kept(before, self, block, with_heap_at(@small, kind, at))
   }
 
-  prove @is_with_heap(result, block, kind)
   if result == count { @note_origin(result, block, kind) }
   result
 }

@@ -178,8 +178,6 @@ pub proof fn classes_really_differ(finished: Finished, a: Size, b: Size) {
 
   prove any companion in table.companions {
     table.loses_beside(a, companion) != table.loses_beside(b, companion)
-  } by {
-    cases a < b
   }
 
   prove every companion in table.companions {

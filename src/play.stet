@@ -37,6 +37,4 @@ pub spec fn moves_left(heaps: [Int]) -> Int {
 pub proof fn last_counter_loses(game: Rules) {
   require game.is_legal(1, Move { larger: 0, smaller: 0 })
   claim loses(game, [1]), not loses(game, [])
-
-  prove not can_move(game, after([1], 0, Move { larger: 0, smaller: 0 }))
 }

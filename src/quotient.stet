@@ -89,7 +89,6 @@ pub proof fn reordering_keeps_class(table: Table, a: [Int], b: [Int]) {
   claim table.read_class(a) == table.read_class(b)
 
   if a.last() is some(last) {
-    prove b.has(last)
     if b.find(last) is some(at) {
       any_heap_can_go_last(table, b, at)
       reordering_keeps_class(table, a[..a.size - 1], b.without(at))

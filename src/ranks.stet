@@ -127,9 +127,7 @@ pub inline fn Ranks.plus(self, start: u32, kinds: [Kind]) -> u32 {
 pub inline fn Ranks.add_to_each(self, edit ranks: [u32], kinds: [Kind]) {
   claim every i in 0..ranks.size { ranks[i] == @added_all(kinds, (old ranks)[i]) }
 
-  for done, kind in kinds {
-    invariant every i in 0..ranks.size { ranks[i] == @added_all(kinds[..done], (old ranks)[i]) }
-
+  for kind in kinds {
     with_heap = @with_heap[kind][..]
     for edit rank in ranks { rank = with_heap[rank] }
   }
@@ -176,9 +174,7 @@ pub fn Ranks.look_up(self, table: [u32], first: Size, kinds: [Kind], edit items:
 
   items.copy_from(ranks)
   @add_to_each(edit items, kinds[1..kinds.size - 1])
-  prove every i in 0..items.size { items[i] == @added_all(kinds[..kinds.size - 1], first + i) } by {
-    first_heap_first(self, kinds[..kinds.size - 1], first + i)
-  }
+  prove every i in 0..items.size { items[i] == @added_all(kinds[..kinds.size - 1], first + i) }
 
   for edit item in items { item = table[last[item]] }
 }
@@ -200,24 +196,15 @@ fn Grades.new(take weights: List<Int>, highest: Size) -> Grades {
   counts[0] = 1
   for grade in 0..highest + 1 {
     invariant has_counts(weights, counts, grade * width), starts.size == grade + 1
-    invariant every lower in 0..starts.size { starts[lower] == first_rank(weights, lower) }
 
     at = grade * width
-    proof cell_of(width, grade, 0)
     for kind, weight in weights {
       invariant has_counts(weights, counts, at + kind + 1)
-
-      proof {
-        cell_of(width, grade, kind)
-        cell_of(width, grade, kind + 1)
-        if weight <= grade { cell_of(width, grade - weight, kind + 1) }
-      }
 
       using_it = if weight <= grade { counts[at - weight * width + kind + 1] } else { 0 }
       counts[at + kind + 1] = counts[at + kind] + using_it
     }
 
-    proof cell_of(width, grade, weights.size)
     starts.push(starts[grade] + counts[at + weights.size])
   }
 
@@ -228,7 +215,6 @@ fn Grades.new(take weights: List<Int>, highest: Size) -> Grades {
 fn Grades.count(self, grade: Int, kinds: Int) -> Size {
   claim if grade >= 0 and 0 <= kinds <= @weights.size { result == ways(@weights, grade, kinds) }
 
-  proof if grade >= 0 and 0 <= kinds <= @weights.size { cell_of(@weights.size + 1, grade, kinds) }
   @counts[grade * (@weights.size + 1) + kinds]
 }
 
@@ -269,11 +255,9 @@ simd fn Grades.ranks_with(self, kind: Int, highest: Int) -> List<u32> {
       (from, size) = (@starts[grade - weight], @count(grade - weight, largest + 1))
       to = start + @count(grade, largest)
       offset = u32(@starts[target] + @count(target, largest) - @starts[target - weight])
-      spec before = ranks
       add_offset(edit ranks[to..][..size], ranks[..to][from..from + size], offset)
       prove every at in to..to + size { ranks[at] == rank_with(@weights, kind, highest, at) } by {
         other_heap_is_largest(@weights, kind, highest, grade, largest, at - to)
-        prove ranks[at] == before[from + at - to] + offset
       }
     }
   }

@@ -73,7 +73,8 @@ pub simd fn Sieve.pick(self, bits: [u64], length: Size, width: Size) -> List<u64
   var picked = List.filled(width + 1, u64(0)), at = 0, partial: u64 = 0
   spec var done = 0
   for i, word in @words {
-    invariant done == i, picked.size == width + 1, has_picked(@words, bits, i, picked, partial, at)
+    // All that the earlier words keep is in place, with the last few bits still in `partial`.
+    invariant done == i, has_picked(@words, bits, i, picked, partial, at)
 
     if at >= length { break }
     packed = word.pack(bits[i])

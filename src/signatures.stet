@@ -180,18 +180,12 @@ fn Signatures.separator(
     }
 
     invariant 0 <= counters <= reach, outcomes.large.fitting(counters - 1) <= start
-    invariant 0 <= start, batch > 0
 
     count = min(batch, outcomes.large.count(reach) - start)
     outcomes.blocks_beside(@entries[id].parts, start, edit @mine[..count])
     outcomes.blocks_beside(@entries[other].parts, start, edit @theirs[..count])
     for i in 0..count {
       invariant agree_below(outcomes, my_parts, their_parts, reach, start + i)
-      invariant every large in 0..shared {
-        outcomes.block_for(my_parts, large) == outcomes.block_for(their_parts, large)
-      }
-
-      invariant 0 <= counters <= reach, outcomes.large.fitting(counters - 1) <= start + i
 
       (a, b, large) = (@mine[i], @theirs[i], start + i)
       if a == b {
@@ -203,12 +197,6 @@ fn Signatures.separator(
         invariant 0 <= counters <= reach, outcomes.large.fitting(counters - 1) <= large
 
         counters += 1
-      }
-
-      prove every bit: Size {
-        is_within(outcomes, large, bit, reach) == fits(outcomes, bit, reach - counters)
-      } by {
-        fewest_counters(outcomes, large, bit, reach, counters)
       }
 
       (my_bits, their_bits) = (outcomes.blocks.bits(a), outcomes.blocks.bits(b))
@@ -250,11 +238,4 @@ inline fn first_difference(outcomes: Outcomes, a: [u64], b: [u64], room: Int) ->
   starred = if outcomes.star is some(star) { outcomes.blocks.length(room - star) } else { 0 }
   bit_array.first_difference(a, b, outcomes.blocks.length(room), without_star)
     else bit_array.first_difference(a, b, starred, ~without_star)
-}
-
-// The fewest counters that hold a rank of large heaps leave the most room for small ones.
-proof fn fewest_counters(outcomes: Outcomes, large: Int, bit: Int, reach: Int, counters: Int) {
-  require 0 <= counters <= reach, reach <= outcomes.blocks.small.counters()
-  require outcomes.large.fitting(counters - 1) <= large < outcomes.large.fitting(counters)
-  claim is_within(outcomes, large, bit, reach) == fits(outcomes, bit, reach - counters)
 }

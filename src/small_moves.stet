@@ -191,9 +191,9 @@ pub simd fn SmallMoves.finish(
 
   // Where two solved blocks first differ, no small move wins, so being open means losing.
   for i, guess in @solved.closest_to_each(all_open, width, length) {
-    invariant @is_ready(blocks), @aims(blocks.small) == aims
-    invariant blocks.keeps_all_of(old blocks), blocks.room == old blocks.room
     invariant found.size == had + i, (old found).is_prefix_of(found)
+
+    // A new block doesn't disturb the answers that have been found.
     invariant are_solutions(aims, blocks, found[had..], all_open, width)
 
     open = all_open.chunk(i, width)
@@ -234,7 +234,6 @@ inline fn is_overlap(both: [u64], a: [u64], b: [u64], length: Size) -> Bool {
   last = (length - 1) >> 6
   tail = (a[last] & b[last]) ^ both[last]
   var wrong = tail <<% (-length & 63)
-  prove -length & 63 == 64 * last + 64 - length
   proof shifted_out(tail, 64 * last + 64 - length)
   for i in 0..last {
     invariant if wrong == 0 {
@@ -276,7 +275,6 @@ simd fn SmallMoves.solve(edit self, edit blocks: Blocks, open: [u64], length: Si
     bit_of(starred, at) == is_quiet_in(aims, blocks, twin(block), at)
   } by {
     twin_is_quiet(aims, blocks, block, at)
-    prove bit_of(starred, at) == bit_of(quiet, twin(at))
   }
 
   @remember(blocks, block ^ 1, starred, length)
@@ -311,7 +309,6 @@ inline fn SmallMoves.quiet_bytes(self, small: Ranks, open: [u64], length: Size) 
       lane_is_solved(aims, open, lost, strip, won, opened, losses, at - from)
     }
 
-    proof strips_rise(aims, strip + 1, @strips.size)
     store_pairs(edit quiet_bytes, start, ~won)
     store_pairs(edit lost, Int(start) + strip_size, losses)
     store_pairs(edit lost, Int(start) + strip_size + @starred, with_star(losses))
@@ -355,7 +352,6 @@ inline fn store_pairs(edit bytes: [u8], at: Int, word: u64) {
   claim 0 <= at and at + 8 <= bytes.size and has_stored(old bytes, bytes, at, word)
 
   bytes.store_le64(at, word)
-  prove bytes.load_le64(at) == word
   proof loads_pairs(bytes, at)
 }
 

@@ -280,8 +280,6 @@ inline fn close_lines(edit open: [u64], lines: Width, first: u32, ranks: [u32], 
   Losses { words, starts, blocks } = losses
   width = lines * line_words
   for i, block in blocks {
-    invariant is_closed(old open, open, width, first, ranks, losses, i)
-
     (from, to) = (Int(starts[block]), (Int(ranks[i]) - first) * width)
     clear_bits(edit open[to..to + width], words[from..from + width], lines)
   }
@@ -292,10 +290,6 @@ inline fn clear_bits(edit own: [u64], reached: [u64], lines: Width) {
   claim every i in 0..own.size { own[i] == (old own)[i] & ~reached[i] }
 
   for line in 0..lines {
-    invariant every i in 0..own.size {
-      own[i] == if i < line * line_words { (old own)[i] & ~reached[i] } else { (old own)[i] }
-    }
-
     at = line * line_words
     var left = [u64(0); line_words]
     for k in 0..line_words { left[k] = own[at + k] & ~reached[at + k] }

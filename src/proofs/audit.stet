@@ -141,7 +141,6 @@ proof fn same_move(table: Table, heaps: [Int], at: Int, i: Int, move: Move) {
   )
 
   other = if i < at { at - 1 } else { at }
-  prove play.after(heaps, place, move)[other] == heaps[at]
   prove play.after(heaps, place, move).without(other) == play.after(heaps.without(at), i, move)
   quotient.any_heap_can_go_last(table, play.after(heaps, place, move), other)
 }
@@ -177,11 +176,6 @@ proof fn adding_a_heap(
   }
 
   prove every option in whole.options { can_reach(table, game, heaps, option) }
-  prove if whole.options.is_empty() { not play.can_move(game, heaps) } by {
-    prove every i in 0..heaps.size {
-      i == at or heaps[i] == heaps.without(at)[if i < at { i } else { i - 1 }]
-    }
-  }
 
   prove if not whole.options.is_empty() { can_reach(table, game, heaps, whole.options[0]) }
 }
@@ -215,11 +209,7 @@ proof fn every_position_is_listed(
   decreases (largest, heaps.size)
   claim is_listed(table, game, profiles, heaps, largest)
 
-  if largest == 0 {
-    no_heaps(table, game, heaps)
-    prove stands_for(table, game, profiles[0], heaps)
-    return
-  }
+  if largest == 0 { return }
 
   if heaps.find(largest) is some(at) {
     every_position_is_listed(
@@ -249,11 +239,6 @@ proof fn every_position_is_listed(
   } else {
     every_position_is_listed(table, game, singles, most_counters, profiles, heaps, largest - 1)
   }
-}
-
-proof fn no_heaps(table: Table, game: Rules, heaps: [Int]) {
-  require is_consistent(table), every heap in heaps { heap == 0 }
-  claim table.read_class(heaps) == 0, heaps.sum() == 0, not play.can_move(game, heaps)
 }
 
 spec fn is_explained(table: Table, profile: Profile) -> Bool {
@@ -313,7 +298,6 @@ proof fn no_loss_leads_to_a_loss(
   )
   quotient.any_heap_can_go_last(table, heaps, at)
   class_after(table, heaps, at, move)
-  prove describes_heap(table, game, singles[heaps[at]], heaps[at])
   prove keeps_losses_apart(table, table.read_class(heaps.without(at)), singles[heaps[at]])
 }
 

@@ -77,7 +77,6 @@ proof fn twins_are_linked(blocks: Blocks, whole: Int, block: Int, kind: Int) {
     blocks.bit(twin(whole), at) == blocks.bit(twin(block), with_heap_at(blocks.small, kind, at))
   } by {
     heap_fits(blocks.small, kind, blocks.room_of(block), at)
-    prove blocks.bit(twin(whole), at) == blocks.bit(whole, twin(at))
     prove blocks.bit(whole, twin(at))
       == blocks.bit(block, with_heap_at(blocks.small, kind, twin(at)))
   }
@@ -119,16 +118,6 @@ proof fn one_more_heap(blocks: Blocks, whole: Int, block: Int, start: Int, kinds
   require kinds.size > 0, blocks.is_with_heap(whole, block, kinds[kinds.size - 1])
   require blocks.is_beside(block, start, kinds[..kinds.size - 1], false)
   claim blocks.is_beside(whole, start, kinds, false)
-
-  (small, earlier, kind) = (blocks.small, kinds[..kinds.size - 1], kinds[kinds.size - 1])
-  room = blocks.room_of(start) - counters_of(small, earlier)
-  prove counters_of(small, kinds) == counters_of(small, earlier) + small.heaps[kind]
-  prove every at in 0..2 * small.fitting(room - small.heaps[kind]) {
-    blocks.bit(whole, at) == blocks.bit(start, with_heaps_at(small, kinds, at))
-  } by {
-    heap_fits(small, kind, room, at)
-    prove blocks.bit(whole, at) == blocks.bit(block, with_heap_at(small, kind, at))
-  }
 }
 
 proof fn one_more_star(blocks: Blocks, block: Int, start: Int, kinds: [Kind]) {

@@ -59,14 +59,6 @@ spec fn rank_with(weights: [Int], kind: Int, highest: Int, rank: Int) -> Int {
     + place_with(weights, kind, weights.size, grade, rank - first_rank(weights, grade))
 }
 
-proof fn ranks_rise(weights: [Int], low: Int, high: Int) {
-  require low <= high
-  decreases high - low
-  claim first_rank(weights, low) <= first_rank(weights, high)
-
-  if low < high { ranks_rise(weights, low, high - 1) }
-}
-
 proof fn ways_rise(weights: [Int], grade: Int, few: Int, more: Int) {
   require 0 <= few <= more
   decreases more
@@ -80,13 +72,6 @@ proof fn rank_with_in_grade(weights: [Int], kind: Int, highest: Int, grade: Int,
   claim rank_with(weights, kind, highest, first_rank(weights, grade) + place)
     == first_rank(weights, grade + weight_of(weights, kind))
       + place_with(weights, kind, weights.size, grade, place)
-
-  rank = first_rank(weights, grade) + place
-  ranks_rise(weights, grade + 1, highest + 1)
-  found = grade_of(weights, highest, rank)
-  if found < grade { ranks_rise(weights, found + 1, grade) }
-  if found > grade { ranks_rise(weights, grade + 1, found) }
-  unfold rank_with(weights, kind, highest, rank)
 }
 
 // Larger kinds that a collection doesn't use make no difference.
@@ -132,12 +117,9 @@ proof fn places_commute(weights: [Int], a: Int, b: Int, kinds: Int, grade: Int, 
   if place < without_last {
     places_commute(weights, a, b, kinds - 1, grade, place)
     place_fits(weights, a, kinds - 1, grade, place)
-    place_fits(weights, b, kinds - 1, grade, place)
   } else {
     lower = grade - weight_of(weights, kinds - 1)
     places_commute(weights, a, b, kinds, lower, place - without_last)
-    place_fits(weights, a, kinds, lower, place - without_last)
-    place_fits(weights, b, kinds, lower, place - without_last)
   }
 }
 
@@ -154,7 +136,6 @@ proof fn places_keep_order(weights: [Int], kind: Int, kinds: Int, grade: Int, lo
     places_keep_order(weights, kind, kinds, lower, low - without_last, high - without_last)
   } else {
     place_fits(weights, kind, kinds - 1, grade, low)
-    place_fits(weights, kind, kinds, lower, high - without_last)
   }
 }
 
@@ -169,7 +150,6 @@ proof fn new_heap_is_largest(weights: [Int], kind: Int, highest: Int, grade: Int
     == first_rank(weights, target) + ways(weights, target, kind) + place
 
   ways_rise(weights, grade, kind + 1, weights.size)
-  rank_with_in_grade(weights, kind, highest, grade, place)
   unused_kinds(weights, kind, kind + 1, weights.size, grade, place)
 }
 
@@ -201,9 +181,6 @@ proof fn other_heap_is_largest(
       - first_rank(weights, target - weight_of(weights, largest))
 
   whole = ways(weights, grade, largest) + place
-  ways_rise(weights, grade, largest + 1, weights.size)
-  ways_rise(weights, lower, largest + 1, weights.size)
-  ranks_rise(weights, lower + 1, grade)
   rank_with_in_grade(weights, kind, highest, grade, whole)
   rank_with_in_grade(weights, kind, highest, lower, place)
   unused_kinds(weights, kind, largest + 1, weights.size, grade, whole)
@@ -233,11 +210,6 @@ spec fn has_counts(weights: [Int], counts: [Int], filled: Int) -> Bool {
   }
 }
 
-proof fn cell_of(width: Int, row: Int, column: Int) {
-  require 0 <= row, 0 <= column < width
-  claim (row * width + column) / width == row, (row * width + column) % width == column
-}
-
 spec fn is_done(weights: [Int], kind: Int, highest: Int, ranks: [u32], count: Int) -> Bool {
   count <= ranks.size
     and every rank in 0..count { ranks[rank] == rank_with(weights, kind, highest, rank) }
@@ -251,9 +223,7 @@ proof fn rank_fits(weights: [Int], kind: Int, highest: Int, most: Int, rank: Int
 
   grade = grade_of(weights, most, rank)
   place = rank - first_rank(weights, grade)
-  rank_with_in_grade(weights, kind, highest, grade, place)
   place_fits(weights, kind, weights.size, grade, place)
-  ranks_rise(weights, grade + weight_of(weights, kind) + 1, most + weight_of(weights, kind) + 1)
 }
 
 proof fn ranks_keep_order(weights: [Int], kind: Int, highest: Int, low: Int, high: Int) {
@@ -262,12 +232,10 @@ proof fn ranks_keep_order(weights: [Int], kind: Int, highest: Int, low: Int, hig
 
   grade = grade_of(weights, highest, high)
   start = first_rank(weights, grade)
-  rank_with_in_grade(weights, kind, highest, grade, high - start)
   if low < start {
     rank_fits(weights, kind, highest, grade - 1, low)
     place_fits(weights, kind, weights.size, grade, high - start)
   } else {
-    rank_with_in_grade(weights, kind, highest, grade, low - start)
     places_keep_order(weights, kind, weights.size, grade, low - start, high - start)
   }
 }
@@ -291,7 +259,6 @@ proof fn ranks_commute(
   rank_with_in_grade(weights, a, top_a, grade, place)
   rank_with_in_grade(weights, b, top_b, grade, place)
   place_fits(weights, a, kinds, grade, place)
-  place_fits(weights, b, kinds, grade, place)
   rank_with_in_grade(
     weights,
     b,
@@ -331,20 +298,6 @@ spec fn is_table(
     and is_done(weights, kind, (counters - heap) * scale, table, table.size)
 }
 
-proof fn scaled_count(weights: [Int], scale: Int, within: [Int], counters: Int) {
-  require is_scaled(weights, scale, within), counters < within.size
-  claim count_in(within, counters) == first_rank(weights, counters * scale + 1)
-}
-
-proof fn scaled_counts_rise(weights: [Int], scale: Int, within: [Int], low: Int, high: Int) {
-  require is_scaled(weights, scale, within), low <= high < within.size
-  claim count_in(within, low) <= count_in(within, high), low * scale <= high * scale
-
-  scaled_count(weights, scale, within, low)
-  scaled_count(weights, scale, within, high)
-  ranks_rise(weights, low * scale + 1, high * scale + 1)
-}
-
 proof fn entry_fits(
   weights: [Int],
   scale: Int,
@@ -361,12 +314,7 @@ proof fn entry_fits(
   claim rank < table.size and table[rank] < count_in(within, room)
 
   top = within.size - 1 - heap
-  scaled_count(weights, scale, within, room)
-  scaled_count(weights, scale, within, room - heap)
-  scaled_count(weights, scale, within, top)
-  scaled_counts_rise(weights, scale, within, room - heap, top)
   rank_fits(weights, kind, top * scale, (room - heap) * scale, rank)
-  ranks_rise(weights, (room - heap) * scale + weight_of(weights, kind) + 1, room * scale + 1)
 }
 
 proof fn table_adds_a_heap(
@@ -381,7 +329,6 @@ proof fn table_adds_a_heap(
     is_table(weights, scale, within.size - 1, kind, heap, table)
   claim adds_a_heap(within, heap, table)
 
-  scaled_count(weights, scale, within, within.size - 1 - heap)
   prove every j in 0..table.size {
     every i in 0..j { table[i] < table[j] }
   } by {
@@ -427,11 +374,6 @@ proof fn entries_commute(
 
   (top_a, top_b) = (within.size - 1 - heaps[a], within.size - 1 - heaps[b])
   most = top_a - heaps[b]
-  prove is_table(weights, scale, within.size - 1, a, heaps[a], tables[a])
-  prove is_table(weights, scale, within.size - 1, b, heaps[b], tables[b])
-  scaled_count(weights, scale, within, top_a)
-  scaled_count(weights, scale, within, top_b)
-  scaled_count(weights, scale, within, most)
   entry_fits(weights, scale, within, a, heaps[a], tables[a], top_b, rank)
   entry_fits(weights, scale, within, b, heaps[b], tables[b], top_a, rank)
   ranks_commute(weights, a, b, top_a * scale, top_b * scale, most * scale, rank)
@@ -463,17 +405,4 @@ proof fn tables_keep_laws(
       entries_commute(heaps, weights, scale, within, tables, a, b, rank)
     }
   }
-
-  prove every j in 0..within.size {
-    every i in 0..j { within[i] <= within[j] }
-  } by {
-    scaled_counts_rise(weights, scale, within, i, j)
-  }
-}
-
-proof fn first_heap_first(ranks: Ranks, kinds: [Kind], rank: Int) {
-  require kinds.size > 0
-  claim ranks.added_all(kinds, rank) == ranks.added_all(kinds[1..], ranks.added(kinds[0], rank))
-
-  if kinds.size > 1 { first_heap_first(ranks, kinds[..kinds.size - 1], rank) }
 }

@@ -35,8 +35,6 @@ proof fn new_word_sends_each_bit(kept: u64) {
   } by {
     new_word_sends_a_bit(kept, at)
   }
-
-  unfold sends_each_bit(Word.new(kept))
 }
 
 spec fn low_bits(word: u64, count: Int) -> u64 {
@@ -86,17 +84,12 @@ proof fn word_packs(word: Word, bits: u64, count: Int) {
   decreases count
   claim is_packed(word.pack(low_bits(bits, count)), word.kept, bits, count)
 
-  if count == 0 {
-    packing_nothing(word, 0)
-    zero_has_no_bits()
-    return
-  }
+  if count == 0 { return }
 
   at = count - 1
   word_packs(word, bits, at)
   one_more_bit(word.kept, at)
   bits_are_packed_apart(word, bits, at)
-  unfold sends_each_bit(word)
   is_on = has_bit(bits, at) and has_bit(word.kept, at)
   (before, after) = (word.pack(low_bits(bits, at)), word.pack(low_bits(bits, count)))
   prove after == before | (if is_on { u64(1) <<% ones_below(word.kept, at) } else { 0 })
@@ -159,9 +152,7 @@ proof fn pair_is_placed(words: [Word], pairs: [u32], i: Int) {
 
   if i > 0 { pair_is_placed(words, pairs, i - 1) }
   from = if i > 0 { 2 * pairs[i - 1] + 2 } else { 0 }
-  prove every at in from..2 * pairs[i] { not keeps(words, at) }
   kept_below_rises(words, from, 2 * pairs[i])
-  prove keeps(words, 2 * pairs[i]), keeps(words, 2 * pairs[i] + 1)
 }
 
 // The bits that have been picked so far, of which the last few are still in `partial`.
@@ -200,17 +191,6 @@ proof fn picks_a_word(words: [Word], bits: [u64], i: Int, picked: [u64], partial
   written = picked.with_item_at(at / 64, full)
   word_packs(words[i], bits[i], 64)
   kept_below_in_word(words, i, 64)
-  prove every k in 0..64 {
-    has_bit(full, k) == (has_bit(partial, k) or has_bit(packed, k - at % 64))
-      and has_bit((packed >> 1) >> (63 - at % 64), k) == has_bit(packed, k + 64 - at % 64)
-  } by {
-    shifts_bits(partial, packed, at % 64, k)
-  }
-
-  prove every k in next % 64..64 { not has_bit(carried, k) }
-  prove every n in 0..at {
-    holds(written, carried, next, n) == holds(picked, partial, at, n)
-  }
 
   prove every n in at..next { holds(written, carried, next, n) == has_bit(packed, n - at) }
   prove every p in 0..64 * i {
@@ -228,13 +208,6 @@ proof fn picks_a_word(words: [Word], bits: [u64], i: Int, picked: [u64], partial
   } by {
     kept_below_in_word(words, i, p - 64 * i)
   }
-}
-
-proof fn shifts_bits(partial: u64, packed: u64, by_bits: Int, k: Int) {
-  require 0 <= by_bits < 64, 0 <= k < 64
-  claim has_bit(partial | (packed <<% by_bits), k)
-    == (has_bit(partial, k) or has_bit(packed, k - by_bits)) by bits
-  claim has_bit((packed >> 1) >> (63 - by_bits), k) == has_bit(packed, k + 64 - by_bits) by bits
 }
 
 proof fn sets_a_pair(word: u64, pair: Int) {
@@ -265,9 +238,5 @@ proof fn is_picked(
 
   pair_is_placed(words, pairs, n / 2)
   prove keeps(words, source), kept_below(words, source) == n
-  if source < 64 * done {
-    kept_below_rises(words, source + 1, 64 * done)
-  } else {
-    kept_below_rises(words, 64 * done, source)
-  }
+  if source < 64 * done { kept_below_rises(words, source + 1, 64 * done) }
 }

@@ -103,29 +103,12 @@ proof fn loads_pairs(bytes: [u8], at: Int) {
     lane_bit(bytes.load_le64(at), lane) == pair_bit(bytes, 2 * at + lane)
   } by {
     loaded_word_has_bytes(bytes, at)
-    bit_of_byte(bytes.load_le64(at), lane / 2, lane % 2)
   }
-}
-
-proof fn bit_of_byte(word: u64, byte: Int, bit: Int) {
-  require 0 <= byte < 8, 0 <= bit < 8
-  claim has_bit(byte_of(word, byte), bit) == has_bit(word, 8 * byte + bit) by bits
 }
 
 spec fn is_quiet(aims: Aims, open: [u64], at: Int) -> Bool {
   every to in 0..at {
     if aims.leads_to(at, to) { not loses_one_by_one(aims, open, to) }
-  }
-}
-
-proof fn strips_rise(aims: Aims, low: Int, high: Int) {
-  require aims.are_sound(), 0 <= low <= high <= aims.strips.size
-  decreases high
-  claim aims.start(low) <= aims.start(high)
-
-  if low < high {
-    strips_rise(aims, low, high - 1)
-    prove aims.is_strip_sound(high - 1)
   }
 }
 
@@ -136,15 +119,7 @@ proof fn moves_of_lane(aims: Aims, strip: Int, lane: Int, to: Int) {
     0 <= lane < 2 * (aims.start(strip + 1) - aims.start(strip))
   claim aims.leads_to(2 * aims.start(strip) + lane, to) == aims.lane_leads_to(strip, lane, to)
 
-  prove every other in 0..strip { aims.start(other + 1) <= aims.start(strip) } by {
-    strips_rise(aims, other + 1, strip)
-  }
-
-  prove every other in strip + 1..aims.strips.size {
-    aims.start(strip + 1) <= aims.start(other)
-  } by {
-    strips_rise(aims, strip + 1, other)
-  }
+  prove every other in 0..strip { aims.start(other + 1) <= aims.start(strip) }
 }
 
 proof fn move_goes_down(aims: Aims, strip: Int, group: Int, i: Int, lane: Int) {
@@ -156,15 +131,12 @@ proof fn move_goes_down(aims: Aims, strip: Int, group: Int, i: Int, lane: Int) {
   claim 0 <= aims.reached(aims.target(strip, group, i), lane) < 2 * aims.start(strip)
   claim lane_bit(aims.mask(strip, group), twin(lane))
 
-  prove aims.is_strip_sound(strip)
   prove goes_down(
     aims.starred,
     aims.start(strip),
     aims.mask(strip, group),
     aims.target(strip, group, i),
   )
-  prove has_bit(aims.mask(strip, group), 8 * (lane / 2))
-    == has_bit(aims.mask(strip, group), 8 * (lane / 2) + 1)
 }
 
 // Whether the bytes say that some move wins one of a strip's positions.
@@ -231,11 +203,6 @@ proof fn reads_its_target(
   spec to = aims.reached(aims.target(strip, group, i), lane)
   claim 0 <= to < 2 * aims.start(strip), aims.lane_leads_to(strip, lane, to)
   claim pair_bit(lost, 2 * aims.target(strip, group, i) + lane) == loses_one_by_one(aims, open, to)
-
-  move_goes_down(aims, strip, group, i, lane)
-  prove pair_bit(lost, 2 * strip_size + to) == loses_one_by_one(aims, open, to)
-  prove pair_bit(lost, 2 * (strip_size + aims.starred) + twin(to))
-    == loses_one_by_one(aims, open, to)
 }
 
 proof fn star_comes_last(aims: Aims, open: [u64], at: Int) {
@@ -245,7 +212,6 @@ proof fn star_comes_last(aims: Aims, open: [u64], at: Int) {
       and is_quiet(aims, open, at)
       and not (at % 2 == 1 and bit_of(open, at - 1) and is_quiet(aims, open, at - 1)))
 
-  unfold loses_one_by_one(aims, open, at)
   unfold loses_one_by_one(aims, open, at - 1)
 }
 
@@ -295,7 +261,6 @@ proof fn lane_is_solved(
   claim lane_bit(losses, lane) == loses_one_by_one(aims, open, at)
   claim lane_bit(with_star(losses), twin(lane)) == loses_one_by_one(aims, open, at)
 
-  prove aims.is_strip_sound(strip)
   lane_is_quiet(aims, open, lost, strip, lane)
   if lane % 2 == 1 { lane_is_quiet(aims, open, lost, strip, lane - 1) }
   star_comes_last(aims, open, at)
@@ -360,18 +325,13 @@ proof fn only_one_fits(aims: Aims, blocks: Blocks, block: Int, open: [u64], end:
   decreases end
   claim every at in 0..end { blocks.bit(block, at) == loses_one_by_one(aims, open, at) }
 
-  if end > 0 {
-    only_one_fits(aims, blocks, block, open, end - 1)
-    unfold loses_one_by_one(aims, open, end - 1)
-  }
+  if end > 0 { only_one_fits(aims, blocks, block, open, end - 1) }
 }
 
 proof fn bits_in_use_are_kept(earlier: Blocks, later: Blocks, block: Int) {
   require later.keeps_all_of(earlier), later.room <= earlier.room, 0 <= block < earlier.rooms.size
   claim bits_in_use(later) <= bits_in_use(earlier)
-  claim every at in 0..bits_in_use(later) { later.bit(block, at) == earlier.bit(block, at) } by {
-    blocks.bits_are_kept(earlier, later, block, at)
-  }
+  claim every at in 0..bits_in_use(later) { later.bit(block, at) == earlier.bit(block, at) }
 }
 
 proof fn solutions_are_kept(
@@ -385,12 +345,6 @@ proof fn solutions_are_kept(
   require later.keeps_all_of(earlier), later.room == earlier.room
   require are_solutions(aims, earlier, found, all_open, width)
   claim are_solutions(aims, later, found, all_open, width)
-
-  prove every i, block in found {
-    is_solution(aims, later, block, all_open[i * width..i * width + width])
-  } by {
-    bits_in_use_are_kept(earlier, later, block)
-  }
 }
 
 // What's remembered stays true as blocks are added, and as the room goes down.
@@ -452,8 +406,6 @@ proof fn twin_is_quiet(aims: Aims, blocks: Blocks, block: Int, at: Int) {
         and 0 <= twin(to) < twin(at)
         and blocks.bit(twin(block), to) == blocks.bit(block, twin(to))
     }
-  } by {
-    twin_moves(aims, at, to)
   }
 
   prove every to in 0..twin(at) {
