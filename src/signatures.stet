@@ -87,11 +87,14 @@ pub spec fn Signatures.is_for(self, outcomes: Outcomes) -> Bool {
   }
 }
 
+spec fn Signatures.collections(self) -> [Parts] { @entries.map(entry => entry.parts) }
+
 pub fn Signatures.new() -> Signatures { Signatures {} }
 
 pub fn Signatures.add(edit self, outcomes: Outcomes, take parts: Parts) -> Id {
   proved require @is_for(outcomes)
   claim @is_for(outcomes)
+  claim result == old @entries.size, @collections() == (old self).collections() + [parts]
 
   @entries.push(Entry { block: outcomes.block_beside(parts, 0), parts })
   Id(@entries.size - 1)
@@ -106,7 +109,7 @@ pub fn Signatures.is_loss(self, outcomes: Outcomes, id: Id) -> Bool {
 // fall.
 pub inline fn Signatures.first_alike(edit self, outcomes: Outcomes, id: Id, reach: Size) -> Id {
   proved require @is_for(outcomes)
-  claim @is_for(outcomes)
+  claim @is_for(outcomes), @collections() == (old self).collections()
   claim result == id or @are_equal(outcomes, id, result, reach)
 
   // Most collections are still alone where the last draft left them.
@@ -121,7 +124,7 @@ pub inline fn Signatures.first_alike(edit self, outcomes: Outcomes, id: Id, reac
 
 fn Signatures.sift(edit self, outcomes: Outcomes, id: Id, reach: Size) -> Id {
   proved require @is_for(outcomes)
-  claim @is_for(outcomes)
+  claim @is_for(outcomes), @collections() == (old self).collections()
   claim result == id or @are_equal(outcomes, id, result, reach)
 
   var at = @entries[id].node
@@ -164,7 +167,7 @@ fn Signatures.separator(
   proved require @is_for(outcomes)
   spec my_parts = old @entries[id].parts
   spec their_parts = old @entries[other].parts
-  claim @is_for(outcomes)
+  claim @is_for(outcomes), @collections() == (old self).collections()
   claim if result is none { @are_equal(outcomes, id, other, reach) }
   claim if result is some(Companion { large, bit }) {
     is_within(outcomes, large, bit, reach)
