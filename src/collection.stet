@@ -47,3 +47,4 @@ expect Collection.empty().text() == "nothing"
 expect Collection.of([2, 5, 5]).without(5) == Collection.of([5, 2])
 expect Collection.of([5, 1]).with_heap(2) == Collection.of([5, 2, 1])
 expect Collection.of([5, 5, 5, 5, 2, 2, 2, 1]).text() == "5(x4)+2+2+2+1"
+expect Collection.of([1; 12]).text() == "1(x12)"

@@ -14,3 +14,7 @@ test "100 counters have the known number of partitions" {
 test "limits that hold too many positions are refused" {
   expect positions(65_535, 65_535) is none and positions(2, 65_535) is not none
 }
+
+test "the last limits below 2^36 positions are allowed, and the next are refused" {
+  expect positions(3, 13_521) == 68_716_518_031 and positions(3, 13_522) is none
+}

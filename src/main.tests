@@ -113,6 +113,7 @@ test "options give the same games as their codes" with scenarios {
   (options, code) = each(
     ("--take 1,2 --split 1-2", "0.77"),
     ("--take 1-", "0.3..."),
+    ("--take 1,3,5 --split 0,2,4", "4.34343"),
     ("--take 1 --split 0 --take 3", "4.303"),
     ("0.1 --split 2", "0.14"),
   )
@@ -151,6 +152,7 @@ test "a table with classes past Z, and grids in several parts, reads back" with 
   (code, heap, counters, tried, heading) = each(
     ("4.361", 6, 21, 21, "  *  "),
     ("4.323", 4, 18, 18, "  beside  "),
+    ("4.722", 8, 28, 20, "  beside  "),
     ("0.71", 36, 120, 18, "  heap  "),
   )
   with_tool(() => {

@@ -72,6 +72,9 @@ pub fn expect_true_table(output: Str, game: Game, heap: Int, counters: Int, trie
   expect output.contains("with no heap above {heap} and at most {counters} counter")
   expect page.heaps.size == heap and page.products.size == names.size * names.size
 
+  reach = number(between(output, "every collection of up to ", " counter") else panic("no reach"))
+  expect output.contains("Companions tested: {plain.collections(heap, reach).size.with_commas()},")
+
   var player = Player { game }
   positions = plain.collections(heap, tried)
   if tried == counters {
