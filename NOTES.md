@@ -28,6 +28,8 @@
   beside every companion. It then prints why, and no part of a table.
 - The mistake that it then prints is the last draft's first in dictionary order, largest heaps first,
   unless that draft repeats the mistake of the one before it.
+- If a table agrees with the solver but not with the rules, which takes a bug, the command panics.
+  It doesn't search on, or report that as "Not finished".
 - Classes are named A, B and so on, in the order of their examples. An example is the member with the
   fewest counters, and in a tie the one with the smaller largest heap.
 - The companions that are printed are a few of those tested, enough to tell all the classes apart.

@@ -77,29 +77,66 @@ them makes C a loss and leaves D a win.
   block at once. Most games have only a few hundred different blocks.
 - **Signatures are compared where they lie,** a word at a time, and only with the one other signature
   that could be equal.
-- **The check skips what it has covered.** If two positions have the same class and the same block,
-  what can be added to them is tried only once.
-
-## What's proved
-- The moves listed for a heap are exactly those that the rules allow. Reading the rules from the
-  command line is only tested.
-- Comparing two runs of bits by whole words finds the first bit that differs, among those asked for,
-  and finds none only if they all agree. Choosing the runs that make up a signature is only tested.
+- **The walk that checks a draft skips what it has covered.** If two positions have the same class
+  and the same block, what can be added to them is tried only once.
+- **The audit goes by classes.** It only needs to know a position's class and the classes that it can
+  move to, so a few hundred such profiles usually stand for all the positions.
 
 ## What's checked on every run
-It's proved that no table becomes a finished one without passing these checks.
-- It's consistent: class A changes nothing, and neither order nor grouping affects a product.
-- Any two of its classes differ beside one of the listed companions.
-- It agrees with direct solving on every position within the limits, and so does each class's example
-  beside each listed companion.
+A table is printed as finished only if it passes some checks. It's proved that passing them means
+all of this, for the rules and the limits that were read from the command line:
+- **It names the true winner of every position within the limits.** "True" means by plain recursion
+  on the legal moves, as `loses` in src/play.stet defines it.
+- A position gets the same class in whatever order its heaps are combined. Class A changes nothing,
+  and neither order nor grouping affects a product.
+- Each class's example is in that class.
+- Each example beside each listed companion is within the limits, and has the outcome that the table
+  gives it. For any two classes, one of those companions makes one a win and the other a loss.
 
-The first two checks are proved to test just that. The third is only tested.
+None of that relies on the solver. The last check, the audit, goes back to the rules: it shows that
+the table never contradicts itself over one move, and the rest follows by induction. So a slip in the
+solver can't be printed as finished. If the audit ever fails, the command stops with a panic and exit
+code 101, and prints no table.
+
+The proof stops at the table in memory, and doesn't say that a table is ever found.
+
+## What's proved
+These need no check, except where one is named. Like all proofs here, they're about calls that return.
+- **Moves.** The moves listed for a heap are exactly those that the rules allow.
+- **Ranks.** Adding a heap keeps ranks in order and within their room, and two heaps give the same
+  rank in either order. That each collection has a rank of its own is only tested.
+- **Blocks.** A block reads back the bits that were added, even if it's shared, and adding one changes
+  no other. The block that's looked up for some more small heaps or a star has just the bits of the
+  first that those ranks pick. A sieve picks the same bits as a loop over them would.
+- **Moves on large heaps.** Trying one for a whole block at once closes just the positions that it
+  wins. Finding the block that the move leads to is only tested.
+- **Moves on small heaps.** Solving eight ranks in one word, or reusing a solved block, gives the same
+  bits as going through the positions one by one with the same tables of moves. That those moves only
+  lead to earlier ranks is checked on every run. That they're the game's moves is only tested.
+- **Signatures.** Two count as equal only if they have the same bit beside every rank of large and
+  small heaps that's within reach. Comparing two runs of bits by whole words finds the first that
+  differs. That equal signatures are always matched up is only tested.
+
+No proof joins these into one about a solved bit.
 
 ## What's only tested
-Replacing heaps by equal ones, the ranking, the solver, finding the classes, and the printing. They're
-compared with plain recursion and a plain search on generated games, with Bouton's rule for Nim, and
-with the published sizes of the quotients of Nim, Kayles, Dawson's Kayles and 0.123. For some large
-limits, the output is compared with that of an earlier version, which solved each position by itself.
+- **Reading the command line, and printing.** Generated rules are given by a code, `--take` and
+  `--split`, and the whole output is read back and checked by plain recursion. So are some tables with
+  classes past Z, and with grids in several parts.
+- **Replacing heaps by equal ones, and the solver as a whole.** They're compared with plain recursion
+  on small generated games, and with Bouton's rule for Nim. With heaps of up to 40 and up to 120
+  counters, the rule for one move is checked at sampled positions.
+- **The walk that compares a draft with the solved bits.** It has to find a mistake that's hidden in
+  any small position, or in sampled ones of up to 65,535 counters. It's proved only that it never
+  takes one pair of ranks for another. A position that it missed would be left to the audit.
+- **Finding the classes, and all that "Not finished" says.** They're compared with a plain search on
+  generated games, and with the published sizes of the quotients of Nim, Kayles, Dawson's Kayles and
+  0.123.
+- **That the audit passes every right table,** that an example is its class's smallest, and the counts
+  of positions and companions.
+
+For some large limits, the output is also compared with that of an earlier version, which solved each
+position by itself.
 
 ## Size and speed
 It runs on one core.
@@ -119,6 +156,7 @@ position. At the most that's allowed, 2^36 positions, it takes 5 minutes and 12 
 | File in src/ | What it has |
 |-|-|
 | rules.stet, collection.stet, limits.stet | The moves of a game, a collection of heaps, and the limits |
+| play.stet | Who wins a position, for the claims |
 | simplify.stet | The heaps that equal smaller ones |
 | ranks.stet, division.stet | A number for each collection, and which heaps count as small |
 | outcomes.stet, blocks.stet | The bit array, and a position's place in it |
@@ -126,5 +164,6 @@ position. At the most that's allowed, 2^36 positions, it takes 5 minutes and 12 
 | solver.stet, small_moves.stet | Direct solving, by the moves on large heaps and then on small ones |
 | signatures.stet, drafts.stet | Comparing signatures, and grouping by them |
 | refine.stet, quotient.stet | The search for a table, and the table |
-| check.stet, walk.stet, visits.stet | The checks that make a table a finished one |
+| check.stet, audit.stet, walk.stet, visits.stet | The checks that make a table a finished one |
 | report.stet, main.stet | The output and the command line |
+| proofs/ | The lemmas of the modules with the same names |

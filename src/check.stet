@@ -73,7 +73,7 @@ pub fn certify(take table: Table, outcomes: Outcomes) -> Finished {
   if not companions_are_tested(table, outcomes) { fail Flaw.untested_companion }
   if not separates_all(table) { fail Flaw.not_separated }
 
-  // The checks above trust the solver. This one doesn't, so it can only fail by a bug.
+  // The table agrees with the solver's bits, so only a bug can make it break the rules.
   if not audit.follows_rules(table, game, limits) {
     panic("the table agrees with the solver, but not with the rules")
   }
