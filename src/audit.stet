@@ -84,7 +84,6 @@ fn all_profiles(table: Table, singles: [Profile], most_counters: Size) -> List<P
   by_class[0].push(0)
   for heap in 1..singles.size {
     invariant are_classes(table, profiles), starts_empty(profiles)
-    invariant every profile in profiles { profile.largest < heap }
 
     // Each smaller heap has been added to every profile that it may be.
     invariant every i in 0..profiles.size {

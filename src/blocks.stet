@@ -243,7 +243,6 @@ fn Blocks.add_heap(edit self, block: Block, kind: Kind) -> Block {
   }
 
   count = @starts.size
-  spec before = self
   picked = @sieves[kind].pick(@bits(block), @length(@room), @width(@room))
   prove every at in 0..@length(@room) {
     bit_of(picked, at) == @bit(block, with_heap_at(@small, kind, at))
@@ -252,8 +251,6 @@ fn Blocks.add_heap(edit self, block: Block, kind: Kind) -> Block {
   result = @add(picked)
   prove every at in 0..@length(@room) {
     @bit(result, at) == @bit(block, with_heap_at(@small, kind, at))
-  } by {
-    bits_are_kept(before, self, block, with_heap_at(@small, kind, at))
   }
 
   if result == count { @note_origin(result, block, kind) }

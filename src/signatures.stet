@@ -177,6 +177,7 @@ fn Signatures.separator(
   var shared = if @entries[id].twin == other { Int(@entries[id].shared) } else { 0 }
   var start = shared, batch = 4, counters = 0
   while start < outcomes.large.count(reach) {
+    // No companion with an earlier rank of large heaps tells them apart.
     invariant agree_below(outcomes, my_parts, their_parts, reach, start)
     invariant every large in 0..shared {
       outcomes.block_for(my_parts, large) == outcomes.block_for(their_parts, large)

@@ -234,7 +234,6 @@ inline fn is_overlap(both: [u64], a: [u64], b: [u64], length: Size) -> Bool {
   last = (length - 1) >> 6
   tail = (a[last] & b[last]) ^ both[last]
   var wrong = tail <<% (-length & 63)
-  proof shifted_out(tail, 64 * last + 64 - length)
   for i in 0..last {
     invariant if wrong == 0 {
       (every at in 0..length - 64 * last { not has_bit(tail, at) })

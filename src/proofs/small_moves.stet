@@ -310,13 +310,6 @@ spec fn are_remembered(aims: Aims, blocks: Blocks, unwon: [List<u64>]) -> Bool {
   }
 }
 
-proof fn shifted_out(word: u64, count: Int) {
-  require 0 <= count < 64
-  claim every at in 0..64 {
-    if word <<% count == 0 and at < 64 - count { not has_bit(word, at) }
-  } by bits
-}
-
 proof fn only_one_fits(aims: Aims, blocks: Blocks, block: Int, open: [u64], end: Int) {
   require every at in 0..end {
     blocks.bit(block, at) == (bit_of(open, at) and is_unwon(aims, blocks, block, at))
