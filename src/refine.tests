@@ -99,3 +99,8 @@ test "searches of well-known games end as the plain one does" {
   )
   expect ending(Game.of(code), heap, counters) == plain_search.search(Game.of(code), heap, counters)
 }
+
+// A test fails if it takes more than 60 billion steps, on any machine.
+test "a table of thousands of classes is finished in seconds" {
+  expect order_of("4.375", 7, 160).0 == 2610
+}
