@@ -162,6 +162,19 @@ test "a table with classes past Z, and grids in several parts, reads back" with 
   })
 }
 
+// These have room for a few passes over the table for each heap, within a test's limit on steps.
+// If the search, a check or the printing goes through every three classes, they run out.
+test "nothing takes the cube of the classes, with few heaps or with many" {
+  (code, heap, counters, heading) = each(
+    ("4.365", 7, 150, "Finished: 2,610 classes."),
+    ("4.333", 30, 95, "Finished: 2,052 classes."),
+    ("4.333", 30, 94, "had 2,051 classes"),
+    ("4.3355", 6, 300, "had 20,627 classes"),
+  )
+  (text, _) = run(Rules.from_code(code) else panic("not a code"), Limits { heap, counters })
+  expect text.contains(heading)
+}
+
 type Amount = Int where 0 <= it <= 12
 type Amounts = one(Amount) | range(low: Amount, more: Amount) | from(Amount)
 type AmountList = List<Amounts> where 1 <= it.size <= 3
