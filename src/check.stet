@@ -95,21 +95,64 @@ pub fn wrong_about(position: Collection, outcomes: Outcomes) -> Flaw {
   :wrong_outcome(position, outcomes.is_loss(position))
 }
 
+// Trying every three classes would take minutes for a large table. But if grouping doesn't matter
+// around each of two classes, it doesn't around their product, which is Light's test. That leaves
+// only the classes that aren't a product of earlier ones, and those are single heaps.
 fn obeys_laws(table: Table) -> Bool {
   claim result == is_consistent(table)
 
   products = table.products
-  for a, row in products {
-    if row[0] != a { return false }
-    for b, ab in row {
-      if products[b][a] != ab { return false }
-      for c, bc in products[b] {
-        if products[ab][c] != row[bc] { return false }
+  var is_product = List.filled(products.size, false)
+  for b, row in products {
+    invariant every class in 0..products.size {
+      if class < b or is_product[class] { associates_around(table, class) }
+    }
+
+    invariant every later in 0..b {
+      every a in 0..=later { products[a][later] == products[later][a] }
+    }
+
+    if row[0] != b { return false }
+    if not is_product[b] and not regroups_around(table, b) { return false }
+    for a, ab in row[..b + 1] {
+      invariant every class in 0..products.size {
+        if class <= b or is_product[class] { associates_around(table, class) }
       }
+
+      if products[a][b] != ab { return false }
+      proof product_associates(table, b, a)
+      is_product[ab] = true
     }
   }
 
   true
+}
+
+fn regroups_around(table: Table, b: Size) -> Bool {
+  require b < table.classes.size
+  claim result == associates_around(table, b)
+
+  products = table.products
+  for row in products {
+    for c, bc in products[b] {
+      if products[row[b]][c] != row[bc] { return false }
+    }
+  }
+
+  true
+}
+
+// Grouping doesn't matter in any product of three classes that has this one in the middle.
+spec fn associates_around(table: Table, b: Int) -> Bool {
+  products = table.products
+  0 <= b < products.size and every a in 0..products.size {
+    every c in 0..products.size { products[products[a][b]][c] == products[a][products[b][c]] }
+  }
+}
+
+proof fn product_associates(table: Table, x: Int, y: Int) {
+  require associates_around(table, x), associates_around(table, y)
+  claim associates_around(table, table.products[x][y])
 }
 
 // Each example fits within the limits beside each companion, and was solved as the table says.
