@@ -7,7 +7,13 @@
 - **How are collections bounded?** By the largest heap and by the counters in all. No move leads out
   of those limits, whereas a split would lead out of a limit on the number of heaps.
 - **How small is a "small" table?** There's no cap. The search stops at the first table that passes
-  its checks, and a few games give hundreds of classes.
+  its checks, and a few games give thousands of classes: `4.375 --counters 160` prints 50 MB.
+- **Does "Not finished" have to mean that there's no table?** Here it only means that the search ran
+  out of room. `0.3... --heap 2 --counters 9` gives up, though Nim's six classes pass every check
+  within those limits. Going on would mean testing some collections beside fewer companions.
+- **Should a run that won't fit in memory be refused?** Only the positions are limited, since most
+  games need very little for them. A wild game with large heaps can take more than 15 GB, without
+  warning.
 - **Does each position need a bit of its own?** SPEC.md has collections ranked and solved into a bit
   array. They are, but positions that are the same game share a bit, and equal blocks of bits are
   stored once. Both are exact, so "direct solving" is taken to allow them.
@@ -36,7 +42,7 @@
 - Without `--counters`, the limit is the most, up to 120, that gives at most 50 million positions. If
   that's below `--heap`, the command asks for `--counters`.
 - `--heap` can't be above `--counters`, which can't be above 65,535. Limits that hold more than 2^36
-  positions are refused.
+  positions are refused, so no `--heap` above 132 can be solved.
 - A code, `--take` and `--split` add up. `--unequal` applies to every split, and needs one.
 - The rules are put in words only as far as they matter for heaps within `--heap`.
 - More than three equal heaps are written as in `5(x4)`.

@@ -17,7 +17,7 @@ companion that it tests, and prints the table.
 | `--split LIST` | A move may take this many, even 0, and split the rest into two heaps. |
 | `--unequal` | Those two heaps must differ in size. |
 | `CODE` | The rules as an octal code, such as `0.123` or `4.7`. In `0.3...`, the last digit repeats. |
-| `--heap N` | The largest heap, which is 7 by default. |
+| `--heap N` | The largest heap, which is 7 by default and can be up to 132. |
 | `--counters N` | The most counters in a position. By default, as many as give 50 million positions, up to 120. |
 
 It exits with 0 for a finished table, 1 if it found none within the limits, 2 for a bad command line
@@ -67,6 +67,7 @@ the player to move. C and D are both wins, but they're different classes, becaus
 them makes C a loss and leaves D a win.
 
 "Finished" is only about the stated limits. With more counters, a class may turn out to be two.
+"Not finished" means that the search ran out of room, and not that there's no table.
 
 ## How it solves so many positions
 - **Equal heaps are solved once.** In Kayles a heap of 4 plays just like a heap of 1, whatever is
@@ -81,6 +82,7 @@ them makes C a loss and leaves D a win.
   and the same block, what can be added to them is tried only once.
 - **The audit goes by classes.** It only needs to know a position's class and the classes that it can
   move to, so a few hundred such profiles usually stand for all the positions.
+- **Grouping is only tried around single heaps.** It follows for their products, by Light's test.
 
 ## What's checked on every run
 A table is printed as finished only if it passes some checks. It's proved that passing them means
@@ -127,13 +129,15 @@ No proof joins these into one about a solved bit.
   on small generated games, and with Bouton's rule for Nim. With heaps of up to 40 and up to 120
   counters, the rule for one move is checked at sampled positions.
 - **The walk that compares a draft with the solved bits.** It has to find a mistake that's hidden in
-  any small position, or in sampled ones of up to 65,535 counters. It's proved only that it never
-  takes one pair of ranks for another. A position that it missed would be left to the audit.
+  any small position, in sampled ones of up to 65,535 counters, or behind a class that it has met
+  before. It's proved only that it never takes one pair of ranks for another. A position that it
+  missed would be left to the audit.
 - **Finding the classes, and all that "Not finished" says.** They're compared with a plain search on
   generated games, and with the published sizes of the quotients of Nim, Kayles, Dawson's Kayles and
   0.123.
 - **That the audit passes every right table,** that an example is its class's smallest, and the counts
   of positions and companions.
+- **Speed.** Runs with thousands of classes have to end within a fixed number of steps.
 
 For some large limits, the output is also compared with that of an earlier version, which solved each
 position by itself.
@@ -148,10 +152,12 @@ It runs on one core.
 | `--split 0 --unequal --heap 20 --counters 100` | 928 million | 1 ms | 0.6 MB |
 | `4.361 --heap 12 --counters 105` | 303 million | 45 ms | 9 MB |
 | All 64 codes from 0.00 to 0.77, with `--heap 15` | 47 million each | 60 ms in all | 2.6 MB |
+| `4.375 --counters 160`, which prints 2,610 classes | 192 million | 3 s | 390 MB |
 | `4.37120 --heap 45 --counters 105` | 3.0 billion | 8 s | 700 MB |
 
 The last is a very wild game, whose blocks seldom repeat, and it takes about two bits for each
-position. At the most that's allowed, 2^36 positions, it takes 5 minutes and 12 GB.
+position. At the most that's allowed, 2^36 positions, it takes 5 minutes and 12 GB. Larger heaps
+take more: `4.365 --heap 100 --counters 100` needs 1.1 GB, and with 132 for both it needs over 15 GB.
 
 | File in src/ | What it has |
 |-|-|
