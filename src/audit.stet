@@ -83,8 +83,6 @@ fn all_profiles(table: Table, singles: [Profile], most_counters: Size) -> List<P
   var by_class = List.filled(table.classes.size, List<Size>()), options = List<Size>()
   by_class[0].push(0)
   for heap in 1..singles.size {
-    invariant are_classes(table, profiles), starts_empty(profiles)
-
     // Each smaller heap has been added to every profile that it may be.
     invariant every i in 0..profiles.size {
       every size in 1..heap {

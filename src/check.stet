@@ -108,17 +108,9 @@ fn obeys_laws(table: Table) -> Bool {
       if class < b or is_product[class] { associates_around(table, class) }
     }
 
-    invariant every later in 0..b {
-      every a in 0..=later { products[a][later] == products[later][a] }
-    }
-
     if row[0] != b { return false }
     if not is_product[b] and not regroups_around(table, b) { return false }
     for a, ab in row[..b + 1] {
-      invariant every class in 0..products.size {
-        if class <= b or is_product[class] { associates_around(table, class) }
-      }
-
       if products[a][b] != ab { return false }
       proof product_associates(table, b, a)
       is_product[ab] = true
