@@ -3,6 +3,9 @@ import ./collection { Collection, Heap }
 
 pub const max_positions = 1 << 36
 
+// With a larger heap, even the fewest counters that hold it give more than max_positions.
+pub const max_heap = 132
+
 pub type Counters = Int where 0 <= it <= 65_535
 
 pub data Limits { heap: Heap, counters: Counters }

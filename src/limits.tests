@@ -18,3 +18,8 @@ test "limits that hold too many positions are refused" {
 test "the last limits below 2^36 positions are allowed, and the next are refused" {
   expect positions(3, 13_521) == 68_716_518_031 and positions(3, 13_522) is none
 }
+
+test "the largest heap is the last that any limits can hold" {
+  expect positions(max_heap, max_heap) is not none
+  expect positions(max_heap + 1, max_heap + 1) is none
+}

@@ -3,7 +3,7 @@
 import cli
 import io
 import ./collection { Heap }
-import ./limits { Counters, Limits }
+import ./limits { Counters, Limits, max_heap }
 import ./refine
 import ./report
 import ./rules { Rules }
@@ -13,15 +13,17 @@ import ./solver
 const usual_counters = 120
 const usual_positions = 50_000_000
 
+type SolvableHeap = Int where 1 <= it <= max_heap
+
 // Finds the multiplication table of a heap game in which the last move loses. Give the rules as a
 // CODE, as options or as both. A LIST is like 1,3-5,8- where 8- means 8 or more.
 data Options {
-  code: Text?,          // an octal code, such as 0.77 for Kayles or 0.3... for Nim
-  takes: List<Text>,    // a move may take this many counters from a heap
-  splits: List<Text>,   // a move may take this many, even 0, and split the rest in two
-  unequal: Bool,        // the two parts of a split must differ in size
-  heap: Heap = 7,       // the largest heap
-  counters: Counters?,  // the most counters in a position, by default as many as are quick
+  code: Text?,             // an octal code, such as 0.77 for Kayles or 0.3... for Nim
+  takes: List<Text>,       // a move may take this many counters from a heap
+  splits: List<Text>,      // a move may take this many, even 0, and split the rest in two
+  unequal: Bool,           // the two parts of a split must differ in size
+  heap: SolvableHeap = 7,  // the largest heap
+  counters: Counters?,     // the most counters in a position, by default as many as are quick
 }
 
 Options is cli.Cli {
@@ -29,6 +31,12 @@ Options is cli.Cli {
 }
 
 type Refusal { message: LogLine }
+
+// The library's own message leaves out the range if a number is too long for an Int.
+fn with_heap_range(error: cli.Error) -> cli.Error {
+  if error.reason is not :invalid or error.name != "--heap" { return error }
+  cli.invalid("misere", "--heap must be 1 to {max_heap}")
+}
 
 fn chosen_rules(options: Options) -> Rules {
   if options.code is none and options.takes.is_empty() and options.splits.is_empty() {
@@ -103,7 +111,7 @@ fn run(game: Rules, limits: Limits) -> (Text, u8) {
 }
 
 fn main() -> u8 {
-  options = cli.read<Options>("misere") catch e { return cli.report(e) }
+  options = cli.read<Options>("misere") catch e { return cli.report(with_heap_range(e)) }
   (game, limits) = (chosen_rules(options), chosen_limits(options)) catch refusal {
     return cli.report(cli.invalid("misere", refusal.message))
   }

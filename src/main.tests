@@ -37,6 +37,15 @@ test "a bad command line is refused" with scenarios {
   })
 }
 
+test "a --heap above 132 is refused with that number, whatever the counters" with scenarios {
+  heap = each("133", "65535", "65536", "99999999999999999999")
+  counters = each("", "--counters 20", "--counters 133", "--counters 65535")
+  with_tool(() => {
+    expect run_command("0.77 --heap {heap} {counters}")
+      == CommandResult { exit_code: 2, stderr: "misere: --heap must be 1 to 132 (see --help)\n" }
+  })
+}
+
 test "Nim's table is printed with its limits and its companions" with scenarios {
   with_tool(() => {
     expected = """

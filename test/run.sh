@@ -37,7 +37,9 @@ expect 0 'Finished: 24 classes' 0.07 --heap 24             # Dawson's Kayles
 expect 0 'Finished: 34 classes' 0.3... --heap 16           # Nim
 expect 0 'Finished: 6 classes' 0.3... --heap 2 --counters 65535  # the most counters
 expect 1 'Not finished' 0.31011                            # a game with no finite quotient
-expect 2 'misere: these limits hold over' 0.77 --heap 65535 --counters 65535
+expect 2 'misere: these limits hold over' 0.77 --heap 132 --counters 65535
+expect 2 'misere: --heap must be 1 to 132' 0.77 --heap 65535 --counters 65535
+expect 0 'Finished: 2 classes' 0.3 --heap 132 --counters 132     # the largest heap
 expect 0 'Finished: 6 classes' 0.31 --heap 3 --counters 13500    # nearly 2^36 positions
 
 expect_sum '3918949783 15341' 0.77 --heap 27 --counters 88
