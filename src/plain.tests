@@ -80,3 +80,17 @@ pub fn Player.loses(edit self, heaps: [Int]) -> Bool {
   @known[position] = answer
   answer
 }
+
+// Lists the heap, what it's turned into and the whole position that's left, in the printed order.
+pub fn Player.winning_moves(edit self, heaps: [Int]) -> List<(Int, List<Int>, List<Int>)> {
+  var moves = Set<(Int, List<Int>, List<Int>)>()
+  for i, heap in heaps {
+    for (first, second) in @game.moves(heap) {
+      parts = [first, second].filter(part => part > 0)
+      left = (heaps[..i] + heaps[i + 1..] + parts).sorted().reversed()
+      if @loses(left) { moves.add((heap, parts, left)) }
+    }
+  }
+
+  moves.keys().sorted().reversed()
+}
