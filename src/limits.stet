@@ -6,7 +6,9 @@ pub const max_positions = 1 << 36
 // With a larger heap, even the fewest counters that hold it give more than max_positions.
 pub const max_heap = 132
 
-pub type Counters = Int where 0 <= it <= 65_535
+pub const max_counters = 65_535
+
+pub type Counters = Int where 0 <= it <= max_counters
 
 pub data Limits { heap: Heap, counters: Counters }
 

@@ -2,12 +2,15 @@
 // output was lost.
 import cli
 import io
-import ./collection { Heap }
-import ./limits { Counters, Limits, max_heap }
+import system
+import ./collection { Collection, Heap }
+import ./limits { Counters, Limits, max_counters, max_heap }
 import ./refine
 import ./report
 import ./rules { Rules }
 import ./solver
+
+const usual_heap = 7
 
 // Without --counters, a run should be quick, however wild the game.
 const usual_counters = 120
@@ -16,18 +19,20 @@ const usual_positions = 50_000_000
 type SolvableHeap = Int where 1 <= it <= max_heap
 
 // Finds the multiplication table of a heap game in which the last move loses. Give the rules as a
-// CODE, as options or as both. A LIST is like 1,3-5,8- where 8- means 8 or more.
+// CODE, as options or as both. A LIST is like 1,3-5,8- where 8- means 8 or more. A position P is
+// like 5+2+2, or is nothing. In it, 5x4 or 5(x4) means four heaps of 5.
 data Options {
-  code: Text?,             // an octal code, such as 0.77 for Kayles or 0.3... for Nim
-  takes: List<Text>,       // a move may take this many counters from a heap
-  splits: List<Text>,      // a move may take this many, even 0, and split the rest in two
-  unequal: Bool,           // the two parts of a split must differ in size
-  heap: SolvableHeap = 7,  // the largest heap
-  counters: Counters?,     // the most counters in a position, by default as many as are quick
+  code: Text?,            // an octal code, such as 0.77 for Kayles or 0.3... for Nim
+  takes: List<Text>,      // a move may take this many counters from a heap
+  splits: List<Text>,     // a move may take this many, even 0, and split the rest in two
+  unequal: Bool,          // the two parts of a split must differ in size
+  heap: SolvableHeap?,    // the largest heap, by default 7 or the largest in a position
+  counters: Counters?,    // the most counters in a position, by default as many as are quick
+  positions: List<Text>,  // in place of the table, say who wins P and by which moves
 }
 
 Options is cli.Cli {
-  code as "CODE", takes as "--take LIST", splits as "--split LIST"
+  code as "CODE", takes as "--take LIST", splits as "--split LIST", positions as "--position P"
 }
 
 type Refusal { message: LogLine }
@@ -70,9 +75,39 @@ fn chosen_rules(options: Options) -> Rules {
   game
 }
 
-fn chosen_limits(options: Options) -> Limits {
-  heap = options.heap
-  counters = options.counters else return usual_limits(heap)
+fn read_position(option: Literal, text: Str) -> Collection {
+  Collection.parse(text, max_heap, max_counters) catch problem {
+    fail Refusal {
+      message: match problem {
+        :malformed => "{option} needs heaps of 1 or more, as in 5+2+2, 5x4 or 5(x4), or nothing"
+        :heap_too_large => "{option} has a heap above {max_heap}, which no limits can hold"
+        :too_many_counters => "{option} needs a larger --counters than the most, {max_counters}"
+      },
+    }
+  }
+}
+
+fn chosen_limits(options: Options, asked: [Collection]) -> Limits {
+  var largest = 0, most_counters = 0
+  for position in asked {
+    largest = max(largest, position.heaps.max() else 0)
+    most_counters = max(most_counters, position.counters())
+  }
+
+  heap = options.heap else max(usual_heap, largest)
+  counters = options.counters else usual_limits(heap).counters
+  var raises = List<Text>()
+  if largest > heap { raises.push("--heap to {largest}") }
+  if most_counters > counters { raises.push("--counters to {max(most_counters, heap)}") }
+  if not raises.is_empty() {
+    advice = system.unquoted_line(raises.join(" and "))
+    fail Refusal { message: "a position is outside the limits, so raise {advice}" }
+  }
+
+  if heap > counters and options.counters is none {
+    fail Refusal { message: "a --heap this large is slow to solve, so it needs --counters too" }
+  }
+
   if heap > counters { fail Refusal { message: "--heap is above --counters" } }
   chosen = Limits { heap, counters }
   if chosen.positions() is none {
@@ -82,41 +117,49 @@ fn chosen_limits(options: Options) -> Limits {
   chosen
 }
 
+// They may have fewer counters than one such heap.
 fn usual_limits(heap: Heap) -> Limits {
-  if heap <= usual_counters {
-    counts =
-      Limits { heap, counters: usual_counters }.counts() else panic("that's within the limit")
-    counters = counts.partition_point(count => count <= usual_positions) - 1
-    if counters >= heap { return Limits { heap, counters } }
-  }
-
-  fail Refusal { message: "a --heap this large is slow to solve, so it needs --counters too" }
+  counts = Limits { heap, counters: usual_counters }.counts() else panic("that's within the limit")
+  Limits { heap, counters: counts.partition_point(count => count <= usual_positions) - 1 }
 }
 
 // Returns what to print, and the exit code.
-fn run(game: Rules, limits: Limits) -> (Text, u8) {
+fn run(game: Rules, limits: Limits, positions: [Collection]) -> (Text, u8) {
   // A table is only printed for the game and the limits that were asked for.
   claim before report.finished(shown) {
     shown.finished.game == game and shown.finished.limits == limits
   }
 
+  claim before report.grids(shown) { shown.game == game and shown.limits == limits }
   claim (result.1 == 0) == report.finished called
 
-  rules_text = report.game(game, limits.heap)
-  refined = refine.refine(solver.solve(game, limits)) catch stop {
-    return ("{rules_text}\n{report.unfinished(limits, stop)}", 1)
+  var paragraphs: List<Text> = [report.game(game, limits.heap)]
+  outcomes = solver.solve(game, limits)
+  refined = refine.refine(outcomes) catch stop {
+    paragraphs.push(report.unfinished(limits, stop))
+    for position in positions {
+      paragraphs.push(report.answer_without_table(outcomes, position))
+    }
+
+    return (paragraphs.join("\n"), 1)
   }
 
-  ("{rules_text}\n{report.finished(refined)}", 0)
+  paragraphs.push(report.finished(refined))
+  if positions.is_empty() { paragraphs.push(report.grids(refined.finished)) }
+  for position in positions { paragraphs.push(report.answer(refined.finished, position)) }
+  (paragraphs.join("\n"), 0)
 }
 
 fn main() -> u8 {
   options = cli.read<Options>("misere") catch e { return cli.report(with_heap_range(e)) }
-  (game, limits) = (chosen_rules(options), chosen_limits(options)) catch refusal {
+  (game, limits, positions) = {
+    asked = options.positions.map(text => read_position("--position", text))
+    (chosen_rules(options), chosen_limits(options, asked), asked)
+  } catch refusal {
     return cli.report(cli.invalid("misere", refusal.message))
   }
 
-  (text, exit_code) = run(game, limits)
+  (text, exit_code) = run(game, limits, positions)
   io.write_stdout(text) catch e { return io.report(3, "misere: the output is incomplete: {e}") }
 
   exit_code

@@ -180,7 +180,7 @@ test "nothing takes the cube of the classes, with few heaps or with many" {
     ("4.333", 30, 94, "had 2,051 classes"),
     ("4.3355", 6, 300, "had 20,627 classes"),
   )
-  (text, _) = run(Rules.from_code(code) else panic("not a code"), Limits { heap, counters })
+  (text, _) = run(Rules.from_code(code) else panic("not a code"), Limits { heap, counters }, [])
   expect text.contains(heading)
 }
 
@@ -261,5 +261,110 @@ test "whatever is printed for any rules is true by plain recursion" (
       expect result.exit_code == 1
       reader.expect_true_excuse(result.stdout, game, heap, counters)
     }
+  })
+}
+
+test "each position is answered in turn, in place of the grids" with scenarios {
+  with_tool(() => {
+    expected = """
+      Whoever makes the last move loses. A move can:
+        take a whole heap of 1 to 3
+        take 1 or 2 from a heap, and leave the rest as one heap
+
+      Finished: 6 classes.
+      The table agrees with direct solving for all 358 positions
+      with no heap above 3 and at most 20 counters in all. Nothing is claimed beyond these limits.
+      Companions tested: 11, being every collection of up to 4 counters.
+
+      Position 3+3+1 is a win for the player to move (class F, example 2+2+1).
+        Turn 3 into 2, leaving 3+2+1.
+        Turn 1 into nothing, leaving 3+3.
+
+      Position 3+2+1 is a loss for the player to move (class E, example 2+2).
+
+      Position nothing is a win for the player to move (class A, example nothing).
+        There is no move, so the other player made the last one.
+
+      Position 1(x5) is a loss for the player to move (class B, example 1).
+
+      """
+    expect run_command(
+      "--take 1- --heap 3 --counters 20 --position 1+3+3 --position 3+2+1 --position nothing --position 1x4+1"
+    ) == CommandResult { stdout: expected }
+  })
+}
+
+test "a position can set the largest heap, and a move can split one" with scenarios {
+  with_tool(() => {
+    expected = """
+      Whoever makes the last move loses. A move can:
+        take a whole heap of 1 or 2
+        take 1 or 2 from a heap, and leave the rest as one heap
+        take 1 or 2 from a heap, and split the rest into two heaps
+
+      Finished: 24 classes.
+      The table agrees with direct solving for all 47,602,866 positions
+      with no heap above 12 and at most 85 counters in all. Nothing is claimed beyond these limits.
+      Companions tested: 2,012, being every collection of up to 19 counters.
+
+      Position 12+9+5+5 is a loss for the player to move (class E, example 2+2).
+
+      Position 11+7 is a win for the player to move (class K, example 5+2+2).
+        Turn 11 into 10, leaving 10+7.
+        Turn 11 into 6+4, leaving 7+6+4.
+
+      """
+    expect run_command("0.77 --take 1 --position 5+12+9+5 --position 11+7")
+      == CommandResult { stdout: expected }
+  })
+}
+
+// Returns the message for a bad command line, without what's around every such message.
+fn refusal(arguments: Str) -> Text {
+  result = run_command(arguments)
+  expect result.exit_code == 2 and result.stdout == ""
+  result.stderr.trim_prefix("misere: ").trim_suffix(" (see --help)\n")
+}
+
+test "a position that can't be read or solved is refused, with the option's name" with scenarios {
+  option = "--position"
+  with_tool(() => {
+    expect refusal("0.77 {option} 5+0+2").starts_with("{option} needs heaps of 1 or more")
+    expect refusal("0.77 {option} 133+2")
+      == "{option} has a heap above 132, which no limits can hold"
+    expect refusal("0.77 {option} 133 --heap 5 --counters 200").contains("above 132")
+    expect refusal("0.77 {option} 1x65536")
+      == "{option} needs a larger --counters than the most, 65535"
+  })
+}
+
+test "a position outside the limits is refused, with each option to raise" with scenarios {
+  (arguments, advice) = each(
+    ("--heap 3 --position 4", "--heap to 4"),
+    ("--heap 3 --counters 20 --position 2 --position 3x7 --position 1", "--counters to 21"),
+    ("--heap 3 --counters 20 --position 5 --position 3x7", "--heap to 5 and --counters to 21"),
+    ("--position 1x121", "--counters to 121"),
+    ("--position 24x3+3", "--counters to 75"),
+    ("--position 132", "--counters to 132"),
+    ("--counters 8 --position 9", "--counters to 9"),
+    ("--counters 5 --position 6", "--counters to 7"),
+  )
+  with_tool(() => {
+    expect refusal("0.77 {arguments}") == "a position is outside the limits, so raise {advice}"
+  })
+}
+
+test "the limits follow the largest heap in any position, unless they're given" with scenarios {
+  (arguments, heap, counters) = each(
+    ("--position 1x120", 7, 120),
+    ("--position nothing --counters 7", 7, 7),
+    ("--position 2 --position 24x3+2 --position 9", 24, 74),
+    ("--position 3 --heap 3", 3, 120),
+    ("--position 9 --heap 24", 24, 74),
+    ("--position 132 --counters 132", 132, 132),
+  )
+  with_tool(() => {
+    expect run_command("0.3 {arguments}").stdout
+      .contains("no heap above {heap} and at most {counters} counters")
   })
 }

@@ -1,6 +1,9 @@
 // Everything that the command prints on standard output.
 import unicode
-import ./check { Flaw }
+import ./answers { Verdict }
+import ./check { Finished, Flaw }
+import ./collection { Collection }
+import ./outcomes { Outcomes }
 import ./quotient { Table }
 import ./limits { Limits }
 import ./refine { OutOfRoom, Refined }
@@ -70,6 +73,12 @@ pub fn finished(refined: Refined) -> Text {
     with {limits_text(refined.finished.limits)}. Nothing is claimed beyond these limits.
     Companions tested: {count_text(companions)}, being every collection of up to {counters_text(companions.counters)}.
 
+    """
+}
+
+pub fn grids(certified: Finished) -> Text {
+  table = certified.table
+  """
     Classes, with the outcome for the player to move and the smallest example:
     {classes(table)}
     To find a position's class, look up the class of each heap:
@@ -95,6 +104,30 @@ pub fn unfinished(limits: Limits, stop: OutOfRoom) -> Text {
     Try a larger --counters or a smaller --heap. Some games have no finite table.
 
     """
+}
+
+pub fn answer(certified: Finished, position: Collection) -> Text {
+  class = certified.table.class_of(position)
+  brackets = " (class {name(class)}, example {certified.table.classes[class].example})"
+  verdict_text(position, answers.by_table(certified, position), brackets)
+}
+
+pub fn answer_without_table(outcomes: Outcomes, position: Collection) -> Text {
+  verdict_text(position, answers.by_solving(outcomes, position), "")
+}
+
+fn verdict_text(position: Collection, verdict: Verdict, brackets: Str) -> Text {
+  var text =
+    "Position {position} is a {outcome(verdict is :loss)} for the player to move{brackets}.\n"
+  match verdict {
+    :win(turns) => for turn in turns {
+      text.add("  Turn {turn.heap} into {answers.left_by(turn.move)}, leaving {turn.leaves}.\n")
+    }
+    :no_move => text.add("  There is no move, so the other player made the last one.\n")
+    :loss => {}
+  }
+
+  text
 }
 
 fn flaw_text(flaw: Flaw) -> Text {
