@@ -94,3 +94,22 @@ pub fn Player.winning_moves(edit self, heaps: [Int]) -> List<(Int, List<Int>, Li
 
   moves.keys().sorted().reversed()
 }
+
+// Tries every companion that keeps both within the limits, by counters and then in dictionary
+// order.
+pub fn Player.smallest_companion(
+  edit self,
+  first: [Int],
+  second: [Int],
+  heap: Int,
+  counters: Int,
+) -> List<Int>? {
+  if first.sorted() == second.sorted() { return none }
+  for size in 0..counters - max(first.sum(), second.sum()) + 1 {
+    for companion in collections(heap, size).filter(heaps => heaps.sum() == size) {
+      if @loses(first + companion) != @loses(second + companion) { return companion }
+    }
+  }
+
+  none
+}
