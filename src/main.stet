@@ -29,10 +29,15 @@ data Options {
   heap: SolvableHeap?,    // the largest heap, by default 7 or the largest in a position
   counters: Counters?,    // the most counters in a position, by default as many as are quick
   positions: List<Text>,  // in place of the table, say who wins P and by which moves
+  versus: Text?,          // with --position, say how each P differs from Q, which has the same form
 }
 
 Options is cli.Cli {
-  code as "CODE", takes as "--take LIST", splits as "--split LIST", positions as "--position P"
+  code as "CODE",
+  takes as "--take LIST",
+  splits as "--split LIST",
+  positions as "--position P",
+  versus as "--versus Q"
 }
 
 type Refusal { message: LogLine }
@@ -73,6 +78,26 @@ fn chosen_rules(options: Options) -> Rules {
 
   game.unequal = options.unequal
   game
+}
+
+// What the student asks about. With no positions, it's the whole table.
+data Questions { positions: List<Collection> = [], versus: Collection? = none }
+
+fn Questions.all(self) -> List<Collection> {
+  if @versus is some(other) { @positions + [other] } else { @positions }
+}
+
+fn chosen_questions(options: Options) -> Questions {
+  positions = options.positions.map(text => read_position("--position", text))
+  versus = options.versus else return Questions { positions }
+  if positions.is_empty() { fail Refusal { message: "--versus needs a --position" } }
+
+  // The library would keep the last, and its help would say that a List can be repeated.
+  if Env.args().count(word => word == "--versus" or word.starts_with("--versus=")) > 1 {
+    fail Refusal { message: "--versus can only be given once" }
+  }
+
+  Questions { positions, versus: read_position("--versus", versus) }
 }
 
 fn read_position(option: Literal, text: Str) -> Collection {
@@ -124,7 +149,7 @@ fn usual_limits(heap: Heap) -> Limits {
 }
 
 // Returns what to print, and the exit code.
-fn run(game: Rules, limits: Limits, positions: [Collection]) -> (Text, u8) {
+fn run(game: Rules, limits: Limits, questions: Questions) -> (Text, u8) {
   // A table is only printed for the game and the limits that were asked for.
   claim before report.finished(shown) {
     shown.finished.game == game and shown.finished.limits == limits
@@ -133,12 +158,13 @@ fn run(game: Rules, limits: Limits, positions: [Collection]) -> (Text, u8) {
   claim before report.grids(shown) { shown.game == game and shown.limits == limits }
   claim (result.1 == 0) == report.finished called
 
+  Questions { positions, versus } = questions
   var paragraphs: List<Text> = [report.game(game, limits.heap)]
   outcomes = solver.solve(game, limits)
   refined = refine.refine(outcomes) catch stop {
     paragraphs.push(report.unfinished(limits, stop))
     for position in positions {
-      paragraphs.push(report.answer_without_table(outcomes, position))
+      paragraphs.push(report.answer_without_table(outcomes, position, versus))
     }
 
     return (paragraphs.join("\n"), 1)
@@ -146,20 +172,23 @@ fn run(game: Rules, limits: Limits, positions: [Collection]) -> (Text, u8) {
 
   paragraphs.push(report.finished(refined))
   if positions.is_empty() { paragraphs.push(report.grids(refined.finished)) }
-  for position in positions { paragraphs.push(report.answer(refined.finished, position)) }
+  for position in positions {
+    paragraphs.push(report.answer(refined.finished, position, versus))
+  }
+
   (paragraphs.join("\n"), 0)
 }
 
 fn main() -> u8 {
   options = cli.read<Options>("misere") catch e { return cli.report(with_heap_range(e)) }
-  (game, limits, positions) = {
-    asked = options.positions.map(text => read_position("--position", text))
-    (chosen_rules(options), chosen_limits(options, asked), asked)
+  (game, limits, questions) = {
+    asked = chosen_questions(options)
+    (chosen_rules(options), chosen_limits(options, asked.all()), asked)
   } catch refusal {
     return cli.report(cli.invalid("misere", refusal.message))
   }
 
-  (text, exit_code) = run(game, limits, positions)
+  (text, exit_code) = run(game, limits, questions)
   io.write_stdout(text) catch e { return io.report(3, "misere: the output is incomplete: {e}") }
 
   exit_code

@@ -180,7 +180,8 @@ test "nothing takes the cube of the classes, with few heaps or with many" {
     ("4.333", 30, 94, "had 2,051 classes"),
     ("4.3355", 6, 300, "had 20,627 classes"),
   )
-  (text, _) = run(Rules.from_code(code) else panic("not a code"), Limits { heap, counters }, [])
+  (text, _) =
+    run(Rules.from_code(code) else panic("not a code"), Limits { heap, counters }, Questions {})
   expect text.contains(heading)
 }
 
@@ -319,6 +320,107 @@ test "a position can set the largest heap, and a move can split one" with scenar
   })
 }
 
+test "each position is compared by its class, a companion or the examples" with scenarios {
+  with_tool(() => {
+    expected = """
+      Whoever makes the last move loses. A move can:
+        take a whole heap of 1 to 3
+        take 1 or 2 from a heap, and leave the rest as one heap
+
+      Finished: 6 classes.
+      The table agrees with direct solving for all 358 positions
+      with no heap above 3 and at most 20 counters in all. Nothing is claimed beyond these limits.
+      Companions tested: 11, being every collection of up to 4 counters.
+
+      Position 3+2+2 is a win for the player to move (class D, example 2+1).
+        Turn 3 into nothing, leaving 2+2.
+        Turn 2 into 1, leaving 3+2+1.
+        Adding 2 makes 3+2+2 a win and 2 a loss.
+
+      Position 1+1 is a win for the player to move (class A, example nothing).
+        Turn 1 into nothing, leaving 1.
+        Adding 1 makes 1+1 a loss and 2 a win.
+
+      Position 2+1+1 is a win for the player to move (class C, example 2).
+        Turn 2 into 1, leaving 1+1+1.
+        It is in the same class as 2.
+
+      Position 3+2 is a win for the player to move (class F, example 2+2+1).
+        Turn 3 into 2, leaving 2+2.
+        Adding 1 makes 3+2 a loss and 2 a win.
+
+      Position 2(x9)+1 is a win for the player to move (class D, example 2+1).
+        Turn 2 into 1, leaving 2(x8)+1+1.
+        No companion within the limits separates it from 2.
+        For the examples, adding 2 makes 2+1 a win and 2 a loss.
+
+      Position 3(x5)+2+2+1 is a win for the player to move (class C, example 2).
+        Turn 3 into 1, leaving 3(x4)+2+2+1+1.
+        Turn 2 into nothing, leaving 3(x5)+2+1.
+        It is in the same class as 2.
+
+      Position 1(x20) is a win for the player to move (class A, example nothing).
+        Turn 1 into nothing, leaving 1(x19).
+        No companion within the limits separates it from 2.
+        For the examples, adding 1 makes nothing a loss and 2 a win.
+
+      """
+    expect run_command(
+      "--take 1- --heap 3 --counters 20 --position 3+2+2 --position 1+1 --position 2+1+1 --position 3+2 --position 2(x9)+1 --position 3x5+2+2+1 --position 1x20 --versus 2"
+    ) == CommandResult { stdout: expected }
+  })
+}
+
+test "a --versus can set the largest heap, and a companion can be nothing" with scenarios {
+  with_tool(() => {
+    expected = """
+      Whoever makes the last move loses. A move can:
+        split a heap into two unequal heaps
+
+      Finished: 6 classes.
+      The table agrees with direct solving for all 73,056 positions
+      with no heap above 8 and at most 40 counters in all. Nothing is claimed beyond these limits.
+      Companions tested: 136, being every collection of up to 10 counters.
+
+      Position 2+2+1 is a win for the player to move (class A, example nothing).
+        There is no move, so the other player made the last one.
+        Adding 3 makes 2+2+1 a loss and 8 a win.
+
+      Position 7+6 is a loss for the player to move (class B, example 3).
+        Adding nothing makes 7+6 a loss and 8 a win.
+
+      """
+    expect run_command(
+      "--split 0 --unequal --counters 40 --position 2+1+2 --position 6+7 --versus 8"
+    ) == CommandResult { stdout: expected }
+  })
+}
+
+test "an unfinished run gives the moves, but no class and no comparison" with scenarios {
+  with_tool(() => {
+    expected = """
+      Whoever makes the last move loses. A move can:
+        take a whole heap of 1 or 2
+        take 1 from a heap, and leave the rest as one heap
+
+      Not finished, for positions with no heap above 2 and at most 9 counters in all.
+      The last draft had 4 classes, but it was wrong about 2(x4), which is a loss.
+      The next has to try 2+2+2 beside companions of up to 4 counters, which takes 10 in all.
+      Try a larger --counters or a smaller --heap. Some games have no finite table.
+
+      Position 2(x4)+1 is a win for the player to move.
+        Turn 1 into nothing, leaving 2(x4).
+        Without a table, it is not compared with 2.
+
+      Position 2+2 is a loss for the player to move.
+        Without a table, it is not compared with 2.
+
+      """
+    expect run_command("0.3... --heap 2 --counters 9 --position 1+2(x4) --position 2+2 --versus 2")
+      == CommandResult { exit_code: 1, stdout: expected }
+  })
+}
+
 // Returns the message for a bad command line, without what's around every such message.
 fn refusal(arguments: Str) -> Text {
   result = run_command(arguments)
@@ -327,14 +429,21 @@ fn refusal(arguments: Str) -> Text {
 }
 
 test "a position that can't be read or solved is refused, with the option's name" with scenarios {
-  option = "--position"
+  (before, option) = each(("0.77", "--position"), ("0.77 --position 1", "--versus"))
   with_tool(() => {
-    expect refusal("0.77 {option} 5+0+2").starts_with("{option} needs heaps of 1 or more")
-    expect refusal("0.77 {option} 133+2")
+    expect refusal("{before} {option} 5+0+2").starts_with("{option} needs heaps of 1 or more")
+    expect refusal("{before} {option} 133+2")
       == "{option} has a heap above 132, which no limits can hold"
-    expect refusal("0.77 {option} 133 --heap 5 --counters 200").contains("above 132")
-    expect refusal("0.77 {option} 1x65536")
+    expect refusal("{before} {option} 133 --heap 5 --counters 200").contains("above 132")
+    expect refusal("{before} {option} 1x65536")
       == "{option} needs a larger --counters than the most, 65535"
+  })
+}
+
+test "--versus needs a --position, and is only given once" with scenarios {
+  with_tool(() => {
+    expect refusal("0.77 --versus 2") == "--versus needs a --position"
+    expect refusal("0.77 --position 1 --versus 2 --versus=3") == "--versus can only be given once"
   })
 }
 
@@ -348,6 +457,8 @@ test "a position outside the limits is refused, with each option to raise" with 
     ("--position 132", "--counters to 132"),
     ("--counters 8 --position 9", "--counters to 9"),
     ("--counters 5 --position 6", "--counters to 7"),
+    ("--heap 3 --position 3 --versus 4", "--heap to 4"),
+    ("--heap 3 --counters 20 --position 3 --versus 3x7", "--counters to 21"),
   )
   with_tool(() => {
     expect refusal("0.77 {arguments}") == "a position is outside the limits, so raise {advice}"
@@ -359,6 +470,7 @@ test "the limits follow the largest heap in any position, unless they're given" 
     ("--position 1x120", 7, 120),
     ("--position nothing --counters 7", 7, 7),
     ("--position 2 --position 24x3+2 --position 9", 24, 74),
+    ("--position 9 --versus 24", 24, 74),
     ("--position 3 --heap 3", 3, 120),
     ("--position 9 --heap 24", 24, 74),
     ("--position 132 --counters 132", 132, 132),

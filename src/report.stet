@@ -3,6 +3,7 @@ import unicode
 import ./answers { Verdict }
 import ./check { Finished, Flaw }
 import ./collection { Collection }
+import ./compare { Separation }
 import ./outcomes { Outcomes }
 import ./quotient { Table }
 import ./limits { Limits }
@@ -106,14 +107,29 @@ pub fn unfinished(limits: Limits, stop: OutOfRoom) -> Text {
     """
 }
 
-pub fn answer(certified: Finished, position: Collection) -> Text {
+pub fn answer(certified: Finished, position: Collection, versus: Collection?) -> Text {
   class = certified.table.class_of(position)
   brackets = " (class {name(class)}, example {certified.table.classes[class].example})"
-  verdict_text(position, answers.by_table(certified, position), brackets)
+  text = verdict_text(position, answers.by_table(certified, position), brackets)
+  other = versus else return text
+  text + match compare.compare(certified, position, other) {
+    :same_class => "  It is in the same class as {other}.\n"
+    :separated(found) => "  Adding {separation_text(found)}.\n"
+    :examples_separated(found) => "  No companion within the limits separates it from {other}.\n"
+      + "  For the examples, adding {separation_text(found)}.\n"
+  }
 }
 
-pub fn answer_without_table(outcomes: Outcomes, position: Collection) -> Text {
-  verdict_text(position, answers.by_solving(outcomes, position), "")
+pub fn answer_without_table(outcomes: Outcomes, position: Collection, versus: Collection?) -> Text {
+  text = verdict_text(position, answers.by_solving(outcomes, position), "")
+  other = versus else return text
+  text + "  Without a table, it is not compared with {other}.\n"
+}
+
+fn separation_text(found: Separation) -> Text {
+  first = "{found.first} a {outcome(found.first_loses)}"
+  second = "{found.second} a {outcome(not found.first_loses)}"
+  "{found.companion} makes {first} and {second}"
 }
 
 fn verdict_text(position: Collection, verdict: Verdict, brackets: Str) -> Text {
