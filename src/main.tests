@@ -1,6 +1,9 @@
 // These tests run the real main on a simulated machine.
+import sim
 import server/scenarios { CommandResult, run_command }
-import ./plain { Digit, Game }
+import ./plain { Digit, Game, Player }
+import ./plain_answers { Tutor }
+import ./plain_search
 import ./reader
 
 fn with_tool(scene: fn()) { scenarios.run(main, autostart: false, scene) }
@@ -478,5 +481,48 @@ test "the limits follow the largest heap in any position, unless they're given" 
   with_tool(() => {
     expect run_command("0.3 {arguments}").stdout
       .contains("no heap above {heap} and at most {counters} counters")
+  })
+}
+
+// Writes the heaps in any order, and equal ones in any of their forms.
+fn typed(heaps: [Int]) -> Text {
+  var parts = List<Text>()
+  for equal in heaps.chunks_by(heap => heap) {
+    (heap, count) = (equal[0], equal.size)
+    forms: List<Text> = [
+      "{heap}x{count}",
+      "{heap}(x{count})",
+      List.filled(count, "{heap}").join("+"),
+    ]
+    parts.insert(Sim.below(parts.size + 1), sim.one_of(forms))
+  }
+
+  if parts.is_empty() { "nothing" } else { parts.join("+") }
+}
+
+test "whatever is printed about any positions is what the plain versions give" (
+  spelling: Spelling,
+  heap: PlainHeap,
+  counters: PlainCounters,
+  compares: Bool,
+) with scenarios {
+  (rules_given, game) = spelling.spell()
+  ending = plain_search.search(game, heap, counters)
+  table = if ending is :finished(found, _) { found } else { none }
+  var tutor = Tutor { player: Player { game }, table, heap, counters }
+  all = plain.collections(heap, counters)
+  versus = if compares { sim.one_of(all) } else { none }
+  var questions = if versus is some(other) { "--versus {typed(other)}" } else { "" }, answers = ""
+  for _ in 0..12 {
+    position = sim.one_of(all)
+    questions.add(" --position {typed(position)}")
+    answers.add("\n{tutor.answer(position, versus)}")
+  }
+
+  arguments = "{rules_given} --heap {heap} --counters {counters}"
+  with_tool(() => {
+    usual = run_command(arguments)
+    stdout = usual.stdout.cut_text("\nClasses, ").0 + answers
+    expect run_command("{arguments} {questions}") == CommandResult { ..usual, stdout }
   })
 }

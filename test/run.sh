@@ -42,6 +42,18 @@ expect 2 'misere: --heap must be 1 to 132' 0.77 --heap 65535 --counters 65535
 expect 0 'Finished: 2 classes' 0.3 --heap 132 --counters 132     # the largest heap
 expect 0 'Finished: 6 classes' 0.31 --heap 3 --counters 13500    # nearly 2^36 positions
 
+# Positions at the edge of the largest limits.
+expect 0 '  Turn 2 into 1, leaving 2(x32766)+1+1.' 0.3... --heap 2 --counters 65535 \
+  --position 2x32767+1
+expect 0 '  Adding nothing makes 1(x65535) a loss and 2 a win.' 0.3... --heap 2 \
+  --counters 65535 --position 1x65535 --versus 2
+expect 1 '  Without a table, it is not compared with 1(x110).' 0.71443 --counters 110 \
+  --position 33x3+11 --versus 1x110
+
+# If heaps can only be split, one of n counters lasts for n - 1 moves, whatever they are.
+expect 0 'Position 132 is a loss' --split 0 --position 132 --counters 132
+expect 0 '  Turn 131 into 66+65, leaving 66+65+1.' --split 0 --position 131+1 --counters 132
+
 expect_sum '3918949783 15341' 0.77 --heap 27 --counters 88
 expect_sum '2721319010 522' 0.07 --heap 30 --counters 100
 expect_sum '522997207 423' --split 0 --unequal --heap 20 --counters 100
