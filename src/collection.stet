@@ -26,6 +26,8 @@ pub fn Collection.with_heap(self, heap: Heap) -> Collection {
 }
 
 pub fn Collection.without(self, heap: Heap) -> Collection {
+  claim is_permutation(result.heaps + [heap], @heaps)
+
   var heaps = @heaps
   _ = heaps.remove(heaps.find(heap) else panic("the collection has no such heap"))
   Collection { heaps }

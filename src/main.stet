@@ -83,8 +83,30 @@ fn chosen_rules(options: Options) -> Rules {
 // What the student asks about. With no positions, it's the whole table.
 data Questions { positions: List<Collection> = [], versus: Collection? = none }
 
-fn Questions.all(self) -> List<Collection> {
-  if @versus is some(other) { @positions + [other] } else { @positions }
+spec fn Questions.are_within(self, limits: Limits) -> Bool {
+  (every position in @positions { limits.admits(position.heaps) })
+    and if @versus is some(other) { limits.admits(other.heaps) }
+}
+
+spec fn is_within(position: Collection, largest: Int, most_counters: Int) -> Bool {
+  position.heaps.sum() <= most_counters and every heap in position.heaps { heap <= largest }
+}
+
+// Returns the largest heap and the most counters in any of the positions.
+fn Questions.extent(self) -> (Int, Int) {
+  claim every position in @positions { is_within(position, result.0, result.1) }
+  claim if @versus is some(other) { is_within(other, result.0, result.1) }
+
+  var largest = @versus?.heaps.max() else 0, most_counters = @versus?.counters() else 0
+  for at, position in @positions {
+    invariant every i in 0..at { is_within(@positions[i], largest, most_counters) }
+    invariant if @versus is some(other) { is_within(other, largest, most_counters) }
+
+    largest = max(largest, position.heaps.max() else 0)
+    most_counters = max(most_counters, position.counters())
+  }
+
+  (largest, most_counters)
 }
 
 fn chosen_questions(options: Options) -> Questions {
@@ -112,13 +134,10 @@ fn read_position(option: Literal, text: Str) -> Collection {
   }
 }
 
-fn chosen_limits(options: Options, asked: [Collection]) -> Limits {
-  var largest = 0, most_counters = 0
-  for position in asked {
-    largest = max(largest, position.heaps.max() else 0)
-    most_counters = max(most_counters, position.counters())
-  }
+fn chosen_limits(options: Options, questions: Questions) -> Limits {
+  claim if succeeds { questions.are_within(result) }
 
+  (largest, most_counters) = questions.extent()
   heap = options.heap else max(usual_heap, largest)
   counters = options.counters else usual_limits(heap).counters
   var raises = List<Text>()
@@ -150,12 +169,19 @@ fn usual_limits(heap: Heap) -> Limits {
 
 // Returns what to print, and the exit code.
 fn run(game: Rules, limits: Limits, questions: Questions) -> (Text, u8) {
+  proved require questions.are_within(limits)
+
   // A table is only printed for the game and the limits that were asked for.
   claim before report.finished(shown) {
     shown.finished.game == game and shown.finished.limits == limits
   }
 
   claim before report.grids(shown) { shown.game == game and shown.limits == limits }
+  claim before report.answer(shown, _, _) { shown.game == game and shown.limits == limits }
+  claim before report.answer_without_table(solved, _, _) {
+    solved.game == game and solved.limits == limits
+  }
+
   claim (result.1 == 0) == report.finished called
 
   Questions { positions, versus } = questions
@@ -183,7 +209,7 @@ fn main() -> u8 {
   options = cli.read<Options>("misere") catch e { return cli.report(with_heap_range(e)) }
   (game, limits, questions) = {
     asked = chosen_questions(options)
-    (chosen_rules(options), chosen_limits(options, asked.all()), asked)
+    (chosen_rules(options), chosen_limits(options, asked), asked)
   } catch refusal {
     return cli.report(cli.invalid("misere", refusal.message))
   }

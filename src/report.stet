@@ -108,6 +108,9 @@ pub fn unfinished(limits: Limits, stop: OutOfRoom) -> Text {
 }
 
 pub fn answer(certified: Finished, position: Collection, versus: Collection?) -> Text {
+  proved require certified.limits.admits(position.heaps)
+  proved require if versus is some(other) { certified.limits.admits(other.heaps) }
+
   class = certified.table.class_of(position)
   brackets = " (class {name(class)}, example {certified.table.classes[class].example})"
   text = verdict_text(position, answers.by_table(certified, position), brackets)
@@ -121,6 +124,8 @@ pub fn answer(certified: Finished, position: Collection, versus: Collection?) ->
 }
 
 pub fn answer_without_table(outcomes: Outcomes, position: Collection, versus: Collection?) -> Text {
+  proved require outcomes.limits.admits(position.heaps)
+
   text = verdict_text(position, answers.by_solving(outcomes, position), "")
   other = versus else return text
   text + "  Without a table, it is not compared with {other}.\n"
