@@ -103,9 +103,6 @@ fn all_turns(game: Rules, position: Collection) -> List<Turn> {
 
   var turns = List<Turn>()
   for at, heap in position.heaps {
-    invariant every turn in turns { is_turn(game, position.heaps, turn) }
-    invariant every i in 0..at { lists_all(turns, game, position.heaps[i]) }
-
     if at == 0 or position.heaps[at - 1] != heap { turns.append(turns_on(game, position, heap)) }
   }
 

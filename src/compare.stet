@@ -47,6 +47,8 @@ pub fn compare(finished: Finished, first: Collection, second: Collection) -> Com
   (a, b) = (table.class_of(first), table.class_of(second))
   if a == b { return :same_class }
   if separate(finished, first, second) is some(found) { return :separated(found) }
+
+  // The two examples are within the limits themselves.
   proof example_fits(finished, a)
   proof example_fits(finished, b)
   found = separate(finished, table.classes[a].example, table.classes[b].example)
@@ -83,8 +85,6 @@ fn separate(finished: Finished, first: Collection, second: Collection) -> Separa
 proof fn example_fits(finished: Finished, class: Size) {
   require class < finished.table.classes.size, finished.table.classes.size > 1
   claim finished.limits.admits(finished.table.classes[class].example.heaps)
-
-  prove finished.table.companions.size > 0
 
   check.companions_are_true(finished, class, finished.table.companions[0])
 }

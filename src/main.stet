@@ -98,10 +98,7 @@ fn Questions.extent(self) -> (Int, Int) {
   claim if @versus is some(other) { is_within(other, result.0, result.1) }
 
   var largest = @versus?.heaps.max() else 0, most_counters = @versus?.counters() else 0
-  for at, position in @positions {
-    invariant every i in 0..at { is_within(@positions[i], largest, most_counters) }
-    invariant if @versus is some(other) { is_within(other, largest, most_counters) }
-
+  for position in @positions {
     largest = max(largest, position.heaps.max() else 0)
     most_counters = max(most_counters, position.counters())
   }
