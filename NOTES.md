@@ -44,17 +44,9 @@
 - The rules are put in words only as far as they matter for heaps within `--heap`.
 - More than three equal heaps are written as in `5(x4)`.
 - A grid that's wider than 100 columns is printed in several parts.
-- `--position` and `--versus` take `nothing`, or heaps of 1 or more joined by `+` in any order. In
-  `5(x4)` or `5x4` the count is 1 or more. Anything else is refused, and the message names the option.
-- `--versus` needs a `--position`.
-- Without `--heap`, the largest heap is 7 or the largest in any `--position` or `--versus`, whichever
-  is more. A position outside the limits is refused, and the message names each option to raise.
-- With a position, the four grids are left out. Each answer follows the "Finished" or "Not finished"
-  paragraph in the order given, after a blank line, with collections written as in the grids.
-- Each winning move is listed once. Those on larger heaps come first, and then those that leave the
-  larger parts: `8`, `7+1`, `7`, `6+2`, `nothing`. A loss lists none, and a win with no move says so.
-- A comparison says that the two share a class, or gives the smallest companion that separates them
-  while both stay within the limits. If there's none, it does that for the examples of their classes.
-  Smallest means what it does for examples, and the `--position` is named first, whichever wins.
-- An unfinished run gives each outcome and its winning moves by direct solving, with no class and no
-  comparison, and still exits with 1.
+- The count in `5x4` is 1 or more. A position in any other form than README.md's is refused, and the
+  message names its option.
+- Winning moves on larger heaps come first, and then those that leave the larger parts: `8`, `7+1`,
+  `7`, `6+2`, `nothing`.
+- The smallest companion is chosen as an example is. It needn't be one that the grid would list.
+  The `--position` is named first, whichever wins.

@@ -3,13 +3,14 @@
 The XOR trick solves heap games in which the last move wins. When the last move loses, you need a
 multiplication table instead, called a misère quotient. Give this command a game's rules. It solves
 every position within some limits, groups the collections of heaps that behave alike beside every
-companion that it tests, and prints the table.
+companion that it tests, and prints the table. Or ask it who wins a position, and how.
 
     stet build
     tmp/main --take 1- --heap 3 --counters 20     # Nim
     tmp/main --take 1,2 --split 1,2 --heap 12     # Kayles, which is also the octal code 0.77
     tmp/main --split 0 --unequal --heap 12        # Grundy's game
     tmp/main 0.77 --heap 27 --counters 88         # all 40 classes of Kayles
+    tmp/main 0.77 --position 11+7                 # who wins this position of Kayles
 
 | Argument | Meaning |
 |-|-|
@@ -17,8 +18,10 @@ companion that it tests, and prints the table.
 | `--split LIST` | A move may take this many, even 0, and split the rest into two heaps. |
 | `--unequal` | Those two heaps must differ in size. |
 | `CODE` | The rules as an octal code, such as `0.123` or `4.7`. In `0.3...`, the last digit repeats. |
-| `--heap N` | The largest heap, which is 7 by default and can be up to 132. |
+| `--heap N` | The largest heap, up to 132. By default it's 7 or the largest in any P or Q, whichever is more. |
 | `--counters N` | The most counters in a position. By default, as many as give 50 million positions, up to 120. |
+| `--position P` | In place of the grids, say who wins P and by which moves. It can be repeated. |
+| `--versus Q` | Also say how each P differs from Q. It needs a `--position`, and is given once. |
 
 It exits with 0 for a finished table, 1 if it found none within the limits, 2 for a bad command line
 and 3 if output was lost.
@@ -69,6 +72,33 @@ them makes C a loss and leaves D a win.
 "Finished" is only about the stated limits. With more counters, a class may turn out to be two.
 "Not finished" means that the search ran out of room, and not that there's no table.
 
+## Asking about a position
+P and Q are `nothing`, or heaps of 1 or more joined by `+` in any order. `5x4` and `5(x4)` both mean
+four heaps of 5, though a shell needs quotes around the second. If one is outside the limits, you're
+told which option to raise.
+
+    tmp/main --take 1- --heap 3 --counters 20 --position 3+2+2 --position 2x9+1 --versus 2
+
+This prints the rules and the paragraph that begins "Finished", and then each answer in turn:
+
+    Position 3+2+2 is a win for the player to move (class D, example 2+1).
+      Turn 3 into nothing, leaving 2+2.
+      Turn 2 into 1, leaving 3+2+1.
+      Adding 2 makes 3+2+2 a win and 2 a loss.
+
+    Position 2(x9)+1 is a win for the player to move (class D, example 2+1).
+      Turn 2 into 1, leaving 2(x8)+1+1.
+      No companion within the limits separates it from 2.
+      For the examples, adding 2 makes 2+1 a win and 2 a loss.
+
+Every winning move is listed once. A loss has none, and a position with no move at all is a win.
+With `--versus`, the answer says that the two are in the same class, or gives the smallest companion
+that makes one a win and the other a loss while both stay within the limits. If there's no room for
+one, it does that for the examples of their classes.
+
+A run that's "Not finished" still gives each outcome and its winning moves, by direct solving, and
+still exits with 1. It names no class and makes no comparison.
+
 ## How it solves so many positions
 - **Equal heaps are solved once.** In Kayles a heap of 4 plays just like a heap of 1, whatever is
   beside it, and two heaps of 1 cancel out. Conway's rule finds such heaps from the moves alone. That
@@ -101,6 +131,26 @@ solver can't be printed as finished. If the audit ever fails, the command stops 
 code 101, and prints no table.
 
 The proof stops at the table in memory, and doesn't say that a table is ever found.
+
+## Which answers are proved
+With a finished table, all of this is proved from those checks, up to the answer in memory:
+- **You're told the true winner,** and "There is no move" just when there's none.
+- **The moves listed are exactly the legal ones that leave your opponent a loss,** and each comes with
+  the position that it really leaves.
+- **A companion that you're given makes one a win and the other a loss,** the way round that's said,
+  and both stay within the limits beside it. That goes for the examples too.
+- **"The same class" is said just when the table gives both one class,** and then no companion within
+  the limits separates them.
+
+With a table or without, it's proved that your positions and all that their moves leave are within
+the limits before any is looked up, and that each move listed is legal and leaves what it says.
+
+These are only tested, by comparing whole answers with plain recursion on generated games:
+- **Without a table, who wins and which moves win.** They come from the solver's bits, with no audit.
+- That a companion is the smallest, and that "No companion within the limits" is true.
+- The order of the moves, and that none is listed twice.
+- Reading P and Q, that one within the limits is never refused, and the wording, with the part in
+  brackets.
 
 ## What's proved
 These need no check, except where one is named. Like all proofs here, they're about calls that return.
@@ -171,5 +221,6 @@ take more: `4.365 --heap 100 --counters 100` needs 1.1 GB, and with 132 for both
 | signatures.stet, drafts.stet | Comparing signatures, and grouping by them |
 | refine.stet, quotient.stet | The search for a table, and the table |
 | check.stet, audit.stet, walk.stet, visits.stet | The checks that make a table a finished one |
+| answers.stet, compare.stet | A position's winning moves, and the companion that separates two |
 | report.stet, main.stet | The output and the command line |
 | proofs/ | The lemmas of the modules with the same names |
