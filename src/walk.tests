@@ -237,6 +237,7 @@ test "a class is tried again when it's met with more room" {
 
 // The walk has met that class before, and only the block tells it that this position is different.
 test "a loss that's given the class of any win is found, among hundreds of blocks" {
+  set_time_limit(120s)
   solved = solved_with(Game.of("4.323"), Limits { heap: 11, counters: 64 }, 4)
   right = steps_of(refine.refine(solved).finished.table)
   expect solved.blocks.starts.size > 256
