@@ -1,8 +1,10 @@
 # Notes
 
 ## Open questions about the spec
-- **May `--versus` be repeated?** Only `--position` is said to repeat, so a second `--versus` is a
-  bad command line. Using the last one, as `--heap` does, would drop a question without a word.
+- **What if `--losses N` covers positions with more counters than the limit?** The ticket doesn't say.
+  Listing them would break rule 9, and leaving them out would break rule 11. So if N times the largest
+  heap is above `--counters`, given or not, it's a bad command line that says what to raise, as with
+  `--position`. The other way would be a shorter list, under a heading that names the counters too.
 
 ## Rules that must always hold
 1. The table never tells me that I win a position within its limits when I lose it, or the reverse.
@@ -16,6 +18,8 @@
    leave my opponent a loss.
 8. A companion that I'm given really makes one a win and the other a loss.
 9. No answer rests on a position outside the stated limits.
+10. Each position in a list of losses is truly a loss for the player to move, and is listed once.
+11. No loss that the list's heading covers is missing.
 
 ## Other rules that a user would notice
 - The last move loses, even if counters are left that no move can take. A player who can't move has
@@ -50,3 +54,6 @@
   `7`, `6+2`, `nothing`.
 - The smallest companion is chosen as an example is. It needn't be one that the grid would list.
   The `--position` is named first, whichever wins.
+- A second `--versus` is a bad command line. A second `--heap` or `--losses` replaces the first.
+- `--losses` changes neither limit's default. Its largest heap is that of the limits, which a
+  `--position` or a `--versus` can set.
