@@ -78,14 +78,14 @@ pub fn by_solving(outcomes: Outcomes, position: Collection) -> Verdict {
   verdict(turns, turns.filter(turn => solved_as_loss(outcomes, turn.leaves)))
 }
 
-fn table_loses(finished: Finished, position: Collection) -> Bool {
+pub fn table_loses(finished: Finished, position: Collection) -> Bool {
   proved require finished.limits.admits(position.heaps)
   claim result == play.loses(finished.game, position.heaps)
 
   finished.table.classes[finished.table.class_of(position)].is_loss
 }
 
-fn solved_as_loss(outcomes: Outcomes, position: Collection) -> Bool {
+pub fn solved_as_loss(outcomes: Outcomes, position: Collection) -> Bool {
   proved require outcomes.limits.admits(position.heaps)
 
   outcomes.is_loss(position)

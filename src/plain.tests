@@ -113,3 +113,10 @@ pub fn Player.smallest_companion(
 
   none
 }
+
+// Lists the losses of up to this many heaps, in the printed order.
+pub fn Player.losses(edit self, most_heaps: Int, largest: Int) -> List<List<Int>> {
+  collections(largest, most_heaps * largest)
+    .filter(heaps => heaps.size <= most_heaps and @loses(heaps))
+    .sorted_by(heaps => (heaps.size, heaps))
+}
