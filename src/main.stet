@@ -5,6 +5,7 @@ import io
 import system
 import ./collection { Collection, Heap }
 import ./limits { Counters, Limits, max_counters, max_heap }
+import ./losses { HeapCount }
 import ./refine
 import ./report
 import ./rules { Rules }
@@ -30,6 +31,7 @@ data Options {
   counters: Counters?,    // the most counters in a position, by default as many as are quick
   positions: List<Text>,  // in place of the table, say who wins P and by which moves
   versus: Text?,          // with --position, say how each P differs from Q, which has the same form
+  losses: HeapCount?,     // in place of the table, list the losses of up to N heaps
 }
 
 Options is cli.Cli {
@@ -80,12 +82,17 @@ fn chosen_rules(options: Options) -> Rules {
   game
 }
 
-// What the student asks about. With no positions, it's the whole table.
-data Questions { positions: List<Collection> = [], versus: Collection? = none }
+// What the student asks about. With no positions and no list of losses, it's the whole table.
+data Questions {
+  positions: List<Collection> = [],
+  versus: Collection? = none,
+  most_heaps: HeapCount? = none,  // in the list of losses
+}
 
 spec fn Questions.are_within(self, limits: Limits) -> Bool {
   (every position in @positions { limits.admits(position.heaps) })
     and if @versus is some(other) { limits.admits(other.heaps) }
+    and if @most_heaps is some(count) { count * limits.heap <= limits.counters }
 }
 
 spec fn is_within(position: Collection, largest: Int, most_counters: Int) -> Bool {
@@ -108,7 +115,7 @@ fn Questions.extent(self) -> (Int, Int) {
 
 fn chosen_questions(options: Options) -> Questions {
   positions = options.positions.map(text => read_position("--position", text))
-  versus = options.versus else return Questions { positions }
+  versus = options.versus else return Questions { positions, most_heaps: options.losses }
   if positions.is_empty() { fail Refusal { message: "--versus needs a --position" } }
 
   // The library would keep the last, and its help would say that a List can be repeated.
@@ -116,7 +123,7 @@ fn chosen_questions(options: Options) -> Questions {
     fail Refusal { message: "--versus can only be given once" }
   }
 
-  Questions { positions, versus: read_position("--versus", versus) }
+  Questions { positions, versus: read_position("--versus", versus), most_heaps: options.losses }
 }
 
 fn read_position(option: Literal, text: Str) -> Collection {
@@ -137,11 +144,21 @@ fn chosen_limits(options: Options, questions: Questions) -> Limits {
   (largest, most_counters) = questions.extent()
   heap = options.heap else max(usual_heap, largest)
   counters = options.counters else usual_limits(heap).counters
+
+  // All that the heading of a list covers has to be within the limits, or it could miss a loss.
+  listed_counters = (questions.most_heaps else 0) * max(heap, largest)
+  needed = max(most_counters, listed_counters)
   var raises = List<Text>()
   if largest > heap { raises.push("--heap to {largest}") }
-  if most_counters > counters { raises.push("--counters to {max(most_counters, heap)}") }
+  if needed > counters { raises.push("--counters to {max(needed, heap)}") }
   if not raises.is_empty() {
     advice = system.unquoted_line(raises.join(" and "))
+    if listed_counters > counters {
+      fail Refusal {
+        message: "--losses goes outside the limits, so list fewer or smaller heaps, or raise {advice}",
+      }
+    }
+
     fail Refusal { message: "a position is outside the limits, so raise {advice}" }
   }
 
@@ -181,7 +198,7 @@ fn run(game: Rules, limits: Limits, questions: Questions) -> (Text, u8) {
 
   claim (result.1 == 0) == report.finished called
 
-  Questions { positions, versus } = questions
+  Questions { positions, versus, most_heaps } = questions
   var paragraphs: List<Text> = [report.game(game, limits.heap)]
   outcomes = solver.solve(game, limits)
   refined = refine.refine(outcomes) catch stop {
@@ -190,15 +207,20 @@ fn run(game: Rules, limits: Limits, questions: Questions) -> (Text, u8) {
       paragraphs.push(report.answer_without_table(outcomes, position, versus))
     }
 
+    if most_heaps is some(count) {
+      paragraphs.push(report.loss_list_without_table(outcomes, count))
+    }
+
     return (paragraphs.join("\n"), 1)
   }
 
   paragraphs.push(report.finished(refined))
-  if positions.is_empty() { paragraphs.push(report.grids(refined.finished)) }
+  if positions.is_empty() and most_heaps is none { paragraphs.push(report.grids(refined.finished)) }
   for position in positions {
     paragraphs.push(report.answer(refined.finished, position, versus))
   }
 
+  if most_heaps is some(count) { paragraphs.push(report.loss_list(refined.finished, count)) }
   (paragraphs.join("\n"), 0)
 }
 

@@ -526,3 +526,192 @@ test "whatever is printed about any positions is what the plain versions give" (
     expect run_command("{arguments} {questions}") == CommandResult { ..usual, stdout }
   })
 }
+
+test "the losses are listed in place of the grids" with scenarios {
+  with_tool(() => {
+    expected = """
+      Whoever makes the last move loses. A move can:
+        take a whole heap of 1 to 3
+        take 1 or 2 from a heap, and leave the rest as one heap
+
+      Finished: 6 classes.
+      The table agrees with direct solving for all 358 positions
+      with no heap above 3 and at most 20 counters in all. Nothing is claimed beyond these limits.
+      Companions tested: 11, being every collection of up to 4 counters.
+
+      Losses with up to 3 heaps of up to 3: 5.
+        1
+        2+2
+        3+3
+        1+1+1
+        3+2+1
+
+      """
+    expect run_command("--take 1- --heap 3 --counters 20 --losses 3")
+      == CommandResult { stdout: expected }
+  })
+}
+
+test "the list of losses goes up to the default heap" with scenarios {
+  with_tool(() => {
+    expected = """
+      Whoever makes the last move loses. A move can:
+        take a whole heap of 1 or 2
+        take 1 or 2 from a heap, and leave the rest as one heap
+        take 1 or 2 from a heap, and split the rest into two heaps
+
+      Finished: 12 classes.
+      The table agrees with direct solving for all 30,920,877 positions
+      with no heap above 7 and at most 120 counters in all. Nothing is claimed beyond these limits.
+      Companions tested: 45, being every collection of up to 7 counters.
+
+      Losses with up to 2 heaps of up to 7: 10.
+        1
+        4
+        2+2
+        3+3
+        5+1
+        5+4
+        6+3
+        6+6
+        7+2
+        7+7
+
+      """
+    expect run_command("0.77 --losses 2") == CommandResult { stdout: expected }
+  })
+}
+
+test "the last --losses counts, and equal heaps are written as in the grids" with scenarios {
+  with_tool(() => {
+    expected = """
+      Whoever makes the last move loses. A move can:
+        take a whole heap of 1 or 2
+        take 1 from a heap, and leave the rest as one heap
+
+      Finished: 6 classes.
+      The table agrees with direct solving for all 121 positions
+      with no heap above 2 and at most 20 counters in all. Nothing is claimed beyond these limits.
+      Companions tested: 9, being every collection of up to 4 counters.
+
+      Losses with up to 5 heaps of up to 2: 6.
+        1
+        2+2
+        1+1+1
+        2+2+1+1
+        2(x4)
+        1(x5)
+
+      """
+    expect run_command("--take 1- --heap 2 --counters 20 --losses 1 --losses 5")
+      == CommandResult { stdout: expected }
+  })
+}
+
+test "a list with no losses is just its heading" with scenarios {
+  with_tool(() => {
+    expected = """
+      Whoever makes the last move loses, but these heaps have no moves.
+
+      Finished: 1 class.
+      The table agrees with direct solving for all 36 positions
+      with no heap above 2 and at most 10 counters in all. Nothing is claimed beyond these limits.
+      Companions tested: 1, being every collection of up to 0 counters.
+
+      Losses with up to 1 heap of up to 2: 0.
+
+      """
+    expect run_command("--split 0 --unequal --heap 2 --counters 10 --losses 1")
+      == CommandResult { stdout: expected }
+  })
+}
+
+test "the list of losses comes after the answers, and a position can set its largest heap"
+    with scenarios {
+  with_tool(() => {
+    expected = """
+      Whoever makes the last move loses. A move can:
+        take a whole heap of 1 or 2
+        take 1 or 2 from a heap, and leave the rest as one heap
+        take 1 or 2 from a heap, and split the rest into two heaps
+
+      Finished: 18 classes.
+      The table agrees with direct solving for all 49,748,334 positions
+      with no heap above 9 and at most 101 counters in all. Nothing is claimed beyond these limits.
+      Companions tested: 138, being every collection of up to 10 counters.
+
+      Position 9+2 is a win for the player to move (class I, example 5+2).
+        Turn 9 into 7, leaving 7+2.
+        Turn 9 into 6+1, leaving 6+2+1.
+        Turn 9 into 4+3, leaving 4+3+2.
+        Turn 2 into nothing, leaving 9.
+        Adding 2 makes 9+2 a win and 2 a loss.
+
+      Losses with up to 1 heap of up to 9: 3.
+        1
+        4
+        9
+
+      """
+    expect run_command("0.77 --losses 1 --position 9+2 --versus 2")
+      == CommandResult { stdout: expected }
+  })
+}
+
+test "an unfinished run still lists the losses" with scenarios {
+  with_tool(() => {
+    expected = """
+      Whoever makes the last move loses. A move can:
+        take a whole heap of 1, 2, 4 or 5
+        take 1 from a heap, and leave the rest as one heap
+
+      Not finished, for positions with no heap above 7 and at most 120 counters in all.
+      The last draft had 496 classes, but it was wrong about 5(x8)+4+4+4+3+1, which is a loss.
+      The next has to try 5(x17)+4+2+1 beside companions of up to 29 counters, which takes 121 in all.
+      Try a larger --counters or a smaller --heap. Some games have no finite table.
+
+      Losses with up to 2 heaps of up to 7: 12.
+        1
+        3
+        5
+        7
+        2+2
+        3+3
+        4+2
+        4+4
+        6+1
+        6+3
+        6+5
+        7+6
+
+      """
+    expect run_command("0.31011 --losses 2") == CommandResult { exit_code: 1, stdout: expected }
+  })
+}
+
+test "a bad --losses is refused, with the option's name" with scenarios {
+  count = each("0", "7", "-1", "two", "1.5", "99999999999999999999", "")
+  with_tool(() => { expect refusal("0.77 --losses {count}").contains("--losses") })
+}
+
+test "a list that would go outside the limits is refused, with what to raise" with scenarios {
+  (arguments, advice) = each(
+    ("--losses 3 --heap 3 --counters 8", "--counters to 9"),
+    ("--losses 4 --heap 24", "--counters to 96"),
+    ("--losses 4 --position 24", "--counters to 96"),
+    ("--losses 1 --counters 6", "--counters to 7"),
+    ("--losses 3 --heap 3 --counters 8 --position 3x4", "--counters to 12"),
+    ("--losses 3 --heap 3 --counters 9 --position 4", "--heap to 4 and --counters to 12"),
+  )
+  with_tool(() => {
+    expect refusal("0.77 {arguments}")
+      == "--losses goes outside the limits, so list fewer or smaller heaps, or raise {advice}"
+  })
+}
+
+test "a list of losses may use every counter" with scenarios {
+  with_tool(() => {
+    expect run_command("0.3... --heap 3 --counters 6 --losses 2").stdout
+      .ends_with("\n\nLosses with up to 2 heaps of up to 3: 3.\n  1\n  2+2\n  3+3\n")
+  })
+}

@@ -7,6 +7,7 @@ import ./compare { Separation }
 import ./outcomes { Outcomes }
 import ./quotient { Table }
 import ./limits { Limits }
+import ./losses { HeapCount }
 import ./refine { OutOfRoom, Refined }
 import ./rules { Rules, Span }
 
@@ -129,6 +130,21 @@ pub fn answer_without_table(outcomes: Outcomes, position: Collection, versus: Co
   text = verdict_text(position, answers.by_solving(outcomes, position), "")
   other = versus else return text
   text + "  Without a table, it is not compared with {other}.\n"
+}
+
+pub fn loss_list(certified: Finished, most_heaps: HeapCount) -> Text {
+  losses_text(losses.by_table(certified, most_heaps), most_heaps, certified.limits)
+}
+
+pub fn loss_list_without_table(outcomes: Outcomes, most_heaps: HeapCount) -> Text {
+  losses_text(losses.by_solving(outcomes, most_heaps), most_heaps, outcomes.limits)
+}
+
+fn losses_text(listed: [Collection], most_heaps: HeapCount, limits: Limits) -> Text {
+  covered = "up to {most_heaps.with_noun("heap", "heaps")} of up to {limits.heap}"
+  var text = "Losses with {covered}: {listed.size.with_commas()}.\n"
+  for position in listed { text.add("  {position}\n") }
+  text
 }
 
 fn separation_text(found: Separation) -> Text {
