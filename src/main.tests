@@ -715,3 +715,43 @@ test "a list of losses may use every counter" with scenarios {
       .ends_with("\n\nLosses with up to 2 heaps of up to 3: 3.\n  1\n  2+2\n  3+3\n")
   })
 }
+
+// A loss has an XOR of 0, or of 1 if all of its heaps are 1. The count was found by that rule.
+test "a long list of Nim's losses follows Bouton's rule, and its count has commas" with scenarios {
+  with_tool(() => {
+    list = run_command("0.3... --heap 15 --losses 6 --counters 90").stdout.cut_text("\nLosses ").1
+    lines = (list else panic("there's no list")).lines()
+    expect lines[0] == "with up to 6 heaps of up to 15: 3,503."
+    expect Set.of(lines[1..]).size == 3503 and lines.size == 3504
+    for line in lines[1..] {
+      heaps = Collection.parse(line.trim(), 15, 90).heaps
+      var xor = 0
+      for heap in heaps { xor ^= heap }
+      expect heaps.size <= 6 and xor == Int(heaps[0] == 1)
+    }
+  })
+}
+
+test "any list of losses is what plain recursion gives, unless it's outside the limits" (
+  spelling: Spelling,
+  heap: PlainHeap,
+  counters: PlainCounters,
+  most_heaps: HeapCount,
+  compares: Bool,
+) with scenarios {
+  (rules_given, game) = spelling.spell()
+  questions = if compares { "--position {heap} --position 1+1 --versus 1" } else { "" }
+  arguments = "{rules_given} --heap {heap} --counters {counters} {questions}"
+  with_tool(() => {
+    if most_heaps * heap > counters {
+      expect refusal("{arguments} --losses {most_heaps}")
+        .ends_with("--counters to {most_heaps * heap}")
+      return
+    }
+
+    usual = run_command(arguments)
+    list = plain_answers.loss_list(game, most_heaps, heap)
+    stdout = usual.stdout.cut_text("\nClasses, ").0 + "\n{list}"
+    expect run_command("{arguments} --losses {most_heaps}") == CommandResult { ..usual, stdout }
+  })
+}

@@ -1,6 +1,6 @@
-// What should be printed about a position, worked out from the plain search and plain recursion. It
-// calls nothing of the program's.
-import ./plain { Player }
+// What should be printed about a position or the losses, worked out from the plain search and plain
+// recursion. It calls nothing of the program's.
+import ./plain { Game, Player }
 import ./plain_search { Table }
 
 // The table is none for an unfinished run.
@@ -44,6 +44,15 @@ fn Tutor.separation(edit self, p: [Int], q: [Int]) -> Text? {
 
 fn Tutor.outcome(edit self, heaps: [Int]) -> Text {
   if @player.loses(heaps) { "loss" } else { "win" }
+}
+
+// The count has no commas, so this is only for short lists.
+pub fn loss_list(game: Game, most_heaps: Int, largest: Int) -> Text {
+  var player = Player { game }
+  listed = player.losses(most_heaps, largest)
+  noun = if most_heaps == 1 { "heap" } else { "heaps" }
+  "Losses with up to {most_heaps} {noun} of up to {largest}: {listed.size}.\n"
+    + listed.map(heaps => "  {written(heaps)}\n").join("")
 }
 
 fn class_of(table: Table, heaps: [Int]) -> Int {

@@ -54,6 +54,13 @@ expect 1 '  Without a table, it is not compared with 1(x110).' 0.71443 --counter
 expect 0 'Position 132 is a loss' --split 0 --position 132 --counters 132
 expect 0 '  Turn 131 into 66+65, leaving 66+65+1.' --split 0 --position 131+1 --counters 132
 
+# The longest lists of losses. The first count is by Bouton's rule, and the others by that parity.
+expect 0 'Losses with up to 6 heaps of up to 23: 15,703.' 0.3... --heap 23 --counters 138 --losses 6
+expect 0 'Losses with up to 6 heaps of up to 23: 237,237.' --split 0 --heap 23 --counters 138 \
+  --losses 6
+[ "$(sed '1,/^Losses/d' out | sort -u | wc -l)" -eq 237237 ] || { echo 'a loss is missing'; exit 1; }
+expect 0 'Losses with up to 1 heap of up to 132: 66.' --split 0 --heap 132 --counters 132 --losses 1
+
 expect_sum '3918949783 15341' 0.77 --heap 27 --counters 88
 expect_sum '2721319010 522' 0.07 --heap 30 --counters 100
 expect_sum '522997207 423' --split 0 --unequal --heap 20 --counters 100
