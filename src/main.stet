@@ -196,6 +196,11 @@ fn run(game: Rules, limits: Limits, questions: Questions) -> (Text, u8) {
     solved.game == game and solved.limits == limits
   }
 
+  claim before report.loss_list(shown, _) { shown.game == game and shown.limits == limits }
+  claim before report.loss_list_without_table(solved, _) {
+    solved.game == game and solved.limits == limits
+  }
+
   claim (result.1 == 0) == report.finished called
 
   Questions { positions, versus, most_heaps } = questions

@@ -133,10 +133,14 @@ pub fn answer_without_table(outcomes: Outcomes, position: Collection, versus: Co
 }
 
 pub fn loss_list(certified: Finished, most_heaps: HeapCount) -> Text {
+  proved require most_heaps * certified.limits.heap <= certified.limits.counters
+
   losses_text(losses.by_table(certified, most_heaps), most_heaps, certified.limits)
 }
 
 pub fn loss_list_without_table(outcomes: Outcomes, most_heaps: HeapCount) -> Text {
+  proved require most_heaps * outcomes.limits.heap <= outcomes.limits.counters
+
   losses_text(losses.by_solving(outcomes, most_heaps), most_heaps, outcomes.limits)
 }
 
