@@ -50,7 +50,7 @@ pub fn by_table(finished: Finished, most_heaps: HeapCount) -> List<Collection> {
 
   all = positions(most_heaps, finished.limits.heap)
   prove every position in all { finished.limits.admits(position.heaps) }
-  all.filter(position => answers.table_loses(finished, position))
+  marked(all, all.map(position => answers.table_loses(finished, position)))
 }
 
 pub fn by_solving(outcomes: Outcomes, most_heaps: HeapCount) -> List<Collection> {
@@ -59,16 +59,34 @@ pub fn by_solving(outcomes: Outcomes, most_heaps: HeapCount) -> List<Collection>
 
   all = positions(most_heaps, outcomes.limits.heap)
   prove every position in all { outcomes.limits.admits(position.heaps) }
+  marked(all, all.map(position => answers.solved_as_loss(outcomes, position)))
+}
 
-  // A `filter` would do, but the prover can't follow it through the solver's bits.
-  var listed = List<Collection>()
-  for at, position in all {
-    invariant listed.all_distinct(each => each.heaps), every each in listed { all[..at].has(each) }
+// A `filter` would do, but the proof that one repeats nothing doesn't always pass.
+fn marked(all: [Collection], marks: [Bool]) -> List<Collection> {
+  require marks.size == all.size
+  proved require all.all_distinct(position => position.heaps)
 
-    if answers.solved_as_loss(outcomes, position) { listed.push(position) }
+  claim result.all_distinct(position => position.heaps)
+  claim every position in result {
+    any at in 0..all.size { marks[at] and all[at] == position }
   }
 
-  listed
+  claim every at in 0..all.size {
+    if marks[at] { result.has(all[at]) }
+  }
+
+  var kept = List<Collection>()
+  for at, position in all {
+    invariant kept.all_distinct(each => each.heaps)
+    invariant every each in kept {
+      any i in 0..at { marks[i] and all[i] == each }
+    }
+
+    if marks[at] { kept.push(position) }
+  }
+
+  kept
 }
 
 // Those with fewer heaps come first.
