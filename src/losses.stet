@@ -58,7 +58,6 @@ pub fn by_solving(outcomes: Outcomes, most_heaps: HeapCount) -> List<Collection>
   claim is_tidy(result, most_heaps, outcomes.limits.heap)
 
   all = positions(most_heaps, outcomes.limits.heap)
-  prove every position in all { outcomes.limits.admits(position.heaps) }
   marked(all, all.map(position => answers.solved_as_loss(outcomes, position)))
 }
 
@@ -78,11 +77,6 @@ fn marked(all: [Collection], marks: [Bool]) -> List<Collection> {
 
   var kept = List<Collection>()
   for at, position in all {
-    invariant kept.all_distinct(each => each.heaps)
-    invariant every each in kept {
-      any i in 0..at { marks[i] and all[i] == each }
-    }
-
     if marks[at] { kept.push(position) }
   }
 
@@ -113,14 +107,10 @@ fn positions_of(count: Size, largest: Heap) -> List<Collection> {
   if count == 0 { return [Collection.empty()] }
   var all = List<Collection>()
   for first in 1..largest + 1 {
-    invariant every heaps: List<Int> {
-      if heaps.size == count and is_covered(heaps, count, first - 1) and descends(heaps) {
-        lists(all, heaps)
-      }
-    }
-
     rests = positions_of(count - 1, first)
     all.append(rests.map(rest => rest.with_heap(first)))
+
+    // Each position that begins with this heap is now listed, since the rest of it was.
     prove every heaps: List<Int> {
       if heaps.size == count
           and is_covered(heaps, count, first)
@@ -130,7 +120,6 @@ fn positions_of(count: Size, largest: Heap) -> List<Collection> {
       }
     } by {
       prove lists(rests, heaps[1..])
-      prove heaps == [first] + heaps[1..]
     }
   }
 

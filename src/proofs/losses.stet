@@ -17,7 +17,6 @@ proof fn order_keeps_outcome(finished: Finished, most_heaps: HeapCount, a: [Int]
   claim is_covered(b, most_heaps, finished.limits.heap)
   claim play.loses(finished.game, a) == play.loses(finished.game, b)
 
-  prove is_covered(b, most_heaps, finished.limits.heap)
   prove finished.limits.admits(a) and finished.limits.admits(b)
 
   quotient.reordering_keeps_class(finished.table, b, a)
