@@ -3,7 +3,8 @@
 The XOR trick solves heap games in which the last move wins. When the last move loses, you need a
 multiplication table instead, called a misère quotient. Give this command a game's rules. It solves
 every position within some limits, groups the collections of heaps that behave alike beside every
-companion that it tests, and prints the table. Or ask it who wins a position, and how.
+companion that it tests, and prints the table. Or ask it who wins a position, and how, or for a list
+of the positions that lose.
 
     stet build
     tmp/main --take 1- --heap 3 --counters 20     # Nim
@@ -11,6 +12,7 @@ companion that it tests, and prints the table. Or ask it who wins a position, an
     tmp/main --split 0 --unequal --heap 12        # Grundy's game
     tmp/main 0.77 --heap 27 --counters 88         # all 40 classes of Kayles
     tmp/main 0.77 --position 11+7                 # who wins this position of Kayles
+    tmp/main 0.77 --losses 2                      # its losses of one or two heaps
 
 | Argument | Meaning |
 |-|-|
@@ -22,6 +24,7 @@ companion that it tests, and prints the table. Or ask it who wins a position, an
 | `--counters N` | The most counters in a position. By default, as many as give 50 million positions, up to 120. |
 | `--position P` | In place of the grids, say who wins P and by which moves. It can be repeated. |
 | `--versus Q` | Also say how each P differs from Q. It needs a `--position`, and is given once. |
+| `--losses N` | In place of the grids, list the losses of up to N heaps, where N is 1 to 6. |
 
 It exits with 0 for a finished table, 1 if it found none within the limits, 2 for a bad command line
 and 3 if output was lost.
@@ -99,6 +102,29 @@ one, it does that for the examples of their classes.
 A run that's "Not finished" still gives each outcome and its winning moves, by direct solving, and
 still exits with 1. It names no class and makes no comparison.
 
+## Listing the losses
+A game's pattern often shows in its losses.
+
+    tmp/main --take 1- --heap 3 --losses 3
+
+This prints the rules, the paragraph that begins "Finished", the answers for any positions, and then
+every loss for the player to move that has up to 3 heaps, each from 1 to the largest heap:
+
+    Losses with up to 3 heaps of up to 3: 5.
+      1
+      2+2
+      3+3
+      1+1+1
+      3+2+1
+
+Positions with fewer heaps come first, then those with the smaller largest heap, then the smaller next
+heap, and so on. A run that's "Not finished" still gives the list, by direct solving, and still exits
+with 1.
+
+All that the heading covers has to be within the limits, so `--counters` must be at least N times the
+largest heap. If it isn't, the command line is refused, and you're told how many it takes. Since limits
+can hold at most 2^36 positions, the largest heap for N from 1 to 6 is 132, 66, 44, 33, 27 and 23.
+
 ## How it solves so many positions
 - **Equal heaps are solved once.** In Kayles a heap of 4 plays just like a heap of 1, whatever is
   beside it, and two heaps of 1 cancel out. Conway's rule finds such heaps from the moves alone. That
@@ -141,14 +167,19 @@ With a finished table, all of this is proved from those checks, up to the answer
   and both stay within the limits beside it. That goes for the examples too.
 - **"The same class" is said just when the table gives both one class,** and then no companion within
   the limits separates them.
+- **A list of losses has only true losses, and misses none** of up to N heaps of up to the largest.
 
 With a table or without, it's proved that your positions and all that their moves leave are within
-the limits before any is looked up, and that each move listed is legal and leaves what it says.
+the limits before any is looked up, and that each move listed is legal and leaves what it says. It's also
+proved that a list of losses only looks up positions within the limits, has none with too many heaps
+or too large a heap, and has none twice.
 
 These are only tested, by comparing whole answers with plain recursion on generated games:
-- **Without a table, who wins and which moves win.** They come from the solver's bits, with no audit.
+- **Without a table, who wins, which moves win, and that a list of losses is true and misses none.**
+  They come from the solver's bits, with no audit.
 - That a companion is the smallest, and that "No companion within the limits" is true.
 - The order of the moves, and that none is listed twice.
+- Reading N, that a list within the limits is never refused, and its order, heading and wording.
 - Reading P and Q, that one within the limits is never refused, and the wording, with the part in
   brackets.
 
@@ -209,6 +240,8 @@ The last is a very wild game, whose blocks seldom repeat, and it takes about two
 position. At the most that's allowed, 2^36 positions, it takes 5 minutes and 12 GB. Larger heaps
 take more: `4.365 --heap 100 --counters 100` needs 1.1 GB, and with 132 for both it needs over 15 GB.
 
+The longest list of losses, for 6 heaps of up to 23, adds about 0.15 s and 60 MB.
+
 | File in src/ | What it has |
 |-|-|
 | rules.stet, collection.stet, limits.stet | The moves of a game, a collection of heaps, and the limits |
@@ -222,5 +255,6 @@ take more: `4.365 --heap 100 --counters 100` needs 1.1 GB, and with 132 for both
 | refine.stet, quotient.stet | The search for a table, and the table |
 | check.stet, audit.stet, walk.stet, visits.stet | The checks that make a table a finished one |
 | answers.stet, compare.stet | A position's winning moves, and the companion that separates two |
+| losses.stet | The list of losses |
 | report.stet, main.stet | The output and the command line |
 | proofs/ | The lemmas of the modules with the same names |
