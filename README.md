@@ -140,9 +140,13 @@ can hold at most 2^36 positions, the largest heap for N from 1 to 6 is 132, 66, 
   move to, so a few hundred such profiles usually stand for all the positions.
 - **Grouping is only tried around single heaps.** It follows for their products, by Light's test.
 
-## What's checked on every run
-A table is printed as finished only if it passes some checks. It's proved that passing them means
-all of this, for the rules and the limits that were read from the command line:
+## What's proved
+The proofs begin once the command line has been read, and stop at the table or the answer in memory.
+Reading and printing are only tested. No proof says that a run ends, or that it finds a table.
+
+### A finished table
+Every table has to pass some checks before it's printed as finished. It's proved that passing them
+means all of this:
 - **It names the true winner of every position within the limits.** "True" means by plain recursion
   on the legal moves, as `loses` in src/play.stet defines it.
 - A position gets the same class in whatever order its heaps are combined. Class A changes nothing,
@@ -156,63 +160,57 @@ the table never contradicts itself over one move, and the rest follows by induct
 solver can't be printed as finished. If the audit ever fails, the command stops with a panic and exit
 code 101, and prints no table.
 
-The proof stops at the table in memory, and doesn't say that a table is ever found.
-
-## Which answers are proved
-With a finished table, all of this is proved from those checks, up to the answer in memory:
+### The answers in a finished run
 - **You're told the true winner,** and "There is no move" just when there's none.
 - **The moves listed are exactly the legal ones that leave your opponent a loss,** and each comes with
   the position that it really leaves.
-- **A companion that you're given makes one a win and the other a loss,** the way round that's said,
-  and both stay within the limits beside it. That goes for the examples too.
+- **A companion that you're given makes one position a win and the other a loss,** just as it says,
+  and both stay within the limits beside it. So does one that's given "for the examples".
 - **"The same class" is said just when the table gives both one class,** and then no companion within
   the limits separates them.
-- **A list of losses has only true losses, and misses none** of up to N heaps of up to the largest.
+- **A list of losses has only true losses, and misses none** that its heading covers.
 
-With a table or without, it's proved that your positions and all that their moves leave are within
-the limits before any is looked up, and that each move listed is legal and leaves what it says. It's also
-proved that a list of losses only looks up positions within the limits, has none with too many heaps
-or too large a heap, and has none twice.
+### The answers in any run
+**In a run that's "Not finished", it's only tested that you're told the true winner, the right winning
+moves and the right losses.** Those come straight from the solver, with no audit. This much is proved
+for every run:
+- No answer looks up a position outside the limits.
+- Each move listed is legal, and leaves what it says.
+- A list of losses has no position twice, and none with too many heaps or too large a heap.
 
-These are only tested, by comparing whole answers with plain recursion on generated games:
-- **Without a table, who wins, which moves win, and that a list of losses is true and misses none.**
-  They come from the solver's bits, with no audit.
-- That a companion is the smallest, and that "No companion within the limits" is true.
-- The order of the moves, and that none is listed twice.
-- Reading N, that a list within the limits is never refused, and its order, heading and wording.
-- Reading P and Q, that one within the limits is never refused, and the wording, with the part in
-  brackets.
-
-## What's proved
-These need no check, except where one is named. Like all proofs here, they're about calls that return.
-- **Moves.** The moves listed for a heap are exactly those that the rules allow.
-- **Ranks.** Adding a heap keeps ranks in order and within their room, and two heaps give the same
+### Parts of the solver
+These parts are proved one by one. No proof joins them to say that the solver names the true winner.
+- **Moves.** The moves found for a heap are exactly those that the rules allow.
+- **Ranks,** the numbers given to collections. Adding the same heap to two collections keeps their
+  order, and never gives a rank that stands for too many counters. Adding two heaps gives the same
   rank in either order. That each collection has a rank of its own is only tested.
-- **Blocks.** A block reads back the bits that were added, even if it's shared, and adding one changes
-  no other. The block that's looked up for some more small heaps or a star has just the bits of the
-  first that those ranks pick. A sieve picks the same bits as a loop over them would.
-- **Moves on large heaps.** Trying one for a whole block at once closes just the positions that it
-  wins. Finding the block that the move leads to is only tested.
+- **Blocks of bits.** A block reads back the bits that were stored, even if it's shared, and storing
+  one changes no other. Adding small heaps to a position leads to a block with just the bits that their
+  ranks pick out of the first. Picking them a word at a time gives what a plain loop would.
+- **Moves on large heaps.** Trying a move for a whole block at once marks as won just the positions
+  that it takes to a loss. Finding the block that the move leads to is only tested.
 - **Moves on small heaps.** Solving eight ranks in one word, or reusing a solved block, gives the same
-  bits as going through the positions one by one with the same tables of moves. That those moves only
-  lead to earlier ranks is checked on every run. That they're the game's moves is only tested.
-- **Signatures.** Two count as equal only if they have the same bit beside every rank of large and
-  small heaps that's within reach. Comparing two runs of bits by whole words finds the first that
+  bits as going through the positions one by one with the same moves. That those moves only lead to
+  earlier ranks is checked on every run. That they're the game's moves is only tested.
+- **Signatures,** a collection's outcomes beside all of the companions. Two count as equal only if they
+  have the same bit at every companion's rank. Comparing by whole words finds the first bit that
   differs. That equal signatures are always matched up is only tested.
-
-No proof joins these into one about a solved bit.
 
 ## What's only tested
 - **Reading the command line, and printing.** Generated rules are given by a code, `--take` and
   `--split`, and the whole output is read back and checked by plain recursion. So are some tables with
   classes past Z, and with grids in several parts.
+- **The rest of each answer.** Whole answers are compared with plain recursion on generated games,
+  finished or not. That covers the order of the moves and of the losses, that no move is listed twice,
+  that a companion is the smallest, that "No companion within the limits" is true, the class and
+  example in brackets, and that a position or a list within the limits is never refused.
 - **Replacing heaps by equal ones, and the solver as a whole.** They're compared with plain recursion
   on small generated games, and with Bouton's rule for Nim. With heaps of up to 40 and up to 120
   counters, the rule for one move is checked at sampled positions.
-- **The walk that compares a draft with the solved bits.** It has to find a mistake that's hidden in
-  any small position, in sampled ones of up to 65,535 counters, or behind a class that it has met
-  before. It's proved only that it never takes one pair of ranks for another. A position that it
-  missed would be left to the audit.
+- **The walk that compares a draft table with the solved bits.** It has to find a mistake that's hidden
+  in any small position, in sampled ones of up to 65,535 counters, or behind a class that it has met
+  before. Only its record of where it has been is proved. A position that it missed would be left to
+  the audit.
 - **Finding the classes, and all that "Not finished" says.** They're compared with a plain search on
   generated games, and with the published sizes of the quotients of Nim, Kayles, Dawson's Kayles and
   0.123.
