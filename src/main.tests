@@ -108,11 +108,32 @@ test "limits that are too small print no table, and say what went wrong" with sc
       Not finished, for positions with no heap above 12 and at most 30 counters in all.
       The last draft had 12 classes, but it was wrong about 9+5+2+2, which is a loss.
       The next has to try 9+9+9 beside companions of up to 9 counters, which takes 36 in all.
-      Try a larger --counters or a smaller --heap. Some games have no finite table.
+      A table may take many more counters than that, and some games have no finite table.
+      Try a larger --counters or a smaller --heap.
 
       """
     expect run_command("0.77 --heap 12 --counters 30")
       == CommandResult { exit_code: 1, stdout: expected }
+  })
+}
+
+// Kayles takes 88 counters.
+test "the next draft's counters aren't passed off as a table's" with scenarios {
+  with_tool(() => {
+    expected = """
+      Whoever makes the last move loses. A move can:
+        take a whole heap of 1 or 2
+        take 1 or 2 from a heap, and leave the rest as one heap
+        take 1 or 2 from a heap, and split the rest into two heaps
+
+      Not finished, for positions with no heap above 27 and at most 74 counters in all.
+      The last draft had 33 classes, but its answers depended on the order of combining.
+      The next has to try 27+27 beside companions of up to 21 counters, which takes 75 in all.
+      A table may take many more counters than that, and some games have no finite table.
+      Try a larger --counters or a smaller --heap.
+
+      """
+    expect run_command("0.77 --heap 27") == CommandResult { exit_code: 1, stdout: expected }
   })
 }
 
@@ -409,7 +430,8 @@ test "an unfinished run gives the moves, but no class and no comparison" with sc
       Not finished, for positions with no heap above 2 and at most 9 counters in all.
       The last draft had 4 classes, but it was wrong about 2(x4), which is a loss.
       The next has to try 2+2+2 beside companions of up to 4 counters, which takes 10 in all.
-      Try a larger --counters or a smaller --heap. Some games have no finite table.
+      A table may take many more counters than that, and some games have no finite table.
+      Try a larger --counters or a smaller --heap.
 
       Position 2(x4)+1 is a win for the player to move.
         Turn 1 into nothing, leaving 2(x4).
@@ -668,7 +690,8 @@ test "an unfinished run still lists the losses" with scenarios {
       Not finished, for positions with no heap above 7 and at most 120 counters in all.
       The last draft had 496 classes, but it was wrong about 5(x8)+4+4+4+3+1, which is a loss.
       The next has to try 5(x17)+4+2+1 beside companions of up to 29 counters, which takes 121 in all.
-      Try a larger --counters or a smaller --heap. Some games have no finite table.
+      A table may take many more counters than that, and some games have no finite table.
+      Try a larger --counters or a smaller --heap.
 
       Losses with up to 2 heaps of up to 7: 12.
         1

@@ -16,12 +16,25 @@ expect() {
   fi
 }
 
+# Takes the arguments, and reads all that an unfinished run should print from standard input.
+expect_unfinished() {
+  expect 1 'Not finished' "$@" < /dev/null
+  diff - out || { echo "$*: the output is wrong"; exit 1; }
+}
+
+# Puts the two lines that end "Not finished" as the first version worded them, so that its checksums
+# still cover every line.
+in_first_wording() {
+  sed -e '/^A table may take many more counters than that, and some games have no finite table\.$/d' \
+    -e 's/^Try a larger --counters or a smaller --heap\.$/& Some games have no finite table./'
+}
+
 # Takes a checksum, and the arguments. Each is of what the first version printed, which solved every
 # position by itself and kept every signature.
 expect_sum() {
   expected_sum=$1
   shift
-  sum=$("$PROGRAM" "$@" | cksum)
+  sum=$("$PROGRAM" "$@" | in_first_wording | cksum)
   [ "$sum" = "$expected_sum" ] || { echo "$*: the output has changed"; exit 1; }
 }
 
@@ -41,6 +54,30 @@ expect 2 'misere: these limits hold over' 0.77 --heap 132 --counters 65535
 expect 2 'misere: --heap must be 1 to 132' 0.77 --heap 65535 --counters 65535
 expect 0 'Finished: 2 classes' 0.3 --heap 132 --counters 132     # the largest heap
 expect 0 'Finished: 6 classes' 0.31 --heap 3 --counters 13500    # nearly 2^36 positions
+
+# With heaps of up to 5, the most counters allowed are 989.
+expect_unfinished 0.31011 --heap 5 --counters 988 <<'END'
+Whoever makes the last move loses. A move can:
+  take a whole heap of 1, 2, 4 or 5
+  take 1 from a heap, and leave the rest as one heap
+
+Not finished, for positions with no heap above 5 and at most 988 counters in all.
+The last draft had 4,716 classes, but it was wrong about 5(x114)+4(x103)+2, which is a loss.
+The next has to try 5(x114)+4+1 beside companions of up to 414 counters, which takes 989 in all.
+A table may take many more counters than that, and some games have no finite table.
+Try a larger --counters or a smaller --heap.
+END
+expect_unfinished 0.31011 --heap 5 --counters 989 <<'END'
+Whoever makes the last move loses. A move can:
+  take a whole heap of 1, 2, 4 or 5
+  take 1 from a heap, and leave the rest as one heap
+
+Not finished, for positions with no heap above 5 and at most 989 counters in all.
+The last draft had 4,716 classes, but it was wrong about 5(x114)+4(x103)+2, which is a loss.
+The next has to try 5(x114)+4+2 beside companions of up to 414 counters, which takes 990 in all.
+A table may take many more counters than that, and some games have no finite table.
+Try a smaller --heap, since this one can't have that many counters.
+END
 
 # Positions at the edge of the largest limits.
 expect 0 '  Turn 2 into 1, leaving 2(x32766)+1+1.' 0.3... --heap 2 --counters 65535 \
@@ -70,7 +107,7 @@ expect_sum '1737821630 535' 0.71443 --heap 33 --counters 110  # so wild that it 
 
 survey=$(for a in 0 1 2 3 4 5 6 7; do
   for b in 0 1 2 3 4 5 6 7; do "$PROGRAM" "0.$a$b" --heap 15 || true; done
-done | cksum)
+done | in_first_wording | cksum)
 [ "$survey" = '3606154830 156826' ] || { echo 'the survey has changed'; exit 1; }
 
 if [ -w /dev/full ]; then
