@@ -137,6 +137,33 @@ test "the next draft's counters aren't passed off as a table's" with scenarios {
   })
 }
 
+// Reads a command line as main does, but solves nothing, so it can try the largest limits.
+fn limits_for(arguments: Str) -> Limits {
+  options = cli.parse<Options>("misere", arguments.words().list())
+  chosen_limits(options, chosen_questions(options))
+}
+
+fn is_accepted(arguments: Str) -> Bool {
+  _ = limits_for(arguments) catch _ { return false }
+  true
+}
+
+test "a larger --counters is suggested just when the next draft's would be accepted" {
+  heap = Heap(each(1..=max_heap))
+  most = plain.most_counters[heap - 1]
+  for needed in [heap + 1, most, most + 1, 2 * most].filter(needed => needed > heap) {
+    stop = refine.OutOfRoom {
+      collection: Collection.of([heap]),
+      companion_counters: needed - heap,
+      last_draft: none,
+    }
+
+    text = report.unfinished(Limits { heap, counters: heap }, stop)
+    expect text.contains("which takes {needed} in all")
+    expect text.contains("larger --counters") == is_accepted("--heap {heap} --counters {needed}")
+  }
+}
+
 test "without --counters, larger heaps get fewer counters" {
   expect usual_limits(3).counters == 120
   expect usual_limits(24).counters == 74

@@ -14,6 +14,27 @@ pub fn collections(largest: Int, counters: Int) -> List<List<Int>> {
   all
 }
 
+// For each largest heap from 1 to 132, the most counters that give at most 2^36 positions.
+pub const most_counters: List<Int> = count_most_counters()
+
+fn count_most_counters() -> List<Int> {
+  var most = List<Int>(), with_exactly = List.filled_by(65_536, counters => Int(counters == 0))
+  for heap in 1..=132 {
+    var positions = 0, counters = 0
+    while counters < with_exactly.size {
+      if counters >= heap { with_exactly[counters] += with_exactly[counters - heap] }
+      positions += with_exactly[counters]
+      if positions > 1 << 36 { break }
+      counters += 1
+    }
+
+    with_exactly.truncate(counters)
+    most.push(counters - 1)
+  }
+
+  most
+}
+
 pub type Digit = Int where 0 <= it <= 7
 
 pub type Digits = List<Digit> where 1 <= it.size <= 40
