@@ -73,7 +73,9 @@ the player to move. C and D are both wins, but they're different classes, becaus
 them makes C a loss and leaves D a win.
 
 "Finished" is only about the stated limits. With more counters, a class may turn out to be two.
-"Not finished" means that the search ran out of room, and not that there's no table.
+"Not finished" means that the search ran out of room, and not that there's no table. The counters
+that it gives are only those of the next draft, and a table may take many more: `0.77 --heap 27` says
+75, and finishes at 88. It suggests a larger `--counters` only if that number would be accepted.
 
 ## Asking about a position
 P and Q are `nothing`, or heaps of 1 or more joined by `+` in any order. `5x4` and `5(x4)` both mean

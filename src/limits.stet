@@ -23,6 +23,11 @@ pub spec fn Limits.admits(self, heaps: [Int]) -> Bool {
   heaps.sum() <= @counters and every heap in heaps { 0 <= heap <= @heap }
 }
 
+// Whether a run may have these limits.
+pub fn are_allowed(heap: Heap, counters: Int) -> Bool {
+  heap <= counters <= max_counters and Limits { heap, counters }.positions() is not none
+}
+
 // Returns none if there are more than max_positions.
 pub fn Limits.positions(self) -> Size? {
   counts = try @counts()

@@ -6,7 +6,7 @@ import ./collection { Collection }
 import ./compare { Separation }
 import ./outcomes { Outcomes }
 import ./quotient { Table }
-import ./limits { Limits }
+import ./limits { Limits, are_allowed }
 import ./losses { HeapCount }
 import ./refine { OutOfRoom, Refined }
 import ./rules { Rules, Span }
@@ -101,9 +101,16 @@ pub fn unfinished(limits: Limits, stop: OutOfRoom) -> Text {
   }
 
   needed = stop.collection.counters() + stop.companion_counters
+  advice = if are_allowed(limits.heap, needed) {
+    "Try a larger --counters or a smaller --heap."
+  } else {
+    "Try a smaller --heap, since this one can't have that many counters."
+  }
+
   text + """
     The next has to try {stop.collection} beside companions of up to {counters_text(stop.companion_counters)}, which takes {needed} in all.
-    Try a larger --counters or a smaller --heap. Some games have no finite table.
+    A table may take many more counters than that, and some games have no finite table.
+    {advice}
 
     """
 }
