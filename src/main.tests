@@ -517,6 +517,35 @@ test "a position outside the limits is refused, with each option to raise" with 
   })
 }
 
+test "advice names every option that has to change, up or down" with scenarios {
+  (arguments, advice) = each(
+    ("--heap 5 --position 30+30+30", "raise --heap to 30 and --counters to 90"),
+    ("--heap 5 --position 100", "raise --heap to 100 and --counters to 100"),
+    ("--heap 5 --position 30 --losses 3", "raise --heap to 30 and --counters to 90"),
+    ("--position 2x1000", "raise --counters to 2000 and lower --heap to 2"),
+    ("--heap 9 --position 2x1000 --versus 3", "raise --counters to 2000 and lower --heap to 3"),
+    ("--heap 2 --counters 1000 --position 30+1", "raise --heap to 30 and lower --counters to 31"),
+  )
+  with_tool(() => {
+    expect refusal("0.77 {arguments}") == "a position is outside the limits, so {advice}"
+  })
+}
+
+test "a question that no limits can hold gets no number to try" with scenarios {
+  arguments = each(
+    "--position 100+100",
+    "--position 1x200 --versus 100",
+    "--heap 132 --losses 6",
+    "--heap 24 --losses 6",
+    "--position 2x1000 --losses 1",  // A --heap of 2 would cut the list short.
+  )
+  counters = each("", "--counters 5", "--counters 200", "--counters 65535")
+  with_tool(() => {
+    expect refusal("0.77 {arguments} {counters}")
+      == "no limits can hold what was asked, so try fewer or smaller heaps"
+  })
+}
+
 test "the limits follow the largest heap in any position, unless they're given" with scenarios {
   (arguments, heap, counters) = each(
     ("--position 1x120", 7, 120),
