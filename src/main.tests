@@ -1,5 +1,6 @@
 // These tests run the real main on a simulated machine.
 import sim
+import system { FakeEnv }
 import server/scenarios { CommandResult, run_command }
 import ./plain { Digit, Game, Player }
 import ./plain_answers { Tutor }
@@ -544,6 +545,103 @@ test "a question that no limits can hold gets no number to try" with scenarios {
     expect refusal("0.77 {arguments} {counters}")
       == "no limits can hold what was asked, so try fewer or smaller heaps"
   })
+}
+
+// A command line, by the numbers that decide whether it's within the limits.
+type Asked { heap: Int?, counters: Int?, largest: Int, most_counters: Int, most_heaps: Int? }
+
+fn any_heap() -> Int { 1 + Sim.below(sim.one_of([3, 9, 35, 132])) }
+
+// Most are near a default, or near the most that some heap allows.
+fn any_counters(heap: Int) -> Int {
+  usual = usual_limits(heap).counters
+  most = plain.most_counters[sim.one_of([heap, any_heap()]) - 1]
+  near = sim.one_of([heap, usual, 120, most, Sim.below(10), Sim.below(130), Sim.below(most)])
+  (near - 1 + Sim.below(3)).clamp(0, 65_535)
+}
+
+fn maybe(number: Int) -> Int? {
+  if Sim.below(2) == 0 { number } else { none }
+}
+
+fn Asked.any() -> Asked {
+  (heap, largest) = (any_heap(), sim.one_of([0, any_heap(), any_heap(), any_heap()]))
+  Asked {
+    heap: maybe(heap),
+    counters: maybe(any_counters(heap)),
+    largest,
+    most_counters: if largest == 0 { 0 } else { max(any_counters(largest), largest) },
+    most_heaps: maybe(1 + Sim.below(6)),
+  }
+}
+
+// The largest heap and the most counters are in different positions.
+fn Asked.arguments(self) -> Text {
+  var text = ""
+  if @heap is some(heap) { text.add(" --heap {heap}") }
+  if @counters is some(counters) { text.add(" --counters {counters}") }
+  if @most_heaps is some(count) { text.add(" --losses {count}") }
+  if @largest > 0 {
+    options = sim.one_of([("--position", "--versus"), ("--versus", "--position")])
+    text.add(" {options.0} {@largest} {options.1} 1x{@most_counters}")
+  }
+
+  text
+}
+
+fn Asked.heap_in_force(self) -> Int { @heap else max(7, @largest) }
+
+fn Asked.counters_in_force(self) -> Int { @counters else usual_limits(@heap_in_force()).counters }
+
+fn Asked.fits(self, heap: Int, counters: Int) -> Bool {
+  @largest <= heap and @most_counters <= counters and (@most_heaps else 0) * heap <= counters
+}
+
+// Tries every heap with its most counters, except those that would cut a list short.
+fn Asked.can_be_held(self) -> Bool {
+  least = if @most_heaps is none { 1 } else { @heap_in_force() }
+  for heap in least..=132 {
+    if @fits(heap, plain.most_counters[heap - 1]) { return true }
+  }
+
+  false
+}
+
+fn Asked.refusal(self) -> Text? {
+  _ = limits_for(@arguments()) catch Refusal { message } { return message.unquoted() }
+  none
+}
+
+test "advice leads to an accepted command, and only what can't be held gets none" (_seed: Int)
+    with Env = FakeEnv.new() {
+  for _ in 0..20 {
+    asked = Asked.any()
+    (heap, counters) = (asked.heap_in_force(), asked.counters_in_force())
+    is_held = asked.fits(heap, counters)
+    expect (asked.refusal() is none)
+      == (is_held and heap <= counters <= plain.most_counters[heap - 1])
+
+    message = asked.refusal() else continue
+    expect message.contains("no limits can hold") == not asked.can_be_held()
+    if not asked.can_be_held() {
+      expect not message.bytes.any(byte => byte.is_digit())
+      continue
+    }
+
+    new_heap = reader.read_advice(message, "--heap", heap)
+    with_heap = Asked { ..asked, heap: new_heap else asked.heap }
+    new_counters = reader.read_advice(message, "--counters", with_heap.counters_in_force())
+    if is_held and new_heap is none and new_counters is none { continue }
+    expect Asked { ..with_heap, counters: new_counters else asked.counters }.refusal() is none
+    if asked.most_heaps is not none { expect with_heap.heap_in_force() >= heap }
+
+    // Neither option is named for nothing.
+    if new_counters is not none { expect with_heap.refusal() is not none }
+    if new_heap is not none {
+      expect new_heap == asked.largest
+      expect Asked { ..asked, counters: new_counters else asked.counters }.refusal() is not none
+    }
+  }
 }
 
 test "the limits follow the largest heap in any position, unless they're given" with scenarios {

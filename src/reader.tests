@@ -121,6 +121,16 @@ pub fn expect_true_excuse(output: Str, game: Game, heap: Int, counters: Int) {
   }
 }
 
+// Returns the number that a refusal gives for an option, and checks that it says rightly whether
+// that's up or down from the option's value.
+pub fn read_advice(message: Str, option: Str, value: Int) -> Int? {
+  (before, after) = message.cut_text("{option} to ")
+  advised = number((try after).cut(' ').0)
+  verb = before.words().list().last_where(word => word == "raise" or word == "lower")
+  expect advised != value and verb == if advised > value { "raise" } else { "lower" }
+  advised
+}
+
 // Reads amounts such as "1, 2 or 4 to 7".
 fn read_amounts(text: Str) -> List<Int> {
   var amounts = List<Int>()
