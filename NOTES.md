@@ -1,10 +1,9 @@
 # Notes
 
 ## Open questions about the spec
-- **What if `--losses N` covers positions with more counters than the limit?** The ticket doesn't say.
-  Listing them would break rule 9, and leaving them out would break rule 11. So if N times the largest
-  heap is above `--counters`, given or not, it's a bad command line that says what to raise, as with
-  `--position`. The other way would be a shorter list, under a heading that names the counters too.
+- **May `--heap` be lowered for a position that's asked beside a list?** The ticket says that a list's
+  largest heap is never lowered, and we take that to hold here too. So `--position 2x1000 --losses 1`
+  is told that no limits can hold it, though `--heap 2 --counters 2000` is accepted, with a shorter list.
 
 ## Rules that must always hold
 1. The table never tells me that I win a position within its limits when I lose it, or the reverse.
@@ -20,6 +19,8 @@
 9. No answer rests on a position outside the stated limits.
 10. Each position in a list of losses is truly a loss for the player to move, and is listed once.
 11. No loss that the list's heading covers is missing.
+12. If I'm told what to raise or lower the limits to, the same command with those numbers is accepted.
+13. I'm only told that no limits can hold my question when that's so.
 
 ## Other rules that a user would notice
 - The last move loses, even if counters are left that no move can take. A player who can't move has
@@ -57,3 +58,6 @@
 - A second `--versus` is a bad command line. A second `--heap` or `--losses` replaces the first.
 - `--losses` changes neither limit's default. Its largest heap is that of the limits, which a
   `--position` or a `--versus` can set.
+- Advice keeps the largest heap if it can. Otherwise it lowers `--heap` to the largest in the positions.
+  If `--counters` has to change, up or down, the advice is the fewest that hold the question and the heap.
+- If the question is within the limits, but they hold too many positions, no number is advised.

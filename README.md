@@ -80,7 +80,8 @@ that it gives are only those of the next draft, and a table may take many more: 
 ## Asking about a position
 P and Q are `nothing`, or heaps of 1 or more joined by `+` in any order. `5x4` and `5(x4)` both mean
 four heaps of 5, though a shell needs quotes around the second. If one is outside the limits, you're
-told which option to raise.
+told each option to raise or lower, with its number, and the same command with those numbers is
+accepted. If nothing would do, as for `100+100`, you're told that no limits can hold what was asked.
 
     tmp/main --take 1- --heap 3 --counters 20 --position 3+2+2 --position 2x9+1 --versus 2
 
@@ -124,8 +125,9 @@ heap, and so on. A run that's "Not finished" still gives the list, by direct sol
 with 1.
 
 All that the heading covers has to be within the limits, so `--counters` must be at least N times the
-largest heap. If it isn't, the command line is refused, and you're told how many it takes. Since limits
-can hold at most 2^36 positions, the largest heap for N from 1 to 6 is 132, 66, 44, 33, 27 and 23.
+largest heap. If it isn't, the command line is refused, with advice as for a position, except that the
+list's largest heap is never lowered. Since limits can hold at most 2^36 positions, the largest heap for
+N from 1 to 6 is 132, 66, 44, 33, 27 and 23.
 
 ## How it solves so many positions
 - **Equal heaps are solved once.** In Kayles a heap of 4 plays just like a heap of 1, whatever is

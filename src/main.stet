@@ -4,7 +4,7 @@ import cli
 import io
 import system
 import ./collection { Collection, Heap }
-import ./limits { Counters, Limits, max_counters, max_heap }
+import ./limits { Counters, Limits, are_allowed, max_counters, max_heap }
 import ./losses { HeapCount }
 import ./refine
 import ./report
@@ -138,41 +138,90 @@ fn read_position(option: Literal, text: Str) -> Collection {
   }
 }
 
+// Returns the limits with this heap and the fewest counters that hold the questions, if they're
+// allowed.
+fn Questions.least_limits(self, heap: Heap) -> Limits? {
+  counters = max(@extent().1, (@most_heaps else 1) * heap)
+  if are_allowed(heap, counters) { Limits { heap, counters } } else { none }
+}
+
+// The limits as a command line gives them.
+data Given { heap: Heap?, counters: Counters? }
+
+// Fills in the defaults.
+fn Given.limits(self, questions: Questions) -> Limits {
+  heap = @heap else max(usual_heap, questions.extent().0)
+  Limits { heap, counters: @counters else usual_limits(heap).counters }
+}
+
+// Changes just the options that keep the questions from being answered. Returns none if no limits
+// can hold them.
+fn Given.mended(self, questions: Questions) -> Given? {
+  (heap, largest) = (@limits(questions).heap, questions.extent().0)
+  preferred = max(heap, largest)
+
+  // A smaller heap would cut a list of losses short.
+  lowest = if questions.most_heaps is none { max(largest, 1) } else { preferred }
+  least = try (questions.least_limits(preferred) else questions.least_limits(lowest))
+  var mended = self
+  if least.heap != heap { mended.heap = least.heap }
+
+  // The default for the counters follows the new heap.
+  counters = mended.limits(questions).counters
+  if counters < least.counters or not are_allowed(least.heap, counters) {
+    mended.counters = least.counters
+  }
+
+  mended
+}
+
+// Words the change, as in "raise --heap to 30 and --counters to 90".
+fn advice(given: Given, mended: Given, questions: Questions) -> LogLine {
+  new = mended.limits(questions)
+  heap = given.limits(questions).heap
+  counters = Given { ..given, heap: new.heap }.limits(questions).counters
+  var raises = List<Text>(), lowers = List<Text>()
+  for (option, from, to) in [("--heap", heap, new.heap), ("--counters", counters, new.counters)] {
+    if to > from { raises.push("{option} to {to}") }
+    if to < from { lowers.push("lower {option} to {to}") }
+  }
+
+  if not raises.is_empty() { raises[0] = "raise {raises[0]}" }
+  system.unquoted_line((raises + lowers).join(" and "))
+}
+
 fn chosen_limits(options: Options, questions: Questions) -> Limits {
   claim if succeeds { questions.are_within(result) }
 
+  given = Given { heap: options.heap, counters: options.counters }
+  Limits { heap, counters } = given.limits(questions)
   (largest, most_counters) = questions.extent()
-  heap = options.heap else max(usual_heap, largest)
-  counters = options.counters else usual_limits(heap).counters
+  positions_fit = largest <= heap and most_counters <= counters
 
   // All that the heading of a list covers has to be within the limits, or it could miss a loss.
-  listed_counters = (questions.most_heaps else 0) * max(heap, largest)
-  needed = max(most_counters, listed_counters)
-  var raises = List<Text>()
-  if largest > heap { raises.push("--heap to {largest}") }
-  if needed > counters { raises.push("--counters to {max(needed, heap)}") }
-  if not raises.is_empty() {
-    advice = system.unquoted_line(raises.join(" and "))
-    if listed_counters > counters {
-      fail Refusal {
-        message: "--losses goes outside the limits, so list fewer or smaller heaps, or raise {advice}",
-      }
-    }
-
-    fail Refusal { message: "a position is outside the limits, so raise {advice}" }
+  list_fits = (questions.most_heaps else 0) * max(heap, largest) <= counters
+  if positions_fit and list_fits and are_allowed(heap, counters) {
+    return Limits { heap, counters }
   }
 
-  if heap > counters and options.counters is none {
-    fail Refusal { message: "a --heap this large is slow to solve, so it needs --counters too" }
+  mended = given.mended(questions) else fail Refusal {
+    message: "no limits can hold what was asked, so try fewer or smaller heaps",
   }
 
-  if heap > counters { fail Refusal { message: "--heap is above --counters" } }
-  chosen = Limits { heap, counters }
-  if chosen.positions() is none {
-    fail Refusal { message: "these limits hold over 2^36 positions, so lower one of them" }
+  change = advice(given, mended, questions)
+  fail Refusal {
+    message: if not list_fits {
+      "--losses goes outside the limits, so list fewer or smaller heaps, or {change}"
+    } else if not positions_fit {
+      "a position is outside the limits, so {change}"
+    } else if heap <= counters {
+      "these limits hold over 2^36 positions, so lower one of them"
+    } else if given.counters is none {
+      "a --heap this large is slow to solve, so it needs --counters too"
+    } else {
+      "--heap is above --counters"
+    },
   }
-
-  chosen
 }
 
 // They may have fewer counters than one such heap.
