@@ -547,6 +547,15 @@ test "a question that no limits can hold gets no number to try" with scenarios {
   })
 }
 
+test "too few counters for the default heap aren't blamed on --heap" with scenarios {
+  question = each("--position 2+2", "")
+  with_tool(() => {
+    expect refusal("0.77 --counters 5 {question}")
+      == "--heap is 7 by default, so raise --counters to 7"
+    expect refusal("0.77 --heap 7 --counters 5 {question}") == "--heap is above --counters"
+  })
+}
+
 // A command line, by the numbers that decide whether it's within the limits.
 type Asked { heap: Int?, counters: Int?, largest: Int, most_counters: Int, most_heaps: Int? }
 
