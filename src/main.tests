@@ -653,6 +653,17 @@ test "advice leads to an accepted command, and only what can't be held gets none
   }
 }
 
+test "a refusal only names a --heap that wasn't given along with its number" (_seed: Int)
+    with Env = FakeEnv.new() {
+  for _ in 0..20 {
+    asked = Asked { ..Asked.any(), heap: none }
+    message = asked.refusal() else continue
+    for rest in message.split_text("--heap").list()[1..] {
+      expect rest.starts_with(" to ") or rest.starts_with(" is {asked.heap_in_force()} by default")
+    }
+  }
+}
+
 test "the limits follow the largest heap in any position, unless they're given" with scenarios {
   (arguments, heap, counters) = each(
     ("--position 1x120", 7, 120),
