@@ -216,6 +216,8 @@ fn chosen_limits(options: Options, questions: Questions) -> Limits {
       "a position is outside the limits, so {change}"
     } else if heap <= counters {
       "these limits hold over 2^36 positions, so lower one of them"
+    } else if given.heap is none {
+      "--heap is {heap} by default, so {change}"
     } else if given.counters is none {
       "a --heap this large is slow to solve, so it needs --counters too"
     } else {
