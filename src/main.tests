@@ -1,6 +1,6 @@
 // These tests run the real main on a simulated machine.
 import sim
-import system { FakeEnv }
+import system { FakeEnv, FakeStdout }
 import server/scenarios { CommandResult, run_command }
 import ./plain { Digit, Game, Player }
 import ./plain_answers { Tutor }
@@ -221,6 +221,15 @@ test "a table with classes past Z, and grids in several parts, reads back" with 
     expect output.contains("\n  AB  ") and output.count("\n{heading}") > 1
     reader.expect_true_table(output, Game.of(code), heap, counters, tried)
   })
+}
+
+test "the heading of a large table is written before its grids"
+    with Stdout, Console = FakeStdout.new(),
+      Env = FakeEnv { arguments: ["4.323", "--heap", "12"] } {
+  expect main() == 0
+  first = Stdout.write_unbuffered.calls[0].args.data.utf8_lossy()
+  expect first.starts_with("Whoever") and first.contains("\nFinished: 678 classes.\n")
+  expect first.ends_with(" counters.\n")
 }
 
 // These have room for a few passes over the table for each heap, within a test's limit on steps.

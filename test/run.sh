@@ -105,6 +105,9 @@ expect_sum '460756013 571' 4.361 --heap 12 --counters 105
 expect_sum '72010421 2517516' 4.323 --heap 12               # 678 classes
 expect_sum '1737821630 535' 0.71443 --heap 33 --counters 110  # so wild that it starts again
 
+# This sum is from the last version that put a whole table in memory before printing it.
+expect_sum '3393190805 424587944' 4.32702610 --heap 8 --counters 200  # 7,616 classes
+
 survey=$(for a in 0 1 2 3 4 5 6 7; do
   for b in 0 1 2 3 4 5 6 7; do "$PROGRAM" "0.$a$b" --heap 15 || true; done
 done | in_first_wording | cksum)
