@@ -232,6 +232,14 @@ test "the heading of a large table is written before its grids"
   expect first.ends_with(" counters.\n")
 }
 
+test "no write holds more than a page's width of a grid"
+    with Stdout, Console = FakeStdout.new(), Env = FakeEnv.new() {
+  (arguments, classes) = each(("4.323 --heap 12", 678), ("0.77 --heap 27 --counters 88", 40))
+  Env.arguments = arguments.words().map(word => "{word}")
+  expect main() == 0
+  for call in Stdout.write_unbuffered.calls { expect call.args.data.size <= 101 * (classes + 2) }
+}
+
 // These have room for a few passes over the table for each heap, within a test's limit on steps.
 // If the search, a check or the printing goes through every three classes, they run out.
 test "nothing takes the cube of the classes, with few heaps or with many" {
