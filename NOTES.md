@@ -61,3 +61,5 @@
 - Advice keeps the largest heap if it can. Otherwise it lowers `--heap` to the largest in the positions.
   If `--counters` has to change, up or down, the advice is the fewest that hold the question and the heap.
 - If the question is within the limits, but they hold too many positions, no number is advised.
+- A finished run is written in several pieces, so a reader that leaves early, as `head` does, can make
+  even a short one exit with 3.

@@ -235,12 +235,16 @@ It runs on one core.
 | `--split 0 --unequal --heap 20 --counters 100` | 928 million | 1 ms | 0.6 MB |
 | `4.361 --heap 12 --counters 105` | 303 million | 45 ms | 9 MB |
 | All 64 codes from 0.00 to 0.77, with `--heap 15` | 47 million each | 60 ms in all | 2.6 MB |
-| `4.375 --counters 160`, which prints 2,610 classes | 192 million | 3 s | 390 MB |
+| `4.375 --counters 160`, which prints 2,610 classes | 192 million | 1 s | 60 MB |
+| `4.32702610 --heap 8 --counters 200`, which prints 7,616 | 3.2 billion | 9 s | 460 MB |
 | `4.37120 --heap 45 --counters 105` | 3.0 billion | 8 s | 700 MB |
 
 The last is a very wild game, whose blocks seldom repeat, and it takes about two bits for each
 position. At the most that's allowed, 2^36 positions, it takes 5 minutes and 12 GB. Larger heaps
 take more: `4.365 --heap 100 --counters 100` needs 1.1 GB, and with 132 for both it needs over 15 GB.
+
+The rules and the "Finished" paragraph are printed as soon as a table has passed its checks. The grids
+follow a part at a time, and add little memory, though those of 7,616 classes come to 425 MB of text.
 
 The longest list of losses, for 6 heaps of up to 23, adds about 0.15 s and 60 MB.
 

@@ -232,8 +232,8 @@ fn usual_limits(heap: Heap) -> Limits {
   Limits { heap, counters: counts.partition_point(count => count <= usual_positions) - 1 }
 }
 
-// Returns what to print, and the exit code.
-fn run(game: Rules, limits: Limits, questions: Questions) -> (Text, u8) {
+// Returns the exit code.
+fn run<E>(game: Rules, limits: Limits, questions: Questions, print: fn(Str) fails E) -> u8 {
   proved require questions.are_within(limits)
 
   // A table is only printed for the game and the limits that were asked for.
@@ -241,7 +241,7 @@ fn run(game: Rules, limits: Limits, questions: Questions) -> (Text, u8) {
     shown.finished.game == game and shown.finished.limits == limits
   }
 
-  claim before report.grids(shown) { shown.game == game and shown.limits == limits }
+  claim before report.grids(shown, _) { shown.game == game and shown.limits == limits }
   claim before report.answer(shown, _, _) { shown.game == game and shown.limits == limits }
   claim before report.answer_without_table(solved, _, _) {
     solved.game == game and solved.limits == limits
@@ -252,7 +252,7 @@ fn run(game: Rules, limits: Limits, questions: Questions) -> (Text, u8) {
     solved.game == game and solved.limits == limits
   }
 
-  claim (result.1 == 0) == report.finished called
+  claim if succeeds { (result == 0) == report.finished called }
 
   Questions { positions, versus, most_heaps } = questions
   var paragraphs: List<Text> = [report.game(game, limits.heap)]
@@ -267,17 +267,25 @@ fn run(game: Rules, limits: Limits, questions: Questions) -> (Text, u8) {
       paragraphs.push(report.loss_list_without_table(outcomes, count))
     }
 
-    return (paragraphs.join("\n"), 1)
+    print(paragraphs.join("\n"))
+    return 1
   }
 
   paragraphs.push(report.finished(refined))
-  if positions.is_empty() and most_heaps is none { paragraphs.push(report.grids(refined.finished)) }
-  for position in positions {
-    paragraphs.push(report.answer(refined.finished, position, versus))
+  print(paragraphs.join("\n"))
+  if positions.is_empty() and most_heaps is none {
+    report.grids(refined.finished, print)
+    return 0
   }
 
-  if most_heaps is some(count) { paragraphs.push(report.loss_list(refined.finished, count)) }
-  (paragraphs.join("\n"), 0)
+  var answers = ""
+  for position in positions {
+    answers.add("\n{report.answer(refined.finished, position, versus)}")
+  }
+
+  if most_heaps is some(count) { answers.add("\n{report.loss_list(refined.finished, count)}") }
+  print(answers)
+  0
 }
 
 fn main() -> u8 {
@@ -289,8 +297,7 @@ fn main() -> u8 {
     return cli.report(cli.invalid("misere", refusal.message))
   }
 
-  (text, exit_code) = run(game, limits, questions)
-  io.write_stdout(text) catch e { return io.report(3, "misere: the output is incomplete: {e}") }
-
-  exit_code
+  run(game, limits, questions, text => io.write_stdout(text)) catch e {
+    io.report(3, "misere: the output is incomplete: {e}")
+  }
 }

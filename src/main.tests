@@ -249,8 +249,9 @@ test "nothing takes the cube of the classes, with few heaps or with many" {
     ("4.333", 30, 94, "had 2,051 classes"),
     ("4.3355", 6, 300, "had 20,627 classes"),
   )
-  (text, _) =
-    run(Rules.from_code(code) else panic("not a code"), Limits { heap, counters }, Questions {})
+  game = Rules.from_code(code) else panic("not a code")
+  var text = ""
+  _ = run(game, Limits { heap, counters }, Questions {}, part => text.add(part))
   expect text.contains(heading)
 }
 

@@ -5,7 +5,7 @@ import ./check { Finished, Flaw }
 import ./collection { Collection }
 import ./compare { Separation }
 import ./outcomes { Outcomes }
-import ./quotient { Table }
+import ./quotient { Class, Table }
 import ./limits { Limits, are_allowed }
 import ./losses { HeapCount }
 import ./refine { OutOfRoom, Refined }
@@ -78,18 +78,17 @@ pub fn finished(refined: Refined) -> Text {
     """
 }
 
-pub fn grids(certified: Finished) -> Text {
+// They can come to gigabytes, so they're printed a part at a time.
+pub fn grids<E>(certified: Finished, print: fn(Str) fails E) {
   table = certified.table
-  """
-    Classes, with the outcome for the player to move and the smallest example:
-    {classes(table)}
-    To find a position's class, look up the class of each heap:
-    {heaps(table)}
-    Then combine those classes, two at a time and in any order:
-    {products(table)}
-    Any two classes differ beside one of these companions:
-    {signatures(table)}
-    """
+  print("\nClasses, with the outcome for the player to move and the smallest example:\n")
+  classes(table, print)
+  print("\nTo find a position's class, look up the class of each heap:\n")
+  heaps(table, print)
+  print("\nThen combine those classes, two at a time and in any order:\n")
+  products(table, print)
+  print("\nAny two classes differ beside one of these companions:\n")
+  signatures(table, print)
 }
 
 pub fn unfinished(limits: Limits, stop: OutOfRoom) -> Text {
@@ -209,71 +208,62 @@ fn name(class: Size) -> Text {
   if class < 26 { letter } else { name(class / 26 - 1) + letter }
 }
 
-fn classes(table: Table) -> Text {
-  var rows: List<List<Text>> = [["class", "outcome", "example"]]
-  for i, class in table.classes {
-    rows.push([name(i), outcome(class.is_loss), "{class.example}"])
-  }
-
-  grid(rows)
+fn classes<E>(table: Table, print: fn(Str) fails E) {
+  grid("class", ["outcome", "example"], class_names(table), print, (class, column) => {
+    Class { is_loss, example } = table.classes[class]
+    if column == 0 { outcome(is_loss) } else { "{example}" }
+  })
 }
 
-fn heaps(table: Table) -> Text {
-  var sizes: List<Text> = ["heap"], names: List<Text> = ["class"]
-  for i, class in table.of_heap {
-    sizes.push("{i + 1}")
-    names.push(name(class))
-  }
-
-  grid([sizes, names])
+fn heaps<E>(table: Table, print: fn(Str) fails E) {
+  sizes = List.filled_by(table.of_heap.size, i => "{i + 1}")
+  grid("heap", sizes, ["class"], print, (_, column) => name(table.of_heap[column]))
 }
 
-fn products(table: Table) -> Text {
-  class_grid(
-    table,
-    "*",
-    List.filled_by(table.classes.size, b => name(b)),
-    (a, b) => name(table.times(a, b)),
-  )
+fn products<E>(table: Table, print: fn(Str) fails E) {
+  names = class_names(table)
+  grid("*", names, names, print, (a, b) => names[table.times(a, b)])
 }
 
-fn signatures(table: Table) -> Text {
+fn signatures<E>(table: Table, print: fn(Str) fails E) {
   headings = table.companions.map(companion => "{table.classes[companion].example}")
-  class_grid(table, "beside", headings, (class, column) => {
+  grid("beside", headings, class_names(table), print, (class, column) => {
     outcome(table.loses_beside(class, table.companions[column]))
   })
 }
 
-// Lays out a row for each class, and a column for each heading.
-fn class_grid(
-  table: Table,
+fn class_names(table: Table) -> List<Text> { List.filled_by(table.classes.size, name) }
+
+// Lines up a column for each heading, and a row for each label. Columns that don't fit on the page
+// go below, after the labels again. Only one such panel is in memory at a time, so `cell` is asked
+// once to measure a cell and again to print it.
+fn grid<E>(
   corner: Text,
-  headings: List<Text>,
+  headings: [Text],
+  labels: [Text],
+  print: fn(Str) fails E,
   cell: fn(Size, Size) -> Text,
-) -> Text {
-  var rows: List<List<Text>> = [[corner] + headings]
-  for class in 0..table.classes.size {
-    rows.push([name(class)] + List.filled_by(headings.size, column => cell(class, column)))
+) {
+  var label_width = corner.size + 2, widths = headings.map(heading => heading.size + 2)
+  for row, label in labels {
+    label_width = max(label_width, label.size + 2)
+    for column, edit width in widths { width = max(width, cell(row, column).size + 2) }
   }
 
-  grid(rows)
-}
-
-// Lines up the cells. Columns that don't fit on the page go below, after the first column again.
-fn grid(rows: [List<Text>]) -> Text {
-  var widths = List.filled(rows[0].size, 0)
-  for row in rows {
-    for column, cell in row { widths[column] = max(widths[column], cell.size + 2) }
-  }
-
-  var panels = List<Text>(), start = 1
+  var start = 0
   while start < widths.size {
     var end = start + 1
-    while end < widths.size and widths[0] + widths[start..end + 1].sum() <= page_width { end += 1 }
-    panel = unicode.format_table(rows.map(row => row[..1] + row[start..end]), [])
-    panels.push(panel.lines().map(line => "  {line}\n").join(""))
+    while end < widths.size and label_width + widths[start..end + 1].sum() <= page_width {
+      end += 1
+    }
+
+    var rows: List<List<Text>> = [[corner] + headings[start..end]]
+    for row, label in labels {
+      rows.push([label] + List.filled_by(end - start, i => cell(row, start + i)))
+    }
+
+    panel = unicode.format_table(rows, []).lines().map(line => "  {line}\n").join("")
+    print(if start == 0 { panel } else { "\n" + panel })
     start = end
   }
-
-  panels.join("\n")
 }

@@ -6,8 +6,9 @@ expect [0, 25, 26, 27, 701, 702].map(class => name(class)) == ["A", "Z", "AA", "
 
 test "columns that don't fit on the page go below, with the rows' names again" {
   wide = "w".repeat(90)
-  expect grid([["x", wide, "a", "bbbbbbbb"], ["y", "1", "2", "3"]])
-    == "  x  {wide}  a\n  y  {"1".pad_end(90)}  2\n\n  x  bbbbbbbb\n  y  3\n"
+  var text = ""
+  grid("x", [wide, "a", "bbbbbbbb"], ["y"], part => text.add(part), (_, column) => "{column + 1}")
+  expect text == "  x  {wide}  a\n  y  {"1".pad_end(90)}  2\n\n  x  bbbbbbbb\n  y  3\n"
 }
 
 // The grid of products alone takes 5 bytes for each pair of classes, so it can't be held whole.
@@ -16,6 +17,6 @@ test "printing the grids takes memory in proportion to the classes, and not to t
   certified = refine.refine(fixtures.solved(code, heap, counters)).finished
   expect certified.table.classes.size > 2000
   tasks.isolated(limits: tasks.Limits { memory: 3000 * certified.table.classes.size }, () => {
-    _ = grids(certified)
+    grids(certified, _ => {})
   })
 }

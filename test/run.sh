@@ -118,3 +118,7 @@ if [ -w /dev/full ]; then
   "$PROGRAM" 0.77 --heap 2 > /dev/full 2> out || code=$?
   [ "$code" = 3 ] || { echo "lost output gave exit code $code"; exit 1; }
 fi
+
+# The reader leaves in the middle of the grids.
+{ "$PROGRAM" 4.323 --heap 12 2> out || echo $? > code; } | head -c 500000 > /dev/null
+[ "$(cat code)" = 3 ] || { echo 'output that was lost partway gave the wrong exit code'; exit 1; }
