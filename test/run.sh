@@ -113,10 +113,18 @@ survey=$(for a in 0 1 2 3 4 5 6 7; do
 done | in_first_wording | cksum)
 [ "$survey" = '3606154830 156826' ] || { echo 'the survey has changed'; exit 1; }
 
-if [ -w /dev/full ]; then
+for argument in 0.77 --help -h; do
   code=0
-  "$PROGRAM" 0.77 --heap 2 > /dev/full 2> out || code=$?
-  [ "$code" = 3 ] || { echo "lost output gave exit code $code"; exit 1; }
+  "$PROGRAM" "$argument" >&- 2> out || code=$?
+  [ "$code" = 3 ] || { echo "$argument: a closed output gave exit code $code"; exit 1; }
+done
+
+if [ -w /dev/full ]; then
+  for arguments in '0.77 --heap 2' --help -h; do
+    code=0
+    "$PROGRAM" $arguments > /dev/full 2> out || code=$?
+    [ "$code" = 3 ] || { echo "$arguments: lost output gave exit code $code"; exit 1; }
+  done
 fi
 
 # The reader leaves in the middle of the grids.
