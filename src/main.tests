@@ -240,6 +240,26 @@ test "no write holds more than a page's width of a grid"
   for call in Stdout.write_unbuffered.calls { expect call.args.data.size <= 101 * (classes + 2) }
 }
 
+test "whatever is printed, losing any one write exits with 3, and nothing is written after it"
+    with Stdout, Console = FakeStdout.new(), Env = FakeEnv.new() {
+  (arguments, exit_code) = each(
+    ("0.77 --heap 27 --counters 88", 0),
+    ("0.77 --position 5 --versus 2 --losses 2", 0),
+    ("0.77 --heap 12 --counters 30 --position 5 --losses 2", 1),
+    ("--help", 0),
+    ("0.77 -h", 0),
+  )
+  Env.arguments = arguments.words().map(word => "{word}")
+  expect main() == exit_code
+  writes = Stdout.write_unbuffered.calls.size
+  expect Stdout.write_unbuffered.calls.sum(call => call.args.data.size) == Stdout.out.size
+
+  kept = each(0..writes)
+  for _ in 0..kept { Stdout.write_unbuffered.answer_next(:done) }
+  Stdout.write_unbuffered.answer_next(:failed(:full))
+  expect main() == 3 and Stdout.write_unbuffered.calls.size == writes + kept + 1
+}
+
 // These have room for a few passes over the table for each heap, within a test's limit on steps.
 // If the search, a check or the printing goes through every three classes, they run out.
 test "nothing takes the cube of the classes, with few heaps or with many" {
