@@ -288,8 +288,15 @@ fn run<E>(game: Rules, limits: Limits, questions: Questions, print: fn(Str) fail
   0
 }
 
-fn main() -> u8 {
-  options = cli.read<Options>("misere") catch e { return cli.report(with_heap_range(e)) }
+// Returns the exit code, or fails if output was lost.
+fn respond() -> u8 {
+  // If the library printed the help, losing it would exit with 101.
+  options = cli.read<Options>("misere", prints_help: false) catch e {
+    if e.reason is not :help { return cli.report(with_heap_range(e)) }
+    io.write_stdout(e.help.map(line => "{line.unquoted()}\n").join(""))
+    return 0
+  }
+
   (game, limits, questions) = {
     asked = chosen_questions(options)
     (chosen_rules(options), chosen_limits(options, asked), asked)
@@ -297,7 +304,9 @@ fn main() -> u8 {
     return cli.report(cli.invalid("misere", refusal.message))
   }
 
-  run(game, limits, questions, text => io.write_stdout(text)) catch e {
-    io.report(3, "misere: the output is incomplete: {e}")
-  }
+  run(game, limits, questions, text => io.write_stdout(text))
+}
+
+fn main() -> u8 {
+  respond() catch e { io.report(3, "misere: the output is incomplete: {e}") }
 }

@@ -21,6 +21,16 @@ test "the rules are put in words" with scenarios {
   })
 }
 
+test "the help has a line for each option" with scenarios {
+  flag = each("--help", "-h")
+  with_tool(() => {
+    result = run_command(flag)
+    expect result.exit_code == 0 and result.stderr == ""
+    expect result.stdout.starts_with("usage: misere [options] [CODE]\nFinds the multiplication")
+    expect result.stdout.count("\n  --") == 8 and result.stdout.ends_with("\n  -h, --help\n")
+  })
+}
+
 test "a bad command line is refused" with scenarios {
   arguments = each(
     "",
