@@ -148,6 +148,16 @@ N from 1 to 6 is 132, 66, 44, 33, 27 and 23.
 The proofs begin once the command line has been read, and stop at the table or the answer in memory.
 Reading and printing are only tested. No proof says that a run ends, or that it finds a table.
 
+### The limits, and advice about them
+- **Limits are accepted just when they hold what you asked,** `--heap` isn't above `--counters`, and they
+  hold at most 2^36 positions.
+- **The numbers that a refusal advises give limits that are accepted,** with any option that it doesn't
+  name left as it was. They never lower a list's largest heap.
+- **No limits are found only if none would be accepted,** other than any that lower a list's largest heap.
+
+Positions are counted there by a recurrence, `count_within` in src/limits.stet. That it gives the true
+count is only tested, and so are the defaults, and putting the advice in words.
+
 ### A finished table
 Every table has to pass some checks before it's printed as finished. It's proved that passing them
 means all of this:
@@ -204,10 +214,15 @@ These parts are proved one by one. No proof joins them to say that the solver na
 - **Reading the command line, and printing.** Generated rules are given by a code, `--take` and
   `--split`, and the whole output is read back and checked by plain recursion. So are some tables with
   classes past Z, and with grids in several parts.
+- **The words of a refusal.** On generated limits and questions, the advice is read back and followed.
+  It has to be accepted, and to need each option that it names. For every largest heap, the last line
+  of "Not finished" is tried on both sides of the most counters.
+- **Lost output, and memory.** Each write of a table, an answer or the help is made to fail in turn.
+  Grids of over 2,000 classes have to be printed within a few megabytes.
 - **The rest of each answer.** Whole answers are compared with plain recursion on generated games,
   finished or not. That covers the order of the moves and of the losses, that no move is listed twice,
-  that a companion is the smallest, that "No companion within the limits" is true, the class and
-  example in brackets, and that a position or a list within the limits is never refused.
+  that a companion is the smallest, that "No companion within the limits" is true, and the class
+  and example in brackets.
 - **Replacing heaps by equal ones, and the solver as a whole.** They're compared with plain recursion
   on small generated games, and with Bouton's rule for Nim. With heaps of up to 40 and up to 120
   counters, the rule for one move is checked at sampled positions.
@@ -223,7 +238,7 @@ These parts are proved one by one. No proof joins them to say that the solver na
 - **Speed.** Runs with thousands of classes have to end within a fixed number of steps.
 
 For some large limits, the output is also compared with that of an earlier version, which solved each
-position by itself.
+position by itself. That covers every line but the two that end "Not finished", which are newer.
 
 ## Size and speed
 It runs on one core.

@@ -4,7 +4,9 @@ import cli
 import io
 import system
 import ./collection { Collection, Heap }
-import ./limits { Counters, Limits, are_allowed, max_counters, max_heap }
+import ./limits {
+  Counters, Limits, are_allowed, larger_limits_hold_more, max_counters, max_heap, may_run,
+}
 import ./losses { HeapCount }
 import ./refine
 import ./report
@@ -95,6 +97,10 @@ spec fn Questions.are_within(self, limits: Limits) -> Bool {
     and if @most_heaps is some(count) { count * limits.heap <= limits.counters }
 }
 
+spec fn Questions.may_run_with(self, limits: Limits) -> Bool {
+  @are_within(limits) and may_run(limits.heap, limits.counters)
+}
+
 spec fn is_within(position: Collection, largest: Int, most_counters: Int) -> Bool {
   position.heaps.sum() <= most_counters and every heap in position.heaps { heap <= largest }
 }
@@ -103,6 +109,9 @@ spec fn is_within(position: Collection, largest: Int, most_counters: Int) -> Boo
 fn Questions.extent(self) -> (Int, Int) {
   claim every position in @positions { is_within(position, result.0, result.1) }
   claim if @versus is some(other) { is_within(other, result.0, result.1) }
+  claim every limits: Limits {
+    if @are_within(limits) { result.0 <= limits.heap and result.1 <= limits.counters }
+  }
 
   var largest = @versus?.heaps.max() else 0, most_counters = @versus?.counters() else 0
   for position in @positions {
@@ -141,12 +150,27 @@ fn read_position(option: Literal, text: Str) -> Collection {
 // Returns the limits with this heap and the fewest counters that hold the questions, if they're
 // allowed.
 fn Questions.least_limits(self, heap: Heap) -> Limits? {
+  claim if result is some(least) { least.heap == heap }
+  claim if result is none {
+    every limits: Limits {
+      if limits.heap >= heap { not @may_run_with(limits) }
+    }
+  }
+
   counters = max(@extent().1, (@most_heaps else 1) * heap)
+  prove every limits: Limits {
+    if limits.heap >= heap and @may_run_with(limits) { may_run(heap, counters) }
+  } by {
+    larger_limits_hold_more(heap, counters, limits.heap, limits.counters)
+  }
+
   if are_allowed(heap, counters) { Limits { heap, counters } } else { none }
 }
 
 // The limits as a command line gives them.
 data Given { heap: Heap?, counters: Counters? }
+
+fn Options.given(self) -> Given { Given { heap: @heap, counters: @counters } }
 
 // Fills in the defaults.
 fn Given.limits(self, questions: Questions) -> Limits {
@@ -157,6 +181,21 @@ fn Given.limits(self, questions: Questions) -> Limits {
 // Changes just the options that keep the questions from being answered. Returns none if no limits
 // can hold them.
 fn Given.mended(self, questions: Questions) -> Given? {
+  // Advice that's followed is accepted, and never shortens a list of losses.
+  claim if result is some(mended) { questions.may_run_with(mended.limits(questions)) }
+  claim if result is some(mended) and questions.most_heaps is not none {
+    mended.limits(questions).heap >= @limits(questions).heap
+  }
+
+  // It only gives up if any limits that would be accepted would shorten the list.
+  claim if result is none {
+    every limits: Limits {
+      if questions.may_run_with(limits) {
+        questions.most_heaps is not none and limits.heap < @limits(questions).heap
+      }
+    }
+  }
+
   (heap, largest) = (@limits(questions).heap, questions.extent().0)
   preferred = max(heap, largest)
 
@@ -191,9 +230,11 @@ fn advice(given: Given, mended: Given, questions: Questions) -> LogLine {
 }
 
 fn chosen_limits(options: Options, questions: Questions) -> Limits {
-  claim if succeeds { questions.are_within(result) }
+  spec asked = options.given().limits(questions)
 
-  given = Given { heap: options.heap, counters: options.counters }
+  claim if questions.may_run_with(asked) { succeeds and result == asked } else { fails }
+
+  given = options.given()
   Limits { heap, counters } = given.limits(questions)
   (largest, most_counters) = questions.extent()
   positions_fit = largest <= heap and most_counters <= counters
