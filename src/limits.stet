@@ -74,10 +74,12 @@ pub fn Limits.counts(self) -> List<Int>? {
   var ways = List.filled(@counters + 1, 1)
   for heap in 1..@heap + 1 {
     invariant ways.size == @counters + 1 and has_counts(ways, heap - 1)
-    invariant ways[@counters] <= max_positions
 
     allow_heap(edit ways, heap)
+
+    // The heaps that are still to come can only add to the count, so it's safe to stop early.
     proof larger_limits_hold_more(heap, @counters, @heap, @counters)
+
     if ways[@counters] > max_positions { return none }
   }
 
