@@ -73,6 +73,10 @@ the player to move. C and D are both wins, but they're different classes, becaus
 them makes C a loss and leaves D a win.
 
 "Finished" is only about the stated limits. With more counters, a class may turn out to be two.
+For instance, the grids of `0.206 --heap 30` hold for 73 counters. They put 26 in class C, and three of
+those in G, so they make 26+26+26 a win. But that has 78 counters, and it's a loss, as
+`0.206 --heap 30 --counters 78 --position 26+26+26` shows.
+
 "Not finished" means that the search ran out of room, and not that there's no table. The counters
 that it gives are only those of the next draft, and a table may take many more: `0.77 --heap 27` says
 75, and finishes at 88. It suggests a larger `--counters` only if that number would be accepted.
@@ -257,6 +261,8 @@ It runs on one core.
 The last is a very wild game, whose blocks seldom repeat, and it takes about two bits for each
 position. At the most that's allowed, 2^36 positions, it takes 5 minutes and 12 GB. Larger heaps
 take more: `4.365 --heap 100 --counters 100` needs 1.1 GB, and with 132 for both it needs over 15 GB.
+Nor is it the slowest game, and some take several times longer. `4.325... --heap 25 --counters 107` has
+about as many positions, and takes four or five times as long, and 1.7 GB.
 
 The rules and the "Finished" paragraph are printed as soon as a table has passed its checks. The grids
 follow a part at a time, and add little memory, though those of 7,616 classes come to 425 MB of text.

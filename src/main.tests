@@ -218,6 +218,17 @@ test "what's printed for Kayles agrees with plain recursion" with scenarios {
   })
 }
 
+// README.md gives this as its example.
+test "a finished table can be wrong just outside its limits" with scenarios {
+  with_tool(() => {
+    output = run_command("0.206 --heap 30").stdout
+    expect output.contains("at most 73 counters in all")
+    expect reader.read_outcome(output, [26, 26, 26]) == "win"
+    expect run_command("0.206 --heap 30 --counters 78 --position 26+26+26").stdout
+      .ends_with("Position 26+26+26 is a loss for the player to move.\n")
+  })
+}
+
 test "a table with classes past Z, and grids in several parts, reads back" with scenarios {
   // The last of each is the start of a grid's heading.
   (code, heap, counters, tried, heading) = each(

@@ -49,6 +49,14 @@ fn read_heaps(text: Str) -> List<Int> {
 
 type Page { classes: Grid, heaps: Grid, products: Grid }
 
+fn Page.read(output: Str) -> Page {
+  Page {
+    classes: read_grid(output, "Classes,"),
+    heaps: read_grid(output, "To find"),
+    products: read_grid(output, "Then combine"),
+  }
+}
+
 fn Page.class_of(self, heaps: [Int]) -> Text {
   var class = "A"
   for heap in heaps {
@@ -58,15 +66,16 @@ fn Page.class_of(self, heaps: [Int]) -> Text {
   class
 }
 
+// Returns what the grids make of a position, even one outside their limits.
+pub fn read_outcome(output: Str, heaps: [Int]) -> Text {
+  page = Page.read(output)
+  cell(page.classes, page.class_of(heaps), "outcome")
+}
+
 // Checks all that a finished table says. Only positions of up to `tried` counters are solved,
 // besides those in the grid of companions.
 pub fn expect_true_table(output: Str, game: Game, heap: Int, counters: Int, tried: Int) {
-  page = Page {
-    classes: read_grid(output, "Classes,"),
-    heaps: read_grid(output, "To find"),
-    products: read_grid(output, "Then combine"),
-  }
-
+  page = Page.read(output)
   names = Set.of(page.classes.keys().map(key => key.0)).keys()
   expect output.contains("Finished: {names.size} class")
   expect output.contains("with no heap above {heap} and at most {counters} counter")
