@@ -51,6 +51,16 @@ test "a bad command line is refused" with scenarios {
   })
 }
 
+test "a refusal says what's wrong with the rules or the limits" with scenarios {
+  with_tool(() => {
+    expect refusal("--take 1 --unequal") == "--unequal needs a rule that splits heaps"
+    expect refusal("0.77 --heap 100")
+      == "a --heap this large is slow to solve, so it needs --counters too"
+    expect refusal("0.77 --heap 50 --counters 500")
+      == "these limits hold over 2^36 positions, so lower one of them"
+  })
+}
+
 test "a --heap above 132 is refused with that number, whatever the counters" with scenarios {
   heap = each("133", "65535", "65536", "99999999999999999999")
   counters = each("", "--counters 20", "--counters 133", "--counters 65535")
@@ -105,6 +115,21 @@ test "Nim's table is printed with its limits and its companions" with scenarios 
 
       """
     expect run_command("0.3... --heap 3 --counters 20") == CommandResult { stdout: expected }
+  })
+}
+
+const grundy_table: [u8] = embed "golden/grundy.txt"
+const code_with_options_table: [u8] = embed "golden/code_with_options.txt"
+const past_z_table: [u8] = embed "golden/past_z.txt"
+
+test "other tables are printed byte for byte as they were recorded" with scenarios {
+  (arguments, recorded) = each(
+    ("--split 0 --unequal --heap 6 --counters 30", grundy_table),
+    ("0.1 --take 3 --split 2 --heap 5 --counters 24", code_with_options_table),
+    ("4.323 --heap 4 --counters 18", past_z_table),
+  )
+  with_tool(() => {
+    expect run_command(arguments) == CommandResult { stdout: recorded.utf8_lossy() }
   })
 }
 
@@ -555,7 +580,9 @@ test "a position that can't be read or solved is refused, with the option's name
 test "--versus needs a --position, and is only given once" with scenarios {
   with_tool(() => {
     expect refusal("0.77 --versus 2") == "--versus needs a --position"
-    expect refusal("0.77 --position 1 --versus 2 --versus=3") == "--versus can only be given once"
+    for second in ["--versus 3", "--versus=3"] {
+      expect refusal("0.77 --position 1 --versus 2 {second}") == "--versus can only be given once"
+    }
   })
 }
 
