@@ -23,6 +23,9 @@ pub spec fn Limits.admits(self, heaps: [Int]) -> Bool {
   heaps.sum() <= @counters and every heap in heaps { 0 <= heap <= @heap }
 }
 
+// Any collection of this many heaps is within the limits, even if they're all of the largest size.
+pub spec fn Limits.admits_any(self, heap_count: Int) -> Bool { heap_count * @heap <= @counters }
+
 // Counts the collections within these limits: those with no heap of the largest size, and those
 // with one or more.
 pub spec fn count_within(heap: Int, counters: Int) -> Int {

@@ -35,7 +35,7 @@ spec fn lists(listed: [Collection], heaps: [Int]) -> Bool {
 pub fn by_table(finished: Finished, most_heaps: HeapCount) -> List<Collection> {
   spec largest = finished.limits.heap
 
-  proved require most_heaps * largest <= finished.limits.counters
+  proved require finished.limits.admits_any(most_heaps)
 
   claim every position in result { play.loses(finished.game, position.heaps) }
   claim is_tidy(result, most_heaps, largest)
@@ -54,7 +54,7 @@ pub fn by_table(finished: Finished, most_heaps: HeapCount) -> List<Collection> {
 }
 
 pub fn by_solving(outcomes: Outcomes, most_heaps: HeapCount) -> List<Collection> {
-  proved require most_heaps * outcomes.limits.heap <= outcomes.limits.counters
+  proved require outcomes.limits.admits_any(most_heaps)
   claim is_tidy(result, most_heaps, outcomes.limits.heap)
 
   all = positions(most_heaps, outcomes.limits.heap)

@@ -2,22 +2,16 @@
 // output was lost.
 import cli
 import io
-import system
-import ./collection { Collection, Heap }
-import ./limits {
-  Counters, Limits, are_allowed, larger_limits_hold_more, max_counters, max_heap, may_run,
-}
+import ./advice
+import ./collection { Collection }
+import ./defaults { Given }
+import ./limits { Counters, Limits, max_counters, max_heap }
 import ./losses { HeapCount }
+import ./questions { Questions }
 import ./refine
 import ./report
 import ./rules { Rules }
 import ./solver
-
-const usual_heap = 7
-
-// Without --counters, a run should be quick, however wild the game.
-const usual_counters = 120
-const usual_positions = 50_000_000
 
 type SolvableHeap = Int where 1 <= it <= max_heap
 
@@ -84,44 +78,6 @@ fn chosen_rules(options: Options) -> Rules {
   game
 }
 
-// What the student asks about. With no positions and no list of losses, it's the whole table.
-data Questions {
-  positions: List<Collection> = [],
-  versus: Collection? = none,
-  most_heaps: HeapCount? = none,  // in the list of losses
-}
-
-spec fn Questions.are_within(self, limits: Limits) -> Bool {
-  (every position in @positions { limits.admits(position.heaps) })
-    and if @versus is some(other) { limits.admits(other.heaps) }
-    and if @most_heaps is some(count) { count * limits.heap <= limits.counters }
-}
-
-spec fn Questions.may_run_with(self, limits: Limits) -> Bool {
-  @are_within(limits) and may_run(limits.heap, limits.counters)
-}
-
-spec fn is_within(position: Collection, largest: Int, most_counters: Int) -> Bool {
-  position.heaps.sum() <= most_counters and every heap in position.heaps { heap <= largest }
-}
-
-// Returns the largest heap and the most counters in any of the positions.
-fn Questions.extent(self) -> (Int, Int) {
-  claim every position in @positions { is_within(position, result.0, result.1) }
-  claim if @versus is some(other) { is_within(other, result.0, result.1) }
-  claim every limits: Limits {
-    if @are_within(limits) { result.0 <= limits.heap and result.1 <= limits.counters }
-  }
-
-  var largest = @versus?.heaps.max() else 0, most_counters = @versus?.counters() else 0
-  for position in @positions {
-    largest = max(largest, position.heaps.max() else 0)
-    most_counters = max(most_counters, position.counters())
-  }
-
-  (largest, most_counters)
-}
-
 fn chosen_questions(options: Options) -> Questions {
   positions = options.positions.map(text => read_position("--position", text))
   versus = options.versus else return Questions { positions, most_heaps: options.losses }
@@ -147,87 +103,7 @@ fn read_position(option: Literal, text: Str) -> Collection {
   }
 }
 
-// Returns the limits with this heap and the fewest counters that hold the questions, if they're
-// allowed.
-fn Questions.least_limits(self, heap: Heap) -> Limits? {
-  claim if result is some(least) { least.heap == heap }
-  claim if result is none {
-    every limits: Limits {
-      if limits.heap >= heap { not @may_run_with(limits) }
-    }
-  }
-
-  counters = max(@extent().1, (@most_heaps else 1) * heap)
-  prove every limits: Limits {
-    if limits.heap >= heap and @may_run_with(limits) { may_run(heap, counters) }
-  } by {
-    larger_limits_hold_more(heap, counters, limits.heap, limits.counters)
-  }
-
-  if are_allowed(heap, counters) { Limits { heap, counters } } else { none }
-}
-
-// The limits as a command line gives them.
-data Given { heap: Heap?, counters: Counters? }
-
 fn Options.given(self) -> Given { Given { heap: @heap, counters: @counters } }
-
-// Fills in the defaults.
-fn Given.limits(self, questions: Questions) -> Limits {
-  heap = @heap else max(usual_heap, questions.extent().0)
-  Limits { heap, counters: @counters else usual_limits(heap).counters }
-}
-
-// Changes just the options that keep the questions from being answered. Returns none if no limits
-// can hold them.
-fn Given.mended(self, questions: Questions) -> Given? {
-  // Advice that's followed is accepted, and never shortens a list of losses.
-  claim if result is some(mended) { questions.may_run_with(mended.limits(questions)) }
-  claim if result is some(mended) and questions.most_heaps is not none {
-    mended.limits(questions).heap >= @limits(questions).heap
-  }
-
-  // It only gives up if any limits that would be accepted would shorten the list.
-  claim if result is none {
-    every limits: Limits {
-      if questions.may_run_with(limits) {
-        questions.most_heaps is not none and limits.heap < @limits(questions).heap
-      }
-    }
-  }
-
-  (heap, largest) = (@limits(questions).heap, questions.extent().0)
-  preferred = max(heap, largest)
-
-  // A smaller heap would cut a list of losses short.
-  lowest = if questions.most_heaps is none { max(largest, 1) } else { preferred }
-  least = try (questions.least_limits(preferred) else questions.least_limits(lowest))
-  var mended = self
-  if least.heap != heap { mended.heap = least.heap }
-
-  // The default for the counters follows the new heap.
-  counters = mended.limits(questions).counters
-  if counters < least.counters or not are_allowed(least.heap, counters) {
-    mended.counters = least.counters
-  }
-
-  mended
-}
-
-// Words the change, as in "raise --heap to 30 and --counters to 90".
-fn advice(given: Given, mended: Given, questions: Questions) -> LogLine {
-  new = mended.limits(questions)
-  heap = given.limits(questions).heap
-  counters = Given { ..given, heap: new.heap }.limits(questions).counters
-  var raises = List<Text>(), lowers = List<Text>()
-  for (option, from, to) in [("--heap", heap, new.heap), ("--counters", counters, new.counters)] {
-    if to > from { raises.push("{option} to {to}") }
-    if to < from { lowers.push("lower {option} to {to}") }
-  }
-
-  if not raises.is_empty() { raises[0] = "raise {raises[0]}" }
-  system.unquoted_line((raises + lowers).join(" and "))
-}
 
 fn chosen_limits(options: Options, questions: Questions) -> Limits {
   spec asked = options.given().limits(questions)
@@ -235,42 +111,12 @@ fn chosen_limits(options: Options, questions: Questions) -> Limits {
   claim if questions.may_run_with(asked) { succeeds and result == asked } else { fails }
 
   given = options.given()
-  Limits { heap, counters } = given.limits(questions)
-  (largest, most_counters) = questions.extent()
-  positions_fit = largest <= heap and most_counters <= counters
-
-  // All that the heading of a list covers has to be within the limits, or it could miss a loss.
-  list_fits = (questions.most_heaps else 0) * max(heap, largest) <= counters
-  if positions_fit and list_fits and are_allowed(heap, counters) {
-    return Limits { heap, counters }
+  limits = given.limits(questions)
+  if questions.problem_with(limits) is some(problem) {
+    fail Refusal { message: advice.refusal(problem, given, questions) }
   }
 
-  mended = given.mended(questions) else fail Refusal {
-    message: "no limits can hold what was asked, so try fewer or smaller heaps",
-  }
-
-  change = advice(given, mended, questions)
-  fail Refusal {
-    message: if not list_fits {
-      "--losses goes outside the limits, so list fewer or smaller heaps, or {change}"
-    } else if not positions_fit {
-      "a position is outside the limits, so {change}"
-    } else if heap <= counters {
-      "these limits hold over 2^36 positions, so lower one of them"
-    } else if given.heap is none {
-      "--heap is {heap} by default, so {change}"
-    } else if given.counters is none {
-      "a --heap this large is slow to solve, so it needs --counters too"
-    } else {
-      "--heap is above --counters"
-    },
-  }
-}
-
-// They may have fewer counters than one such heap.
-fn usual_limits(heap: Heap) -> Limits {
-  counts = Limits { heap, counters: usual_counters }.counts() else panic("that's within the limit")
-  Limits { heap, counters: counts.partition_point(count => count <= usual_positions) - 1 }
+  limits
 }
 
 // Returns the exit code.

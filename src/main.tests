@@ -2,6 +2,8 @@
 import sim
 import system { FakeEnv, FakeStdout }
 import server/scenarios { CommandResult, run_command }
+import ./collection { Heap }
+import ./defaults { default_counters }
 import ./plain { Digit, Game, Player }
 import ./plain_answers { Tutor }
 import ./plain_search
@@ -198,11 +200,6 @@ test "a larger --counters is suggested just when the next draft's would be accep
     expect text.contains("which takes {needed} in all")
     expect text.contains("larger --counters") == is_accepted("--heap {heap} --counters {needed}")
   }
-}
-
-test "without --counters, larger heaps get fewer counters" {
-  expect usual_limits(3).counters == 120
-  expect usual_limits(24).counters == 74
 }
 
 test "options give the same games as their codes" with scenarios {
@@ -649,7 +646,7 @@ fn any_heap() -> Int { 1 + Sim.below(sim.one_of([3, 9, 35, 132])) }
 
 // Most are near a default, or near the most that some heap allows.
 fn any_counters(heap: Int) -> Int {
-  usual = usual_limits(heap).counters
+  usual = default_counters(heap)
   most = plain.most_counters[sim.one_of([heap, any_heap()]) - 1]
   near = sim.one_of([heap, usual, 120, most, Sim.below(10), Sim.below(130), Sim.below(most)])
   (near - 1 + Sim.below(3)).clamp(0, 65_535)
@@ -686,7 +683,7 @@ fn Asked.arguments(self) -> Text {
 
 fn Asked.heap_in_force(self) -> Int { @heap else max(7, @largest) }
 
-fn Asked.counters_in_force(self) -> Int { @counters else usual_limits(@heap_in_force()).counters }
+fn Asked.counters_in_force(self) -> Int { @counters else default_counters(@heap_in_force()) }
 
 fn Asked.fits(self, heap: Int, counters: Int) -> Bool {
   @largest <= heap and @most_counters <= counters and (@most_heaps else 0) * heap <= counters

@@ -139,13 +139,13 @@ pub fn answer_without_table(outcomes: Outcomes, position: Collection, versus: Co
 }
 
 pub fn loss_list(certified: Finished, most_heaps: HeapCount) -> Text {
-  proved require most_heaps * certified.limits.heap <= certified.limits.counters
+  proved require certified.limits.admits_any(most_heaps)
 
   losses_text(losses.by_table(certified, most_heaps), most_heaps, certified.limits)
 }
 
 pub fn loss_list_without_table(outcomes: Outcomes, most_heaps: HeapCount) -> Text {
-  proved require most_heaps * outcomes.limits.heap <= outcomes.limits.counters
+  proved require outcomes.limits.admits_any(most_heaps)
 
   losses_text(losses.by_solving(outcomes, most_heaps), most_heaps, outcomes.limits)
 }

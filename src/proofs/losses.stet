@@ -11,7 +11,7 @@ spec fn largest_first(heaps: [Int]) -> [Int] {
 }
 
 proof fn order_keeps_outcome(finished: Finished, most_heaps: HeapCount, a: [Int], b: [Int]) {
-  require most_heaps * finished.limits.heap <= finished.limits.counters
+  require finished.limits.admits_any(most_heaps)
   require is_covered(a, most_heaps, finished.limits.heap), is_permutation(b, a)
 
   claim is_covered(b, most_heaps, finished.limits.heap)
