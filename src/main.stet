@@ -8,10 +8,9 @@ import ./defaults { Given }
 import ./limits { Counters, Limits, max_counters, max_heap }
 import ./losses { HeapCount }
 import ./questions { Questions }
-import ./refine
 import ./report
 import ./rules { Rules }
-import ./solver
+import ./search
 
 type SolvableHeap = Int where 1 <= it <= max_heap
 
@@ -119,60 +118,38 @@ fn chosen_limits(options: Options, questions: Questions) -> Limits {
   limits
 }
 
-// Returns the exit code.
+// Prints the rules, how the search ended, and then the grids or else the answers. Returns the exit
+// code.
 fn run<E>(game: Rules, limits: Limits, questions: Questions, print: fn(Str) fails E) -> u8 {
   proved require questions.are_within(limits)
 
-  // A table is only printed for the game and the limits that were asked for.
+  // A table or an answer is only printed for the game and the limits that were asked for.
   claim before report.finished(shown) {
     shown.finished.game == game and shown.finished.limits == limits
   }
 
   claim before report.grids(shown, _) { shown.game == game and shown.limits == limits }
-  claim before report.answer(shown, _, _) { shown.game == game and shown.limits == limits }
-  claim before report.answer_without_table(solved, _, _) {
-    solved.game == game and solved.limits == limits
-  }
-
-  claim before report.loss_list(shown, _) { shown.game == game and shown.limits == limits }
-  claim before report.loss_list_without_table(solved, _) {
-    solved.game == game and solved.limits == limits
-  }
-
+  claim before report.answer(shown, _, _) { shown.is_for(game, limits) }
+  claim before report.loss_list(shown, _) { shown.is_for(game, limits) }
   claim if succeeds { (result == 0) == report.finished called }
 
+  ending = search.search(game, limits)
+  var text = report.game(game, limits.heap) + report.summary(ending)
+  if ending is :finished(refined) {
+    // The grids can take minutes and come to gigabytes. The heading is written before they're
+    // begun, so the student learns the number of classes even if the run is stopped.
+    print(replace(edit text, ""))
+    if questions.is_empty() {
+      report.grids(refined.finished, print)
+      return 0
+    }
+  }
+
   Questions { positions, versus, most_heaps } = questions
-  var paragraphs: List<Text> = [report.game(game, limits.heap)]
-  outcomes = solver.solve(game, limits)
-  refined = refine.refine(outcomes) catch stop {
-    paragraphs.push(report.unfinished(limits, stop))
-    for position in positions {
-      paragraphs.push(report.answer_without_table(outcomes, position, versus))
-    }
-
-    if most_heaps is some(count) {
-      paragraphs.push(report.loss_list_without_table(outcomes, count))
-    }
-
-    print(paragraphs.join("\n"))
-    return 1
-  }
-
-  paragraphs.push(report.finished(refined))
-  print(paragraphs.join("\n"))
-  if positions.is_empty() and most_heaps is none {
-    report.grids(refined.finished, print)
-    return 0
-  }
-
-  var answers = ""
-  for position in positions {
-    answers.add("\n{report.answer(refined.finished, position, versus)}")
-  }
-
-  if most_heaps is some(count) { answers.add("\n{report.loss_list(refined.finished, count)}") }
-  print(answers)
-  0
+  for position in positions { text.add(report.answer(ending, position, versus)) }
+  if most_heaps is some(count) { text.add(report.loss_list(ending, count)) }
+  print(text)
+  if ending is :finished(_) { 0 } else { 1 }
 }
 
 // Returns the exit code, or fails if output was lost.

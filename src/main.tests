@@ -8,6 +8,7 @@ import ./plain { Digit, Game, Player }
 import ./plain_answers { Tutor }
 import ./plain_search
 import ./reader
+import ./refine
 
 fn with_tool(scene: fn()) { scenarios.run(main, autostart: false, scene) }
 

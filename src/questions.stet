@@ -3,12 +3,14 @@ import ./collection { Collection, Heap }
 import ./limits { Limits, may_run }
 import ./losses { HeapCount }
 
-// With no positions and no list of losses, it's the whole table.
 pub data Questions {
   positions: List<Collection> = [],
   versus: Collection? = none,
   most_heaps: HeapCount? = none,  // in the list of losses
 }
+
+// With no questions, the student wants the whole table.
+pub fn Questions.is_empty(self) -> Bool { @positions.is_empty() and @most_heaps is none }
 
 pub spec fn Questions.are_within(self, limits: Limits) -> Bool {
   (every position in @positions { limits.admits(position.heaps) })

@@ -1,15 +1,16 @@
-// Everything that the command prints on standard output.
+// Everything that the command prints on standard output. The rules come first, and every other
+// paragraph begins with the blank line that sets it apart.
 import unicode
 import ./answers { Verdict }
 import ./check { Finished, Flaw }
 import ./collection { Collection }
 import ./compare { Separation }
-import ./outcomes { Outcomes }
 import ./quotient { Class, Table }
 import ./limits { Limits, are_allowed }
 import ./losses { HeapCount }
 import ./refine { OutOfRoom, Refined }
 import ./rules { Rules, Span }
+import ./search { Ending }
 
 const page_width = 100
 
@@ -66,7 +67,14 @@ fn amounts(spans: [Span], most: Int) -> Text? {
   if parts.is_empty() { last } else { "{parts.join(", ")} or {last}" }
 }
 
-pub fn finished(refined: Refined) -> Text {
+pub fn summary(ending: Ending) -> Text {
+  "\n" + match ending {
+    :finished(refined) => finished(refined)
+    :unfinished(outcomes, stop) => unfinished(outcomes.limits, stop)
+  }
+}
+
+fn finished(refined: Refined) -> Text {
   table = refined.finished.table
   companions = refined.companions
   """
@@ -76,19 +84,6 @@ pub fn finished(refined: Refined) -> Text {
     Companions tested: {count_text(companions)}, being every collection of up to {counters_text(companions.counters)}.
 
     """
-}
-
-// They can come to gigabytes, so they're printed a part at a time.
-pub fn grids<E>(certified: Finished, print: fn(Str) fails E) {
-  table = certified.table
-  print("\nClasses, with the outcome for the player to move and the smallest example:\n")
-  classes(table, print)
-  print("\nTo find a position's class, look up the class of each heap:\n")
-  heaps(table, print)
-  print("\nThen combine those classes, two at a time and in any order:\n")
-  products(table, print)
-  print("\nAny two classes differ beside one of these companions:\n")
-  signatures(table, print)
 }
 
 pub fn unfinished(limits: Limits, stop: OutOfRoom) -> Text {
@@ -114,47 +109,63 @@ pub fn unfinished(limits: Limits, stop: OutOfRoom) -> Text {
     """
 }
 
-pub fn answer(certified: Finished, position: Collection, versus: Collection?) -> Text {
-  proved require certified.limits.admits(position.heaps)
-  proved require if versus is some(other) { certified.limits.admits(other.heaps) }
+// They can come to gigabytes, so they're printed a part at a time.
+pub fn grids<E>(certified: Finished, print: fn(Str) fails E) {
+  table = certified.table
+  print("\nClasses, with the outcome for the player to move and the smallest example:\n")
+  classes(table, print)
+  print("\nTo find a position's class, look up the class of each heap:\n")
+  heaps(table, print)
+  print("\nThen combine those classes, two at a time and in any order:\n")
+  products(table, print)
+  print("\nAny two classes differ beside one of these companions:\n")
+  signatures(table, print)
+}
 
-  class = certified.table.class_of(position)
-  brackets = " (class {name(class)}, example {certified.table.classes[class].example})"
-  text = verdict_text(position, answers.by_table(certified, position), brackets)
-  other = versus else return text
-  text + match compare.compare(certified, position, other) {
+pub fn answer(ending: Ending, position: Collection, versus: Collection?) -> Text {
+  proved require ending.limits().admits(position.heaps)
+  proved require if versus is some(other) { ending.limits().admits(other.heaps) }
+
+  (verdict, brackets) = match ending {
+    :finished(refined) =>
+      (answers.by_table(refined.finished, position), class_text(refined.finished.table, position))
+    :unfinished(outcomes, _) => (answers.by_solving(outcomes, position), "")
+  }
+
+  var text = "\n" + verdict_text(position, verdict, brackets)
+  if versus is some(other) { text.add(comparison_text(ending, position, other)) }
+  text
+}
+
+pub fn loss_list(ending: Ending, most_heaps: HeapCount) -> Text {
+  proved require ending.limits().admits_any(most_heaps)
+
+  listed = match ending {
+    :finished(refined) => losses.by_table(refined.finished, most_heaps)
+    :unfinished(outcomes, _) => losses.by_solving(outcomes, most_heaps)
+  }
+
+  covered = "up to {most_heaps.with_noun("heap", "heaps")} of up to {ending.limits().heap}"
+  var text = "\nLosses with {covered}: {listed.size.with_commas()}.\n"
+  for position in listed { text.add("  {position}\n") }
+  text
+}
+
+fn class_text(table: Table, position: Collection) -> Text {
+  class = table.class_of(position)
+  " (class {name(class)}, example {table.classes[class].example})"
+}
+
+fn comparison_text(ending: Ending, position: Collection, other: Collection) -> Text {
+  proved require ending.limits().admits(position.heaps), ending.limits().admits(other.heaps)
+
+  :finished(refined) = ending else return "  Without a table, it is not compared with {other}.\n"
+  match compare.compare(refined.finished, position, other) {
     :same_class => "  It is in the same class as {other}.\n"
     :separated(found) => "  Adding {separation_text(found)}.\n"
     :examples_separated(found) => "  No companion within the limits separates it from {other}.\n"
       + "  For the examples, adding {separation_text(found)}.\n"
   }
-}
-
-pub fn answer_without_table(outcomes: Outcomes, position: Collection, versus: Collection?) -> Text {
-  proved require outcomes.limits.admits(position.heaps)
-
-  text = verdict_text(position, answers.by_solving(outcomes, position), "")
-  other = versus else return text
-  text + "  Without a table, it is not compared with {other}.\n"
-}
-
-pub fn loss_list(certified: Finished, most_heaps: HeapCount) -> Text {
-  proved require certified.limits.admits_any(most_heaps)
-
-  losses_text(losses.by_table(certified, most_heaps), most_heaps, certified.limits)
-}
-
-pub fn loss_list_without_table(outcomes: Outcomes, most_heaps: HeapCount) -> Text {
-  proved require outcomes.limits.admits_any(most_heaps)
-
-  losses_text(losses.by_solving(outcomes, most_heaps), most_heaps, outcomes.limits)
-}
-
-fn losses_text(listed: [Collection], most_heaps: HeapCount, limits: Limits) -> Text {
-  covered = "up to {most_heaps.with_noun("heap", "heaps")} of up to {limits.heap}"
-  var text = "Losses with {covered}: {listed.size.with_commas()}.\n"
-  for position in listed { text.add("  {position}\n") }
-  text
 }
 
 fn separation_text(found: Separation) -> Text {
