@@ -16,6 +16,11 @@ pub type Block = u32
 // A block is padded to a multiple of this many words, which is what a vector holds.
 pub const line_words = 4
 
+// A round figure for what a block takes besides its words. Its start, room and origin and its entry
+// in `known` come to about 60 bytes, and it has a link of 4 for each kind of small heap. This only
+// affects when the solver starts again to save memory, and never an outcome.
+const overhead_bytes = 100
+
 pub const without_star: u64 = 0x5555_5555_5555_5555
 
 pub type Blocks {
@@ -97,7 +102,7 @@ pub inline fn Blocks.width(self, room: Int) -> Size {
 }
 
 // Returns roughly how much memory the blocks take.
-pub fn Blocks.bytes(self) -> Int { 8 * @words.size + 100 * @starts.size }
+pub fn Blocks.bytes(self) -> Int { 8 * @words.size + overhead_bytes * @starts.size }
 
 // The words go on past the block's end.
 pub inline fn Blocks.bits(self, block: Block) -> [u64] {

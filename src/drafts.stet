@@ -1,9 +1,9 @@
 // Groups the collections by signature, which gives a draft of the table.
 //
-// We go through them smallest first, so that each class's example is its smallest member. If part
-// of a collection isn't its class's example, we can swap the example in. That saves a signature,
-// and the counters that it would need. So we only test the "candidates", whose parts are all
-// examples.
+// We go through them smallest first, so that each class's example is its smallest member. A
+// "remainder" is what's left of a collection without one of its heaps. If that isn't its class's
+// example, we can swap the example in, which saves a signature and the counters that it would need.
+// So we only test the "candidates", whose remainders are all examples.
 import ./collection { Collection, Heap }
 import ./outcomes { Outcomes, parts_of }
 import ./signatures { Id, Signatures }
@@ -15,22 +15,36 @@ pub data Untestable { collection: Collection }
 pub type Candidates {
   largest_heap: Heap,
   signatures: Signatures,
-  // Each has a part for each size of heap in it, largest first, from its start to the next one's.
-  parts: List<Part> = [],
+  // Each has a remainder for each size of heap in it, largest first, from its start to the next
+  // one's.
+  remainders: List<Remainder> = [],
   starts: List<u32> = [0, 0],
   with_heap: List<Id>,  // by Id and heap, the candidate with that heap added, or 0 if there's none
 }
 
-// What's left of a collection without one of its heaps.
-type Part { heap: u16, rest: Id }
+// A collection is `rest` with this heap added.
+type Remainder { heap: u16, rest: Id }
 
 // By Id, what became of each candidate.
 pub type Draft { pub readonly classes: Size, fates: List<Fate> }
 
-// Twice the class, plus one for its example. A candidate of another draft may be untested.
-type Fate = u32
+// A candidate's class, and in the lowest bit whether it's that class's example. They're packed
+// because every failed draft is kept, and each has a fate for every candidate.
+type Fate { packed: u32 }
 
-const untested: Fate = 0xffff_fffe
+inline fn Fate.example_of(class: Size) -> Fate { Fate { packed: u32(2 * class + 1) } }
+
+inline fn Fate.member_of(class: Size) -> Fate { Fate { packed: u32(2 * class) } }
+
+inline fn Fate.class(self) -> Size { @packed >> 1 }
+
+inline fn Fate.is_example(self) -> Bool { @packed & 1 == 1 }
+
+// A candidate of another draft may not be tested in this one. It mustn't pass for an example, so
+// it counts as a plain member of a class that no draft gets to.
+const untested = Fate.member_of(0x7fff_ffff)
+
+expect not untested.is_example()
 
 pub spec fn Candidates.is_for(self, outcomes: Outcomes) -> Bool { @signatures.is_for(outcomes) }
 
@@ -45,7 +59,9 @@ pub fn Candidates.new(outcomes: Outcomes) -> Candidates {
 
 fn Candidates.count(self) -> Size { @starts.size - 1 }
 
-inline fn Candidates.parts_of(self, id: Id) -> [Part] { @parts[@starts[id]..@starts[id + 1]] }
+inline fn Candidates.remainders_of(self, id: Id) -> [Remainder] {
+  @remainders[@starts[id]..@starts[id + 1]]
+}
 
 inline fn Candidates.plus(self, id: Id, heap: Int) -> Id {
   @with_heap[Int(id) * @largest_heap + heap - 1]
@@ -53,19 +69,19 @@ inline fn Candidates.plus(self, id: Id, heap: Int) -> Id {
 
 fn Candidates.collection(self, id: Id) -> Collection {
   var heaps = List<Heap>(), rest = id
-  while @parts_of(rest).first() is some(part) {
-    heaps.push(part.heap)
-    rest = part.rest
+  while @remainders_of(rest).first() is some(remainder) {
+    heaps.push(remainder.heap)
+    rest = remainder.rest
   }
 
   Collection.of(heaps)
 }
 
-// Returns the first part of a collection that isn't an example once this heap is added to it.
-inline fn Candidates.odd_part(self, fates: [Fate], id: Id, heap: Int) -> Part? {
-  for part in @parts_of(id) {
-    whole = @plus(part.rest, heap)
-    if whole == 0 or (fates.get(whole) else untested) & 1 == 0 { return part }
+// Returns the first remainder of a collection that isn't an example once this heap is added to it.
+inline fn Candidates.odd_remainder(self, fates: [Fate], id: Id, heap: Int) -> Remainder? {
+  for remainder in @remainders_of(id) {
+    whole = @plus(remainder.rest, heap)
+    if whole == 0 or not (fates.get(whole) else untested).is_example() { return remainder }
   }
 
   none
@@ -80,23 +96,26 @@ fn Candidates.add(edit self, outcomes: Outcomes, example: Id, heap: Heap) -> Id 
     outcomes,
     parts_of(outcomes.parts, @collection(example).with_heap(heap).heaps),
   )
-  @parts.push(Part { heap: u16(heap), rest: example })
+  @remainders.push(Remainder { heap: u16(heap), rest: example })
   for at in @starts[example]..@starts[example + 1] {
-    part = @parts[at]
-    if part.heap < heap {
-      @parts.push(Part { heap: part.heap, rest: @plus(part.rest, heap) })
+    remainder = @remainders[at]
+    if remainder.heap < heap {
+      @remainders.push(Remainder { heap: remainder.heap, rest: @plus(remainder.rest, heap) })
     }
   }
 
-  @starts.push(u32(@parts.size))
+  @starts.push(u32(@remainders.size))
   @with_heap.grow_by(@largest_heap, 0)
   for at in @starts[id]..@starts[id + 1] {
-    part = @parts[at]
-    @with_heap[Int(part.rest) * @largest_heap + part.heap - 1] = id
+    remainder = @remainders[at]
+    @with_heap[Int(remainder.rest) * @largest_heap + remainder.heap - 1] = id
   }
 
   id
 }
+
+// A class's example. The empty collection's largest heap is 0.
+type Example { id: Id, largest_heap: u16 }
 
 // Groups by the companions of up to `reach` counters, which has to rise with each call.
 pub fn Candidates.group(edit self, outcomes: Outcomes, reach: Size) -> Draft {
@@ -106,35 +125,35 @@ pub fn Candidates.group(edit self, outcomes: Outcomes, reach: Size) -> Draft {
   if reach > outcomes.limits.counters { fail Untestable { collection: Collection.empty() } }
   _ = @signatures.first_alike(outcomes, 0, reach)
   var fates = List.filled(@count(), untested)
-  fates[0] = 1
+  fates[0] = Fate.example_of(0)
 
-  // Each example with its largest heap, and the first class that has each number of counters.
-  var examples: List<Part> = [Part { heap: 0, rest: 0 }], firsts: List<Size> = [0, 1]
+  // The example of each class, and the first class that has each number of counters.
+  var examples: List<Example> = [Example { id: 0, largest_heap: 0 }], firsts: List<Size> = [0, 1]
   var counters = 0, most = 0
   while counters < most + @largest_heap {
     counters += 1
     for heap in 1..=min(@largest_heap, counters) {
       for class in firsts[counters - heap]..firsts[counters - heap + 1] {
-        Part { heap: largest, rest } = examples[class]
-        if largest > heap { break }
-        if @odd_part(fates, rest, heap) is not none { continue }
+        example = examples[class]
+        if example.largest_heap > heap { break }
+        if @odd_remainder(fates, example.id, heap) is not none { continue }
         if counters + reach > outcomes.limits.counters {
-          fail Untestable { collection: @collection(rest).with_heap(heap) }
+          fail Untestable { collection: @collection(example.id).with_heap(heap) }
         }
 
-        var id = @plus(rest, heap)
+        var id = @plus(example.id, heap)
         if id == 0 {
-          id = @add(outcomes, rest, heap)
+          id = @add(outcomes, example.id, heap)
           fates.push(untested)
         }
 
         first = @signatures.first_alike(outcomes, id, reach)
         if first == id {
-          fates[id] = Fate(2 * examples.size + 1)
-          examples.push(Part { heap: u16(heap), rest: id })
+          fates[id] = Fate.example_of(examples.size)
+          examples.push(Example { id, largest_heap: u16(heap) })
           most = counters
         } else {
-          fates[id] = fates[first] - 1
+          fates[id] = Fate.member_of(fates[first].class())
         }
       }
     }
@@ -156,7 +175,7 @@ pub type Stepper {
 pub fn Candidates.stepper(self, draft: Draft) -> Stepper {
   var examples = List.filled(draft.classes, Id(0))
   for id, fate in draft.fates {
-    if fate & 1 == 1 { examples[fate >> 1] = Id(id) }
+    if fate.is_example() { examples[fate.class()] = Id(id) }
   }
 
   Stepper {
@@ -178,9 +197,9 @@ pub inline fn Stepper.plus(edit self, class: Size, heap: Int) -> Size {
 }
 
 fn Stepper.work_out(edit self, example: Id, heap: Int) -> Size {
-  part = @candidates.odd_part(@fates, example, heap)
-    else return @fates[@candidates.plus(example, heap)] >> 1
-  @plus(@plus(@fates[part.rest] >> 1, heap), part.heap)
+  odd = @candidates.odd_remainder(@fates, example, heap)
+    else return @fates[@candidates.plus(example, heap)].class()
+  @plus(@plus(@fates[odd.rest].class(), heap), odd.heap)
 }
 
 pub fn Stepper.plus_all(edit self, start: Size, heaps: [Heap]) -> Size {

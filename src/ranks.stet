@@ -67,7 +67,13 @@ pub fn Ranks.new(heaps: [Heap], counters: Size, by_heap_count: Bool = false) -> 
     every i in 0..j { heaps[i] < heaps[j] }
   }
 
-  // A collection's grade is the sum of its heaps' weights, and each grade is a layer.
+  // A collection's grade is the sum of its heaps' weights, and each grade is a layer. Usually a
+  // heap weighs its counters. To go by heap count, it weighs `scale` for each counter, less one, so
+  // a grade is `scale` times the counters, less the number of heaps.
+  //
+  // The counters still have to decide first, so `scale` must be above any number of heaps. That
+  // includes a collection with one counter too many, which mustn't slip under the highest grade. It
+  // has at most `counters / least + 1` heaps.
   scale = if by_heap_count and heaps.first() is some(least) { counters / least + 2 } else { 1 }
   grades = Grades.new(heaps.map(heap => heap * scale - Int(scale > 1)), counters * scale)
 
