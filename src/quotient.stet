@@ -37,12 +37,21 @@ pub fn Table.separator(self, a: Size, b: Size) -> Size? {
   @companions.first_where(companion => @loses_beside(a, companion) != @loses_beside(b, companion))
 }
 
-// The class that a reader gets by looking up each heap, and combining them from left to right.
+// The class that a reader gets by combining these, from left to right. A number that's no class is
+// skipped.
+pub spec fn Table.combined(self, classes: [Int]) -> Int {
+  claim 0 <= result < @classes.size
+
+  last = classes.last() else return 0
+  rest = @combined(classes[..classes.size - 1])
+  if 0 <= last < @classes.size { @products[rest][last] } else { rest }
+}
+
+// The class that a reader gets by looking up each heap, and combining them.
 pub spec fn Table.read_class(self, heaps: [Int]) -> Int {
   claim 0 <= result < @classes.size
 
-  last = heaps.last() else return 0
-  @products[@read_class(heaps[..heaps.size - 1])][@read_heap(last)]
+  @combined(heaps.map(heap => @read_heap(heap)))
 }
 
 pub spec fn Table.read_loss(self, heaps: [Int]) -> Bool { @classes[@read_class(heaps)].is_loss }

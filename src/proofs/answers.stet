@@ -64,6 +64,13 @@ proof fn same_winner(finished: Finished, position: Collection, at: Int, turn: Tu
     turn.leaves.heaps,
     heaps.without(at) + parts(turn.move),
   )
+  quotient.classes_multiply(finished.table, heaps.without(at), parts(turn.move))
+  quotient.classes_multiply(finished.table, heaps.without(at), [
+    turn.move.larger,
+    turn.move.smaller,
+  ])
+  prove finished.table.read_class(parts(turn.move))
+    == finished.table.read_class([turn.move.larger, turn.move.smaller])
   prove finished.table.read_class(heaps.without(at) + parts(turn.move))
     == finished.table.read_class(play.after(heaps, at, turn.move))
 }

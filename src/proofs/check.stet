@@ -47,30 +47,14 @@ pub proof fn classes_really_differ(finished: Finished, a: Size, b: Size) {
   }
 }
 
-// Returns the class that a reader gets by combining these, from left to right.
-spec fn combined(table: Table, classes: [Size]) -> Int {
-  claim 0 <= result < table.classes.size
-
-  last = classes.last() else return 0
-  rest = combined(table, classes[..classes.size - 1])
-  if last < table.classes.size { table.products[rest][last] } else { rest }
-}
-
 // A reader may work out two parts of a position separately, and combine them either way round.
 pub proof fn order_of_parts_is_ignored(finished: Finished, left: [Size], right: [Size]) {
-  claim combined(finished.table, left + right) == combined(finished.table, right + left)
-  claim combined(finished.table, left + right)
-    == finished.table.products[combined(finished.table, left)][combined(finished.table, right)]
+  spec table = finished.table
 
-  parts_multiply(finished.table, left, right)
-}
+  claim table.combined(left + right) == table.combined(right + left)
+  claim table.combined(left + right) == table.products[table.combined(left)][table.combined(right)]
 
-proof fn parts_multiply(table: Table, left: [Size], right: [Size]) {
-  require is_consistent(table)
-  claim combined(table, left + right)
-    == table.products[combined(table, left)][combined(table, right)]
-
-  if right.size > 0 { parts_multiply(table, left, right[..right.size - 1]) }
+  quotient.parts_multiply(table, left, right)
 }
 
 // However a reader orders the heaps of a position, they get the same class.

@@ -1,12 +1,24 @@
 // Why a consistent table gives one class, however the heaps are grouped or ordered.
 part of quotient
 
+pub proof fn parts_multiply(table: Table, left: [Int], right: [Int]) {
+  require is_consistent(table)
+  claim table.combined(left + right) == table.products[table.combined(left)][table.combined(right)]
+
+  if right.size > 0 { parts_multiply(table, left, right[..right.size - 1]) }
+}
+
+// The same for the heaps of two positions.
 pub proof fn classes_multiply(table: Table, left: [Int], right: [Int]) {
   require is_consistent(table)
   claim table.read_class(left + right)
     == table.products[table.read_class(left)][table.read_class(right)]
 
-  if right.size > 0 { classes_multiply(table, left, right[..right.size - 1]) }
+  parts_multiply(
+    table,
+    left.map(heap => table.read_heap(heap)),
+    right.map(heap => table.read_heap(heap)),
+  )
 }
 
 pub proof fn any_heap_can_go_last(table: Table, heaps: [Int], at: Int) {
