@@ -1,4 +1,4 @@
-import ./fixtures { collection_of, heaps_of, rules_of, solved, solved_game }
+import ./fixtures { Between, collection_of, heaps_of, rules_of, solved, solved_game }
 import ./plain { Game, Player }
 import ./refine
 
@@ -26,13 +26,10 @@ fn expect_true_verdict(found: Verdict, edit player: Player, heaps: [Int]) {
     == player.winning_moves(heaps)
 }
 
-type PlainHeap = Int where 1 <= it <= 9
-type PlainCounters = Int where 9 <= it <= 18
-
 test "every position's verdict is that of plain recursion, with a table or without" (
   game: Game,
-  heap: PlainHeap,
-  counters: PlainCounters,
+  heap: Between<1, 9>,
+  counters: Between<9, 18>,
 ) {
   outcomes = solved_game(game, heap, counters)
   positions = plain.collections(heap, counters)

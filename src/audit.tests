@@ -1,6 +1,6 @@
 import sim
 import ./collection { Collection }
-import ./fixtures { collection_of, rules_of, solved_game }
+import ./fixtures { Between, collection_of, rules_of, solved_game }
 import ./plain { Game, Player }
 import ./quotient { Class }
 import ./refine
@@ -25,12 +25,10 @@ fn altered(table: Table) -> Table {
   Table { ..table, classes, of_heap }
 }
 
-type SmallHeap = Int where 1 <= it <= 7
-
 test "a table passes just when plain recursion agrees with it" (
   game: Game,
   other: Game,
-  heap: SmallHeap,
+  heap: Between<1, 7>,
 ) {
   table = refine.refine(solved_game(game, heap, 50)).finished.table catch _ { return }
   expect follows_rules(table, rules_of(game), Limits { heap, counters: 50 })

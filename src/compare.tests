@@ -1,5 +1,5 @@
 import sim
-import ./fixtures { collection_of, heaps_of, solved, solved_game }
+import ./fixtures { Between, collection_of, heaps_of, solved, solved_game }
 import ./plain { Game, Player }
 import ./refine
 
@@ -57,13 +57,10 @@ test "a companion may use the last counter, but no more" {
   expect compare(finished, two, too_full) is :examples_separated(_)
 }
 
-type PlainHeap = Int where 2 <= it <= 8
-type PlainCounters = Int where 12 <= it <= 22
-
 test "any two positions are compared as by trying every companion" (
   game: Game,
-  heap: PlainHeap,
-  counters: PlainCounters,
+  heap: Between<2, 8>,
+  counters: Between<12, 22>,
 ) {
   refined = refine.refine(solved_game(game, heap, counters)) catch _ { return }
   positions = plain.collections(heap, counters)

@@ -8,20 +8,31 @@ import ./simplify { Simplified }
 import ./solver
 import ./outcomes { Outcomes }
 
-pub fn collection_of(heaps: [Int]) -> Collection { Collection.of(heaps.map(heap => Heap(heap))) }
+// A test that draws a number gives its range, as in `heap: Between<1, 9>`.
+pub type Between<low, high> = Int where low <= it <= high
 
-pub fn solved(code: Str, heap: Heap, counters: Counters) -> Outcomes {
-  solver.solve(Rules.from_code(code) else panic("not a code"), Limits { heap, counters })
-}
+pub fn collection_of(heaps: [Int]) -> Collection { Collection.of(heaps.map(heap => Heap(heap))) }
 
 pub fn heaps_of(collection: Collection) -> List<Int> { collection.heaps.map(heap => Int(heap)) }
 
+pub fn rules_of_code(code: Str) -> Rules { Rules.from_code(code) else panic("not a code") }
+
 pub fn rules_of(game: Game) -> Rules {
-  Rules { ..(Rules.from_code(game.code()) else panic("not a code")), unequal: game.unequal }
+  Rules { ..rules_of_code(game.code()), unequal: game.unequal }
+}
+
+pub fn solved(code: Str, heap: Heap, counters: Counters) -> Outcomes {
+  solver.solve(rules_of_code(code), Limits { heap, counters })
 }
 
 pub fn solved_game(game: Game, heap: Heap, counters: Counters) -> Outcomes {
   solver.solve(rules_of(game), Limits { heap, counters })
+}
+
+// Counts this many kinds of heap as small, or all of them if there are fewer.
+pub fn solved_with(game: Game, limits: Limits, small_kinds: Size) -> Outcomes {
+  simplified = Simplified.new(rules_of(game), limits.heap)
+  solver.solve_with(simplified, limits, min(small_kinds, simplified.ranked().size))
 }
 
 pub type RealHeap = Int where 12 <= it <= 40

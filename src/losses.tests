@@ -1,4 +1,4 @@
-import ./fixtures { heaps_of, solved, solved_game }
+import ./fixtures { Between, heaps_of, solved, solved_game }
 import ./plain { Game, Player }
 import ./refine
 
@@ -15,14 +15,11 @@ test "a position with no move isn't a loss" {
   expect by_solving(solved("0.0", 2, 6), 3).is_empty()
 }
 
-type PlainHeap = Int where 1 <= it <= 9
-type SpareCounters = Int where 0 <= it <= 30
-
 test "the losses are those of plain recursion, with a table or without" (
   game: Game,
   most_heaps: HeapCount,
-  wanted_heap: PlainHeap,
-  spare: SpareCounters,
+  wanted_heap: Between<1, 9>,
+  spare: Between<0, 30>,
 ) {
   heap = min(wanted_heap, 20 / most_heaps)  // Plain recursion is slow with more counters.
   var player = Player { game }

@@ -4,6 +4,7 @@ import system { FakeEnv, FakeStdout }
 import server/scenarios { CommandResult, run_command }
 import ./collection { Heap }
 import ./defaults { default_counters }
+import ./fixtures { Between, heaps_of, rules_of_code }
 import ./plain { Digit, Game, Player }
 import ./plain_answers { Tutor }
 import ./plain_search
@@ -313,9 +314,8 @@ test "nothing takes the cube of the classes, with few heaps or with many" {
     ("4.333", 30, 94, "had 2,051 classes"),
     ("4.3355", 6, 300, "had 20,627 classes"),
   )
-  game = Rules.from_code(code) else panic("not a code")
   var text = ""
-  _ = run(game, Limits { heap, counters }, Questions {}, part => text.add(part))
+  _ = run(rules_of_code(code), Limits { heap, counters }, Questions {}, part => text.add(part))
   expect text.contains(heading)
 }
 
@@ -363,11 +363,9 @@ fn Spelling.spell(self) -> (Text, Game) {
   (words.join(" "), Game { splits_freely, digits, repeats: false, unequal })
 }
 
-type WordedHeap = Int where 1 <= it <= 24
-
 test "the moves that are solved and put in words are those that were given" (
   spelling: Spelling,
-  heap: WordedHeap,
+  heap: Between<1, 24>,
 ) {
   (arguments, game) = spelling.spell()
   chosen = chosen_rules(cli.parse<Options>("misere", arguments.words().list()))
@@ -378,13 +376,10 @@ test "the moves that are solved and put in words are those that were given" (
   }
 }
 
-type PlainHeap = Int where 1 <= it <= 8
-type PlainCounters = Int where 8 <= it <= 22
-
 test "whatever is printed for any rules is true by plain recursion" (
   spelling: Spelling,
-  heap: PlainHeap,
-  counters: PlainCounters,
+  heap: Between<1, 8>,
+  counters: Between<8, 22>,
 ) with scenarios {
   (arguments, game) = spelling.spell()
   with_tool(() => {
@@ -782,8 +777,8 @@ fn typed(heaps: [Int]) -> Text {
 
 test "whatever is printed about any positions is what the plain versions give" (
   spelling: Spelling,
-  heap: PlainHeap,
-  counters: PlainCounters,
+  heap: Between<1, 8>,
+  counters: Between<8, 22>,
   compares: Bool,
 ) with scenarios {
   (rules_given, game) = spelling.spell()
@@ -997,7 +992,7 @@ test "a list of losses may use every counter" with scenarios {
   })
 }
 
-// A loss has an XOR of 0, or of 1 if all of its heaps are 1. The count was found by that rule.
+// The count was found by that rule too.
 test "a long list of Nim's losses follows Bouton's rule, and its count has commas" with scenarios {
   with_tool(() => {
     list = run_command("0.3... --heap 15 --losses 6 --counters 90").stdout.cut_text("\nLosses ").1
@@ -1005,18 +1000,16 @@ test "a long list of Nim's losses follows Bouton's rule, and its count has comma
     expect lines[0] == "with up to 6 heaps of up to 15: 3,503."
     expect Set.of(lines[1..]).size == 3503 and lines.size == 3504
     for line in lines[1..] {
-      heaps = Collection.parse(line.trim(), 15, 90).heaps
-      var xor = 0
-      for heap in heaps { xor ^= heap }
-      expect heaps.size <= 6 and xor == Int(heaps[0] == 1)
+      heaps = heaps_of(Collection.parse(line.trim(), 15, 90))
+      expect heaps.size <= 6 and plain.loses_at_nim(heaps)
     }
   })
 }
 
 test "any list of losses is what plain recursion gives, unless it's outside the limits" (
   spelling: Spelling,
-  heap: PlainHeap,
-  counters: PlainCounters,
+  heap: Between<1, 8>,
+  counters: Between<8, 22>,
   most_heaps: HeapCount,
   compares: Bool,
 ) with scenarios {

@@ -141,3 +141,10 @@ pub fn Player.losses(edit self, most_heaps: Int, largest: Int) -> List<List<Int>
     .filter(heaps => heaps.size <= most_heaps and @loses(heaps))
     .sorted_by(heaps => (heaps.size, heaps))
 }
+
+// Bouton's rule for Nim: a loss has an XOR of 0, or of 1 if all of its heaps are 1.
+pub fn loses_at_nim(heaps: [Int]) -> Bool {
+  var xor = 0
+  for heap in heaps { xor ^= heap }
+  xor == Int(heaps.all(heap => heap == 1))
+}

@@ -1,4 +1,4 @@
-import ./fixtures { collection_of, heaps_of, solved, solved_game }
+import ./fixtures { Between, collection_of, heaps_of, solved, solved_game }
 import ./plain_search { Ending }
 import ./plain { Game, Player }
 
@@ -26,9 +26,7 @@ test "too few counters give no table" {
   expect refine(solved("0.3...", 2, 9)) fails OutOfRoom { last_draft: some(_), .. }
 }
 
-type SmallHeap = Int where 1 <= it <= 4
-
-test "a finished table keeps its promises, by plain recursion" (game: Game, heap: SmallHeap) {
+test "a finished table keeps its promises, by plain recursion" (game: Game, heap: Between<1, 4>) {
   counters = 18
   refined = refine(solved_game(game, heap, counters)) catch OutOfRoom { .. } { return }
   table = refined.finished.table
@@ -74,13 +72,10 @@ fn ending(game: Game, heap: Int, counters: Int) -> Ending {
   )
 }
 
-type SearchHeap = Int where 1 <= it <= 7
-type SearchCounters = Int where 7 <= it <= 18
-
 test "any search ends as the plain one does" (
   game: Game,
-  heap: SearchHeap,
-  counters: SearchCounters,
+  heap: Between<1, 7>,
+  counters: Between<7, 18>,
 ) {
   expect ending(game, heap, counters) == plain_search.search(game, heap, counters)
 }

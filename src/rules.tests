@@ -1,6 +1,7 @@
+import ./fixtures { rules_of_code }
+
 fn moves_of(code: Str, heap: Size) -> List<(Int, Int)> {
-  rules = Rules.from_code(code) else panic("not a code")
-  rules.moves(heap).map(move => (move.larger, move.smaller))
+  rules_of_code(code).moves(heap).map(move => (move.larger, move.smaller))
 }
 
 test "Kayles knocks down one pin or two, anywhere in a row" {

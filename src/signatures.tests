@@ -1,13 +1,9 @@
-import ./solver
-import ./fixtures { collection_of, rules_of }
+import ./fixtures { Between, collection_of, solved_with }
 import ./plain { Game, Player }
 import ./limits { Limits }
-import ./simplify { Simplified }
 
 fn expect_plain_groups(game: Game, heap: Int, size: Int, farthest: Int, small_kinds: Size) {
-  simplified = Simplified.new(rules_of(game), heap)
-  limits = Limits { heap, counters: size + farthest }
-  solved = solver.solve_with(simplified, limits, min(small_kinds, simplified.ranked().size))
+  solved = solved_with(game, Limits { heap, counters: size + farthest }, small_kinds)
   collections = plain.collections(heap, size)
   var signatures = Signatures.new(), player = Player { game }
   ids = collections.map(
@@ -26,13 +22,10 @@ fn expect_plain_groups(game: Game, heap: Int, size: Int, farthest: Int, small_ki
   }
 }
 
-type SmallHeap = Int where 1 <= it <= 7
-type FewKinds = Int where 0 <= it <= 3
-
 test "collections are alike just when their plain signatures are" (
   game: Game,
-  heap: SmallHeap,
-  small_kinds: FewKinds,
+  heap: Between<1, 7>,
+  small_kinds: Between<0, 3>,
 ) {
   expect_plain_groups(game, heap, 7, 7, small_kinds)
 }

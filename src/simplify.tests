@@ -1,8 +1,8 @@
-import ./fixtures { heaps_of, rules_of }
+import ./fixtures { Between, heaps_of, rules_of, rules_of_code }
 import ./plain { Game, Player }
 
 fn simplified_code(code: Str, largest: Heap) -> Simplified {
-  Simplified.new(Rules.from_code(code) else panic("not a code"), largest)
+  Simplified.new(rules_of_code(code), largest)
 }
 
 test "Kayles has the published forms" {
@@ -26,9 +26,10 @@ test "a heap that loses by itself isn't taken for nothing" {
   expect simplified_code("0.31", 3).basics == [1, 2, 3]
 }
 
-type SmallHeap = Int where 1 <= it <= 11
-
-test "a heap and its form have the same outcome beside anything" (game: Game, heap: SmallHeap) {
+test "a heap and its form have the same outcome beside anything" (
+  game: Game,
+  heap: Between<1, 11>,
+) {
   simplified = Simplified.new(rules_of(game), heap)
   form = heaps_of(simplified.form(heap))
   expect form.sum() <= heap

@@ -1,6 +1,8 @@
 import sim
 import ./collection { Collection }
-import ./fixtures { RealHeap, any_full_position, collection_of, real_limits, rules_of, solved }
+import ./fixtures {
+  Between, RealHeap, any_full_position, collection_of, real_limits, rules_of, solved,
+}
 import ./plain { Game, Player }
 
 // Tries every way to divide the heaps into small and large.
@@ -17,9 +19,7 @@ fn expect_plain_outcomes(game: Game, heap: Heap, counters: Int) {
   }
 }
 
-type SmallHeap = Int where 1 <= it <= 9
-
-test "any game is solved as plain recursion solves it" (game: Game, heap: SmallHeap) {
+test "any game is solved as plain recursion solves it" (game: Game, heap: Between<1, 9>) {
   expect_plain_outcomes(game, heap, 12)
 }
 
@@ -53,9 +53,7 @@ test "long runs of equal heaps are solved as plain recursion solves them" {
 test "Nim follows Bouton's rule, which is the XOR trick unless no heap is above 1" {
   outcomes = solved("0.3...", 9, 26)
   for heaps in plain.collections(9, 26) {
-    var xor = 0
-    for heap in heaps { xor ^= heap }
-    expect outcomes.is_loss(collection_of(heaps)) == (xor == Int(heaps.all(heap => heap == 1)))
+    expect outcomes.is_loss(collection_of(heaps)) == plain.loses_at_nim(heaps)
   }
 }
 

@@ -1,11 +1,12 @@
 import sim
 import ./solver
-import ./fixtures { RealHeap, any_full_position, collection_of, real_limits, rules_of }
+import ./fixtures {
+  Between, RealHeap, any_full_position, collection_of, real_limits, rules_of, solved_with,
+}
 import ./plain { Game, Player }
 import ./limits { Limits }
 import ./quotient { Table }
 import ./refine
-import ./simplify { Simplified }
 
 // Both lists are by class.
 type Steps { is_loss: List<Bool>, with_heap: List<List<Size>> }
@@ -20,11 +21,6 @@ fn Steps.loses(self, heaps: [Int]) -> Bool { @is_loss[@class_of(heaps)] }
 
 fn Steps.first_mistake(self, solved: Outcomes) -> Collection? {
   first_disagreement(solved, @is_loss, (class, heap) => @with_heap[class][heap - 1])
-}
-
-fn solved_with(game: Game, limits: Limits, small_kinds: Size) -> Outcomes {
-  simplified = Simplified.new(rules_of(game), limits.heap)
-  solver.solve_with(simplified, limits, min(small_kinds, simplified.ranked().size))
 }
 
 // Makes steps that are right, with as few classes as it takes when the largest heaps come first.
@@ -66,13 +62,10 @@ fn add_class(
   class
 }
 
-type SmallHeap = Int where 1 <= it <= 9
-type FewKinds = Int where 0 <= it <= 3
-
 test "the first mistake is the one that a plain search finds" (
   game: Game,
-  heap: SmallHeap,
-  small_kinds: FewKinds,
+  heap: Between<1, 9>,
+  small_kinds: Between<0, 3>,
 ) {
   limits = Limits { heap, counters: 14 }
   solved = solved_with(game, limits, small_kinds)
