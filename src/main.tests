@@ -3,9 +3,11 @@ import sim
 import system { FakeEnv, FakeStdout }
 import server/scenarios { CommandResult, run_command }
 import ./collection { Heap }
-import ./defaults { default_counters }
+import ./command/asked { Asked }
+import ./command/openings { kayles_rules, nim_heading }
+import ./command/spelling { Spelling }
 import ./fixtures { Between, heaps_of, rules_of_code }
-import ./plain { Digit, Game, Player }
+import ./plain { Game, Player }
 import ./plain_answers { Tutor }
 import ./plain_search
 import ./reader
@@ -77,14 +79,7 @@ test "a --heap above 132 is refused with that number, whatever the counters" wit
 test "Nim's table is printed with its limits and its companions" with scenarios {
   with_tool(() => {
     expected = """
-      Whoever makes the last move loses. A move can:
-        take a whole heap of 1 to 3
-        take 1 or 2 from a heap, and leave the rest as one heap
-
-      Finished: 6 classes.
-      The table agrees with direct solving for all 358 positions
-      with no heap above 3 and at most 20 counters in all. Nothing is claimed beyond these limits.
-      Companions tested: 11, being every collection of up to 4 counters.
+      {nim_heading}
 
       Classes, with the outcome for the player to move and the smallest example:
         class  outcome  example
@@ -140,10 +135,7 @@ test "other tables are printed byte for byte as they were recorded" with scenari
 test "limits that are too small print no table, and say what went wrong" with scenarios {
   with_tool(() => {
     expected = """
-      Whoever makes the last move loses. A move can:
-        take a whole heap of 1 or 2
-        take 1 or 2 from a heap, and leave the rest as one heap
-        take 1 or 2 from a heap, and split the rest into two heaps
+      {kayles_rules}
 
       Not finished, for positions with no heap above 12 and at most 30 counters in all.
       The last draft had 12 classes, but it was wrong about 9+5+2+2, which is a loss.
@@ -161,10 +153,7 @@ test "limits that are too small print no table, and say what went wrong" with sc
 test "the next draft's counters aren't passed off as a table's" with scenarios {
   with_tool(() => {
     expected = """
-      Whoever makes the last move loses. A move can:
-        take a whole heap of 1 or 2
-        take 1 or 2 from a heap, and leave the rest as one heap
-        take 1 or 2 from a heap, and split the rest into two heaps
+      {kayles_rules}
 
       Not finished, for positions with no heap above 27 and at most 74 counters in all.
       The last draft had 33 classes, but its answers depended on the order of combining.
@@ -319,50 +308,6 @@ test "nothing takes the cube of the classes, with few heaps or with many" {
   expect text.contains(heading)
 }
 
-type Amount = Int where 0 <= it <= 12
-type Amounts = one(Amount) | range(low: Amount, more: Amount) | from(Amount)
-type AmountList = List<Amounts> where 1 <= it.size <= 3
-type Flag = takes(AmountList) | splits(AmountList)
-type Flags = List<Flag> where it.size <= 4
-
-// The rules as a user might give them.
-type Spelling { code: Game?, flags: Flags, unequal: Bool }
-
-// Returns the arguments, and the game that they mean for heaps of up to 40.
-fn Spelling.spell(self) -> (Text, Game) {
-  code = @code else Game.of("0.0")
-  var digits =
-    List.filled_by(40, i => Digit([0, 1, 2].sum(left => Int(code.allows(i + 1, left)) << left)))
-  var splits_freely = code.splits_freely, words = List<Text>()
-  if @code is not none or @flags.is_empty() { words.push(code.code()) }
-  for flag in @flags {
-    (name, list, least, bits) = match flag {
-      :takes(list) => ("--take", list, 1, 3)
-      :splits(list) => ("--split", list, 0, 4)
-    }
-
-    var parts = List<Text>()
-    for amounts in list {
-      (low, high, text) = match amounts {
-        :one(n) => (least + n, least + n, "{least + n}")
-        :range(n, more) => (least + n, least + n + more, "{least + n}-{least + n + more}")
-        :from(n) => (least + n, 40, "{least + n}-")
-      }
-
-      parts.push(text)
-      for taken in low..=high {
-        if taken == 0 { splits_freely = true } else { digits[taken - 1] |= bits }
-      }
-    }
-
-    words.push("{name} {parts.join(",")}")
-  }
-
-  unequal = @unequal and (splits_freely or digits.any(digit => digit >= 4))
-  if unequal { words.push("--unequal") }
-  (words.join(" "), Game { splits_freely, digits, repeats: false, unequal })
-}
-
 test "the moves that are solved and put in words are those that were given" (
   spelling: Spelling,
   heap: Between<1, 24>,
@@ -397,14 +342,7 @@ test "whatever is printed for any rules is true by plain recursion" (
 test "each position is answered in turn, in place of the grids" with scenarios {
   with_tool(() => {
     expected = """
-      Whoever makes the last move loses. A move can:
-        take a whole heap of 1 to 3
-        take 1 or 2 from a heap, and leave the rest as one heap
-
-      Finished: 6 classes.
-      The table agrees with direct solving for all 358 positions
-      with no heap above 3 and at most 20 counters in all. Nothing is claimed beyond these limits.
-      Companions tested: 11, being every collection of up to 4 counters.
+      {nim_heading}
 
       Position 3+3+1 is a win for the player to move (class F, example 2+2+1).
         Turn 3 into 2, leaving 3+2+1.
@@ -427,10 +365,7 @@ test "each position is answered in turn, in place of the grids" with scenarios {
 test "a position can set the largest heap, and a move can split one" with scenarios {
   with_tool(() => {
     expected = """
-      Whoever makes the last move loses. A move can:
-        take a whole heap of 1 or 2
-        take 1 or 2 from a heap, and leave the rest as one heap
-        take 1 or 2 from a heap, and split the rest into two heaps
+      {kayles_rules}
 
       Finished: 24 classes.
       The table agrees with direct solving for all 47,602,866 positions
@@ -452,14 +387,7 @@ test "a position can set the largest heap, and a move can split one" with scenar
 test "each position is compared by its class, a companion or the examples" with scenarios {
   with_tool(() => {
     expected = """
-      Whoever makes the last move loses. A move can:
-        take a whole heap of 1 to 3
-        take 1 or 2 from a heap, and leave the rest as one heap
-
-      Finished: 6 classes.
-      The table agrees with direct solving for all 358 positions
-      with no heap above 3 and at most 20 counters in all. Nothing is claimed beyond these limits.
-      Companions tested: 11, being every collection of up to 4 counters.
+      {nim_heading}
 
       Position 3+2+2 is a win for the player to move (class D, example 2+1).
         Turn 3 into nothing, leaving 2+2.
@@ -635,68 +563,8 @@ test "too few counters for the default heap aren't blamed on --heap" with scenar
   })
 }
 
-// A command line, by the numbers that decide whether it's within the limits.
-type Asked { heap: Int?, counters: Int?, largest: Int, most_counters: Int, most_heaps: Int? }
-
-fn any_heap() -> Int { 1 + Sim.below(sim.one_of([3, 9, 35, 132])) }
-
-// Most are near a default, or near the most that some heap allows.
-fn any_counters(heap: Int) -> Int {
-  usual = default_counters(heap)
-  most = plain.most_counters[sim.one_of([heap, any_heap()]) - 1]
-  near = sim.one_of([heap, usual, 120, most, Sim.below(10), Sim.below(130), Sim.below(most)])
-  (near - 1 + Sim.below(3)).clamp(0, 65_535)
-}
-
-fn maybe(number: Int) -> Int? {
-  if Sim.below(2) == 0 { number } else { none }
-}
-
-fn Asked.any() -> Asked {
-  (heap, largest) = (any_heap(), sim.one_of([0, any_heap(), any_heap(), any_heap()]))
-  Asked {
-    heap: maybe(heap),
-    counters: maybe(any_counters(heap)),
-    largest,
-    most_counters: if largest == 0 { 0 } else { max(any_counters(largest), largest) },
-    most_heaps: maybe(1 + Sim.below(6)),
-  }
-}
-
-// The largest heap and the most counters are in different positions.
-fn Asked.arguments(self) -> Text {
-  var text = ""
-  if @heap is some(heap) { text.add(" --heap {heap}") }
-  if @counters is some(counters) { text.add(" --counters {counters}") }
-  if @most_heaps is some(count) { text.add(" --losses {count}") }
-  if @largest > 0 {
-    options = sim.one_of([("--position", "--versus"), ("--versus", "--position")])
-    text.add(" {options.0} {@largest} {options.1} 1x{@most_counters}")
-  }
-
-  text
-}
-
-fn Asked.heap_in_force(self) -> Int { @heap else max(7, @largest) }
-
-fn Asked.counters_in_force(self) -> Int { @counters else default_counters(@heap_in_force()) }
-
-fn Asked.fits(self, heap: Int, counters: Int) -> Bool {
-  @largest <= heap and @most_counters <= counters and (@most_heaps else 0) * heap <= counters
-}
-
-// Tries every heap with its most counters, except those that would cut a list short.
-fn Asked.can_be_held(self) -> Bool {
-  least = if @most_heaps is none { 1 } else { @heap_in_force() }
-  for heap in least..=132 {
-    if @fits(heap, plain.most_counters[heap - 1]) { return true }
-  }
-
-  false
-}
-
-fn Asked.refusal(self) -> Text? {
-  _ = limits_for(@arguments()) catch Refusal { message } { return message.unquoted() }
+fn refusal_of(asked: Asked) -> Text? {
+  _ = limits_for(asked.arguments()) catch Refusal { message } { return message.unquoted() }
   none
 }
 
@@ -706,10 +574,10 @@ test "advice leads to an accepted command, and only what can't be held gets none
     asked = Asked.any()
     (heap, counters) = (asked.heap_in_force(), asked.counters_in_force())
     is_held = asked.fits(heap, counters)
-    expect (asked.refusal() is none)
+    expect (refusal_of(asked) is none)
       == (is_held and heap <= counters <= plain.most_counters[heap - 1])
 
-    message = asked.refusal() else continue
+    message = refusal_of(asked) else continue
     expect message.contains("no limits can hold") == not asked.can_be_held()
     if not asked.can_be_held() {
       expect not message.bytes.any(byte => byte.is_digit())
@@ -720,14 +588,14 @@ test "advice leads to an accepted command, and only what can't be held gets none
     with_heap = Asked { ..asked, heap: new_heap else asked.heap }
     new_counters = reader.read_advice(message, "--counters", with_heap.counters_in_force())
     if is_held and new_heap is none and new_counters is none { continue }
-    expect Asked { ..with_heap, counters: new_counters else asked.counters }.refusal() is none
+    expect refusal_of(Asked { ..with_heap, counters: new_counters else asked.counters }) is none
     if asked.most_heaps is not none { expect with_heap.heap_in_force() >= heap }
 
     // Neither option is named for nothing.
-    if new_counters is not none { expect with_heap.refusal() is not none }
+    if new_counters is not none { expect refusal_of(with_heap) is not none }
     if new_heap is not none {
       expect new_heap == asked.largest
-      expect Asked { ..asked, counters: new_counters else asked.counters }.refusal() is not none
+      expect refusal_of(Asked { ..asked, counters: new_counters else asked.counters }) is not none
     }
   }
 }
@@ -736,7 +604,7 @@ test "a refusal only names a --heap that wasn't given along with its number" (_s
     with Env = FakeEnv.new() {
   for _ in 0..20 {
     asked = Asked { ..Asked.any(), heap: none }
-    message = asked.refusal() else continue
+    message = refusal_of(asked) else continue
     for rest in message.split_text("--heap").list()[1..] {
       expect rest.starts_with(" to ") or rest.starts_with(" is {asked.heap_in_force()} by default")
     }
@@ -805,14 +673,7 @@ test "whatever is printed about any positions is what the plain versions give" (
 test "the losses are listed in place of the grids" with scenarios {
   with_tool(() => {
     expected = """
-      Whoever makes the last move loses. A move can:
-        take a whole heap of 1 to 3
-        take 1 or 2 from a heap, and leave the rest as one heap
-
-      Finished: 6 classes.
-      The table agrees with direct solving for all 358 positions
-      with no heap above 3 and at most 20 counters in all. Nothing is claimed beyond these limits.
-      Companions tested: 11, being every collection of up to 4 counters.
+      {nim_heading}
 
       Losses with up to 3 heaps of up to 3: 5.
         1
@@ -830,10 +691,7 @@ test "the losses are listed in place of the grids" with scenarios {
 test "the list of losses goes up to the default heap" with scenarios {
   with_tool(() => {
     expected = """
-      Whoever makes the last move loses. A move can:
-        take a whole heap of 1 or 2
-        take 1 or 2 from a heap, and leave the rest as one heap
-        take 1 or 2 from a heap, and split the rest into two heaps
+      {kayles_rules}
 
       Finished: 12 classes.
       The table agrees with direct solving for all 30,920,877 positions
@@ -905,10 +763,7 @@ test "the list of losses comes after the answers, and a position can set its lar
     with scenarios {
   with_tool(() => {
     expected = """
-      Whoever makes the last move loses. A move can:
-        take a whole heap of 1 or 2
-        take 1 or 2 from a heap, and leave the rest as one heap
-        take 1 or 2 from a heap, and split the rest into two heaps
+      {kayles_rules}
 
       Finished: 18 classes.
       The table agrees with direct solving for all 49,748,334 positions
