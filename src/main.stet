@@ -45,6 +45,12 @@ fn with_heap_range(error: cli.Error) -> cli.Error {
   cli.invalid("misere", "--heap must be 1 to {max_heap}")
 }
 
+// Returns what the options ask for, or fails with the first thing that's wrong with them.
+fn chosen_run(options: Options) -> (Rules, Limits, Questions) {
+  questions = chosen_questions(options)
+  (chosen_rules(options), chosen_limits(options, questions), questions)
+}
+
 fn chosen_rules(options: Options) -> Rules {
   if options.code is none and options.takes.is_empty() and options.splits.is_empty() {
     fail Refusal { message: "give the rules, as a CODE such as 0.77 or by --take and --split" }
@@ -161,10 +167,7 @@ fn respond() -> u8 {
     return 0
   }
 
-  (game, limits, questions) = {
-    asked = chosen_questions(options)
-    (chosen_rules(options), chosen_limits(options, asked), asked)
-  } catch refusal {
+  (game, limits, questions) = chosen_run(options) catch refusal {
     return cli.report(cli.invalid("misere", refusal.message))
   }
 

@@ -13,7 +13,22 @@ import ./plain_search
 import ./reader
 import ./refine
 
-fn with_tool(scene: fn()) { scenarios.run(main, autostart: false, scene) }
+pub fn with_tool(scene: fn()) { scenarios.run(main, autostart: false, scene) }
+
+// Returns the message that the command refuses these arguments with, or none if it accepts them.
+// It's only run if they're refused, so a test can try the largest limits without solving them.
+pub fn refusal(arguments: Str) -> Text? {
+  with Env = FakeEnv { arguments: arguments.words().map(word => "{word}") } {
+    {
+      _ = chosen_run(cli.read<Options>("misere"))
+      return none
+    } catch _ {}
+  }
+
+  result = run_command(arguments)
+  expect result.exit_code == 2 and result.stdout == "" and result.stderr.starts_with("misere: ")
+  result.stderr.trim_prefix("misere: ").trim_suffix(" (see --help)\n")
+}
 
 test "the rules are put in words" with scenarios {
   with_tool(() => {
@@ -51,10 +66,7 @@ test "a bad command line is refused" with scenarios {
     "0.77 --heap 9 --counters 8",
     "0.77 --heap 50 --counters 500",
   )
-  with_tool(() => {
-    result = run_command(arguments)
-    expect result.exit_code == 2 and result.stdout == "" and result.stderr.starts_with("misere: ")
-  })
+  with_tool(() => { expect refusal(arguments) is not none })
 }
 
 test "a refusal says what's wrong with the rules or the limits" with scenarios {
@@ -166,31 +178,24 @@ test "the next draft's counters aren't passed off as a table's" with scenarios {
   })
 }
 
-// Reads a command line as main does, but solves nothing, so it can try the largest limits.
-fn limits_for(arguments: Str) -> Limits {
-  options = cli.parse<Options>("misere", arguments.words().list())
-  chosen_limits(options, chosen_questions(options))
-}
-
-fn is_accepted(arguments: Str) -> Bool {
-  _ = limits_for(arguments) catch _ { return false }
-  true
-}
-
-test "a larger --counters is suggested just when the next draft's would be accepted" {
+test "a larger --counters is suggested just when the next draft's would be accepted"
+    with scenarios {
   heap = Heap(each(1..=max_heap))
   most = plain.most_counters[heap - 1]
-  for needed in [heap + 1, most, most + 1, 2 * most].filter(needed => needed > heap) {
-    stop = refine.OutOfRoom {
-      collection: Collection.of([heap]),
-      companion_counters: needed - heap,
-      last_draft: none,
-    }
+  with_tool(() => {
+    for needed in [heap + 1, most, most + 1, 2 * most].filter(needed => needed > heap) {
+      stop = refine.OutOfRoom {
+        collection: Collection.of([heap]),
+        companion_counters: needed - heap,
+        last_draft: none,
+      }
 
-    text = report.unfinished(Limits { heap, counters: heap }, stop)
-    expect text.contains("which takes {needed} in all")
-    expect text.contains("larger --counters") == is_accepted("--heap {heap} --counters {needed}")
-  }
+      text = report.unfinished(Limits { heap, counters: heap }, stop)
+      expect text.contains("which takes {needed} in all")
+      expect text.contains("larger --counters")
+        == (refusal("0.77 --heap {heap} --counters {needed}") is none)
+    }
+  })
 }
 
 test "options give the same games as their codes" with scenarios {
@@ -479,20 +484,16 @@ test "an unfinished run gives the moves, but no class and no comparison" with sc
   })
 }
 
-// Returns the message for a bad command line, without what's around every such message.
-fn refusal(arguments: Str) -> Text {
-  result = run_command(arguments)
-  expect result.exit_code == 2 and result.stdout == ""
-  result.stderr.trim_prefix("misere: ").trim_suffix(" (see --help)\n")
-}
-
 test "a position that can't be read or solved is refused, with the option's name" with scenarios {
   (before, option) = each(("0.77", "--position"), ("0.77 --position 1", "--versus"))
   with_tool(() => {
-    expect refusal("{before} {option} 5+0+2").starts_with("{option} needs heaps of 1 or more")
-    expect refusal("{before} {option} 133+2")
-      == "{option} has a heap above 132, which no limits can hold"
-    expect refusal("{before} {option} 133 --heap 5 --counters 200").contains("above 132")
+    expect refusal("{before} {option} 5+0+2")
+      == "{option} needs heaps of 1 or more, as in 5+2+2, 5x4 or 5(x4), or nothing"
+    for rest in ["133+2", "133 --heap 5 --counters 200"] {
+      expect refusal("{before} {option} {rest}")
+        == "{option} has a heap above 132, which no limits can hold"
+    }
+
     expect refusal("{before} {option} 1x65536")
       == "{option} needs a larger --counters than the most, 65535"
   })
@@ -563,52 +564,54 @@ test "too few counters for the default heap aren't blamed on --heap" with scenar
   })
 }
 
-fn refusal_of(asked: Asked) -> Text? {
-  _ = limits_for(asked.arguments()) catch Refusal { message } { return message.unquoted() }
-  none
-}
-
 test "advice leads to an accepted command, and only what can't be held gets none" (_seed: Int)
-    with Env = FakeEnv.new() {
-  for _ in 0..20 {
-    asked = Asked.any()
-    (heap, counters) = (asked.heap_in_force(), asked.counters_in_force())
-    is_held = asked.fits(heap, counters)
-    expect (refusal_of(asked) is none)
-      == (is_held and heap <= counters <= plain.most_counters[heap - 1])
+    with scenarios {
+  with_tool(() => {
+    for _ in 0..20 {
+      asked = Asked.any()
+      (heap, counters) = (asked.heap_in_force(), asked.counters_in_force())
+      is_held = asked.fits(heap, counters)
+      expect (refusal(asked.arguments()) is none)
+        == (is_held and heap <= counters <= plain.most_counters[heap - 1])
 
-    message = refusal_of(asked) else continue
-    expect message.contains("no limits can hold") == not asked.can_be_held()
-    if not asked.can_be_held() {
-      expect not message.bytes.any(byte => byte.is_digit())
-      continue
+      message = refusal(asked.arguments()) else continue
+      expect message.contains("no limits can hold") == not asked.can_be_held()
+      if not asked.can_be_held() {
+        expect not message.bytes.any(byte => byte.is_digit())
+        continue
+      }
+
+      new_heap = reader.read_advice(message, "--heap", heap)
+      with_heap = Asked { ..asked, heap: new_heap else asked.heap }
+      new_counters = reader.read_advice(message, "--counters", with_heap.counters_in_force())
+      if is_held and new_heap is none and new_counters is none { continue }
+      expect refusal(Asked { ..with_heap, counters: new_counters else asked.counters }.arguments())
+        is none
+      if asked.most_heaps is not none { expect with_heap.heap_in_force() >= heap }
+
+      // Neither option is named for nothing.
+      if new_counters is not none { expect refusal(with_heap.arguments()) is not none }
+      if new_heap is not none {
+        expect new_heap == asked.largest
+        expect refusal(Asked { ..asked, counters: new_counters else asked.counters }.arguments())
+          is not none
+      }
     }
-
-    new_heap = reader.read_advice(message, "--heap", heap)
-    with_heap = Asked { ..asked, heap: new_heap else asked.heap }
-    new_counters = reader.read_advice(message, "--counters", with_heap.counters_in_force())
-    if is_held and new_heap is none and new_counters is none { continue }
-    expect refusal_of(Asked { ..with_heap, counters: new_counters else asked.counters }) is none
-    if asked.most_heaps is not none { expect with_heap.heap_in_force() >= heap }
-
-    // Neither option is named for nothing.
-    if new_counters is not none { expect refusal_of(with_heap) is not none }
-    if new_heap is not none {
-      expect new_heap == asked.largest
-      expect refusal_of(Asked { ..asked, counters: new_counters else asked.counters }) is not none
-    }
-  }
+  })
 }
 
 test "a refusal only names a --heap that wasn't given along with its number" (_seed: Int)
-    with Env = FakeEnv.new() {
-  for _ in 0..20 {
-    asked = Asked { ..Asked.any(), heap: none }
-    message = refusal_of(asked) else continue
-    for rest in message.split_text("--heap").list()[1..] {
-      expect rest.starts_with(" to ") or rest.starts_with(" is {asked.heap_in_force()} by default")
+    with scenarios {
+  with_tool(() => {
+    for _ in 0..40 {
+      asked = Asked { ..Asked.any(), heap: none }
+      message = refusal(asked.arguments()) else continue
+      for rest in message.split_text("--heap").list()[1..] {
+        expect rest.starts_with(" to ")
+          or rest.starts_with(" is {asked.heap_in_force()} by default")
+      }
     }
-  }
+  })
 }
 
 test "the limits follow the largest heap in any position, unless they're given" with scenarios {
@@ -822,7 +825,9 @@ test "an unfinished run still lists the losses" with scenarios {
 
 test "a bad --losses is refused, with the option's name" with scenarios {
   count = each("0", "7", "-1", "two", "1.5", "99999999999999999999", "")
-  with_tool(() => { expect refusal("0.77 --losses {count}").contains("--losses") })
+  with_tool(() => {
+    expect refusal("0.77 --losses {count}") is some(message) and message.contains("--losses")
+  })
 }
 
 test "a list that would go outside the limits is refused, with what to raise" with scenarios {
@@ -873,8 +878,8 @@ test "any list of losses is what plain recursion gives, unless it's outside the 
   arguments = "{rules_given} --heap {heap} --counters {counters} {questions}"
   with_tool(() => {
     if most_heaps * heap > counters {
-      expect refusal("{arguments} --losses {most_heaps}")
-        .ends_with("--counters to {most_heaps * heap}")
+      expect refusal("{arguments} --losses {most_heaps}") is some(message)
+        and message.ends_with("--counters to {most_heaps * heap}")
       return
     }
 

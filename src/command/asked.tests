@@ -32,7 +32,7 @@ pub fn Asked.any() -> Asked {
 
 // The largest heap and the most counters are in different positions.
 pub fn Asked.arguments(self) -> Text {
-  var text = ""
+  var text = "0.77"
   if @heap is some(heap) { text.add(" --heap {heap}") }
   if @counters is some(counters) { text.add(" --counters {counters}") }
   if @most_heaps is some(count) { text.add(" --losses {count}") }
