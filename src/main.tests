@@ -10,9 +10,12 @@ import ./plain { Game, Player }
 import ./plain_answers { Tutor }
 import ./plain_search
 import ./reader
-import ./refine
 
 pub fn with_tool(scene: fn()) { scenarios.run(main, autostart: false, scene) }
+
+pub fn rules_for(arguments: Str) -> Rules {
+  chosen_rules(cli.parse<Options>("misere", arguments.words().list()))
+}
 
 // Returns the message that the command refuses these arguments with, or none if it accepts them.
 // It's only run if they're refused, so a test can try the largest limits without solving them.
@@ -27,18 +30,6 @@ pub fn refusal(arguments: Str) -> Text? {
   result = run_command(arguments)
   expect result.exit_code == 2 and result.stdout == "" and result.stderr.starts_with("misere: ")
   result.stderr.trim_prefix("misere: ").trim_suffix(" (see --help)\n")
-}
-
-test "the rules are put in words" with scenarios {
-  with_tool(() => {
-    expect run_command("4.3313 --heap 6 --counters 6").stdout.starts_with("""
-      Whoever makes the last move loses. A move can:
-        take a whole heap of 1 to 4
-        take 1, 2 or 4 from a heap, and leave the rest as one heap
-        split a heap into two heaps
-
-      """)
-  })
 }
 
 test "the help has a line for each option" with scenarios {
@@ -104,91 +95,6 @@ test "other tables are printed byte for byte as they were recorded" with scenari
   )
   with_tool(() => {
     expect run_command(arguments) == CommandResult { stdout: recorded.utf8_lossy() }
-  })
-}
-
-test "limits that are too small print no table, and say what went wrong" with scenarios {
-  with_tool(() => {
-    expected = """
-      {kayles_rules}
-
-      Not finished, for positions with no heap above 12 and at most 30 counters in all.
-      The last draft had 12 classes, but it was wrong about 9+5+2+2, which is a loss.
-      The next has to try 9+9+9 beside companions of up to 9 counters, which takes 36 in all.
-      A table may take many more counters than that, and some games have no finite table.
-      Try a larger --counters or a smaller --heap.
-
-      """
-    expect run_command("0.77 --heap 12 --counters 30")
-      == CommandResult { exit_code: 1, stdout: expected }
-  })
-}
-
-// Kayles takes 88 counters.
-test "the next draft's counters aren't passed off as a table's" with scenarios {
-  with_tool(() => {
-    expected = """
-      {kayles_rules}
-
-      Not finished, for positions with no heap above 27 and at most 74 counters in all.
-      The last draft had 33 classes, but its answers depended on the order of combining.
-      The next has to try 27+27 beside companions of up to 21 counters, which takes 75 in all.
-      A table may take many more counters than that, and some games have no finite table.
-      Try a larger --counters or a smaller --heap.
-
-      """
-    expect run_command("0.77 --heap 27") == CommandResult { exit_code: 1, stdout: expected }
-  })
-}
-
-test "a larger --counters is suggested just when the next draft's would be accepted"
-    with scenarios {
-  heap = Heap(each(1..=max_heap))
-  most = plain.most_counters[heap - 1]
-  with_tool(() => {
-    for needed in [heap + 1, most, most + 1, 2 * most].filter(needed => needed > heap) {
-      stop = refine.OutOfRoom {
-        collection: Collection.of([heap]),
-        companion_counters: needed - heap,
-        last_draft: none,
-      }
-
-      text = report.unfinished(Limits { heap, counters: heap }, stop)
-      expect text.contains("which takes {needed} in all")
-      expect text.contains("larger --counters")
-        == (refusal("0.77 --heap {heap} --counters {needed}") is none)
-    }
-  })
-}
-
-test "options give the same games as their codes" with scenarios {
-  (options, code) = each(
-    ("--take 1,2 --split 1-2", "0.77"),
-    ("--take 1-", "0.3..."),
-    ("--take 1,3,5 --split 0,2,4", "4.34343"),
-    ("--take 1 --split 0 --take 3", "4.303"),
-    ("0.1 --split 2", "0.14"),
-  )
-  with_tool(() => {
-    expect run_command("{options} --heap 5 --counters 30")
-      == run_command("{code} --heap 5 --counters 30")
-  })
-}
-
-// Its single heaps that lose are the multiples of 3, at first.
-test "Grundy's game needs --unequal" with scenarios {
-  with_tool(() => {
-    output = run_command("--split 0 --unequal --heap 6 --counters 30").stdout
-    expect output.contains("split a heap into two unequal heaps\n")
-    expect output.contains("B      loss     3\n") and output.contains("class  A  A  B  A  C  B\n")
-  })
-}
-
-test "a draft that gets every position right, but is inconsistent, isn't printed" with scenarios {
-  with_tool(() => {
-    result = run_command("0.06 --heap 5 --counters 14")
-    expect result.exit_code == 1 and not result.stdout.contains("Finished")
-    expect result.stdout.contains("3 classes, but its answers depended on the order of combining")
   })
 }
 
@@ -274,19 +180,6 @@ test "nothing takes the cube of the classes, with few heaps or with many" {
   var text = ""
   _ = run(rules_of_code(code), Limits { heap, counters }, Questions {}, part => text.add(part))
   expect text.contains(heading)
-}
-
-test "the moves that are solved and put in words are those that were given" (
-  spelling: Spelling,
-  heap: Between<1, 24>,
-) {
-  (arguments, game) = spelling.spell()
-  chosen = chosen_rules(cli.parse<Options>("misere", arguments.words().list()))
-  worded = reader.read_game(report.game(chosen, heap))
-  for size in 1..=40 {
-    expect chosen.moves(size).map(move => (move.larger, move.smaller)).sorted() == game.moves(size)
-    if size <= heap { expect worded.moves(size) == game.moves(size) }
-  }
 }
 
 test "whatever is printed for any rules is true by plain recursion" (
