@@ -1,7 +1,7 @@
 // Runs the real main on a simulated machine. The tests here are of its help, its writes and its
 // speed. Those of what it says are in command/, by subject.
 import system { FakeEnv, FakeStdout }
-import server/scenarios { run_command }
+import server/scenarios { CommandResult, run_command }
 import ./fixtures { rules_of_code }
 
 pub fn with_tool(scene: fn()) { scenarios.run(main, autostart: false, scene) }
@@ -21,8 +21,9 @@ pub fn refusal(arguments: Str) -> Text? {
   }
 
   result = run_command(arguments)
-  expect result.exit_code == 2 and result.stdout == "" and result.stderr.starts_with("misere: ")
-  result.stderr.trim_prefix("misere: ").trim_suffix(" (see --help)\n")
+  message = result.stderr.trim_prefix("misere: ").trim_suffix(" (see --help)\n")
+  expect result == CommandResult { exit_code: 2, stderr: "misere: {message} (see --help)\n" }
+  message
 }
 
 test "the help has a line for each option" with scenarios {

@@ -1,5 +1,5 @@
 // Command lines that are refused, and the advice that comes with them.
-import server/scenarios { CommandResult, run_command }
+import server/scenarios
 import /src/main { refusal, with_tool }
 import /src/plain
 import /src/reader
@@ -36,8 +36,7 @@ test "a --heap above 132 is refused with that number, whatever the counters" wit
   heap = each("133", "65535", "65536", "99999999999999999999")
   counters = each("", "--counters 20", "--counters 133", "--counters 65535")
   with_tool(() => {
-    expect run_command("0.77 --heap {heap} {counters}")
-      == CommandResult { exit_code: 2, stderr: "misere: --heap must be 1 to 132 (see --help)\n" }
+    expect refusal("0.77 --heap {heap} {counters}") == "--heap must be 1 to 132"
   })
 }
 
@@ -164,16 +163,15 @@ test "advice leads to an accepted command, and only what can't be held gets none
       with_heap = Asked { ..asked, heap: new_heap else asked.heap }
       new_counters = reader.read_advice(message, "--counters", with_heap.counters_in_force())
       if is_held and new_heap is none and new_counters is none { continue }
-      expect refusal(Asked { ..with_heap, counters: new_counters else asked.counters }.arguments())
-        is none
+      with_counters = Asked { ..asked, counters: new_counters else asked.counters }
+      expect refusal(Asked { ..with_heap, counters: with_counters.counters }.arguments()) is none
       if asked.most_heaps is not none { expect with_heap.heap_in_force() >= heap }
 
       // Neither option is named for nothing.
       if new_counters is not none { expect refusal(with_heap.arguments()) is not none }
       if new_heap is not none {
         expect new_heap == asked.largest
-        expect refusal(Asked { ..asked, counters: new_counters else asked.counters }.arguments())
-          is not none
+        expect refusal(with_counters.arguments()) is not none
       }
     }
   })
