@@ -1,36 +1,23 @@
 # misere
 
 The XOR trick solves heap games in which the last move wins. When the last move loses, you need a
-multiplication table instead, called a misère quotient. Give this command a game's rules. It solves
-every position within some limits, groups the collections of heaps that behave alike beside every
-companion that it tests, and prints the table. Or ask it who wins a position, and how, or for a list
-of the positions that lose.
+multiplication table instead, called a misère quotient. This command finds that table for a game whose
+rules you give it. It solves every position within some limits, and puts two collections of heaps in
+one class if they behave alike beside every companion that it tests. A companion is just some more
+heaps, added to both. You can also ask who wins a position and how, or for a list of the positions that
+lose.
+
+## Finding a table
+Build the command, and give it a game. This one is Nim, with no heap above 3 and at most 20 counters.
 
     stet build
-    tmp/main --take 1- --heap 3 --counters 20     # Nim
-    tmp/main --take 1,2 --split 1,2 --heap 12     # Kayles, which is also the octal code 0.77
-    tmp/main --split 0 --unequal --heap 12        # Grundy's game
-    tmp/main 0.77 --heap 27 --counters 88         # all 40 classes of Kayles
-    tmp/main 0.77 --position 11+7                 # who wins this position of Kayles
-    tmp/main 0.77 --losses 2                      # its losses of one or two heaps
+    tmp/main --take 1- --heap 3 --counters 20
 
-| Argument | Meaning |
-|-|-|
-| `--take LIST` | A move may take this many counters from a heap. In `1,3-5,8-`, the last is 8 or more. |
-| `--split LIST` | A move may take this many, even 0, and split the rest into two heaps. |
-| `--unequal` | Those two heaps must differ in size. |
-| `CODE` | The rules as an octal code, such as `0.123` or `4.7`. In `0.3...`, the last digit repeats. |
-| `--heap N` | The largest heap, up to 132. By default it's 7 or the largest in any P or Q, whichever is more. |
-| `--counters N` | The most counters in a position. By default, as many as give 50 million positions, up to 120. |
-| `--position P` | In place of the grids, say who wins P and by which moves. It can be repeated. |
-| `--versus Q` | Also say how each P differs from Q. It needs a `--position`, and is given once. |
-| `--losses N` | In place of the grids, list the losses of up to N heaps, where N is 1 to 6. |
+It prints this:
 
-It exits with 0 for a finished table, 1 if it found none within the limits, 2 for a bad command line
-and 3 if output was lost.
-
-## Reading the output
-The first example prints this, after the rules:
+    Whoever makes the last move loses. A move can:
+      take a whole heap of 1 to 3
+      take 1 or 2 from a heap, and leave the rest as one heap
 
     Finished: 6 classes.
     The table agrees with direct solving for all 358 positions
@@ -72,13 +59,56 @@ Heaps of 3, 2 and 1 are D, C and B. D with C is F, and F with B is E, so that po
 the player to move. C and D are both wins, but they're different classes, because a heap of 2 beside
 them makes C a loss and leaves D a win.
 
+## What you can trust
+- **A finished table is right about every position within its limits.** Each table is checked against
+  the game's rules before it's printed. It's proved that one which passes names the true winner, gives
+  the same class in whatever order you combine the heaps, and has a companion that tells any two classes
+  apart. Nothing is claimed beyond the limits.
+- **The answers in a finished run are proved too.** You get the true winner, exactly the winning moves,
+  a companion that does what it says, and every loss that a list covers.
+- **In a run that's "Not finished", the winners, winning moves and losses are only tested,** against a
+  slow and simple solver. So is its account of why it stopped.
+- **If a refusal advises new limits, it's proved that they'll be accepted.** The defaults, the count of
+  positions and the wording of the advice are only tested.
+- **Reading your command line and printing the result are only tested.** So are the order of the moves
+  and losses, and that an example or a companion is the smallest. Nothing proves that a run ends, or that
+  it finds a table when there is one.
+
+The part for programmers, below, says exactly what's proved and what's only tested.
+
+## Other games and limits
+    tmp/main --take 1,2 --split 1,2 --heap 12     # Kayles, which is also the octal code 0.77
+    tmp/main --split 0 --unequal --heap 12        # Grundy's game
+    tmp/main 0.77 --heap 27 --counters 88         # all 40 classes of Kayles
+    tmp/main 0.77 --position 11+7                 # who wins this position of Kayles
+    tmp/main 0.77 --losses 2                      # its losses of one or two heaps
+
+| Argument | Meaning |
+|-|-|
+| `--take LIST` | A move may take this many counters from a heap. In `1,3-5,8-`, the last is 8 or more. |
+| `--split LIST` | A move may take this many, even 0, and split the rest into two heaps. |
+| `--unequal` | Those two heaps must differ in size. |
+| `CODE` | The rules as an octal code, such as `0.123` or `4.7`. In `0.3...`, the last digit repeats. |
+| `--heap N` | The largest heap, up to 132. By default it's 7 or the largest in any P or Q, whichever is more. |
+| `--counters N` | The most counters in a position. By default, as many as give 50 million positions, up to 120. |
+| `--position P` | In place of the grids, say who wins P and by which moves. It can be repeated. |
+| `--versus Q` | Also say how each P differs from Q. It needs a `--position`, and is given once. |
+| `--losses N` | In place of the grids, list the losses of up to N heaps, where N is 1 to 6. |
+
+`--heap` and `--counters` are the limits. They can hold at most 2^36 positions, and `--heap` can't be
+above `--counters`.
+
+The command exits with 0 for a finished table, 1 if it found none within the limits, 2 for a bad command
+line and 3 if output was lost.
+
+## "Finished" and "Not finished"
 "Finished" is only about the stated limits. With more counters, a class may turn out to be two.
 For instance, the grids of `0.206 --heap 30` hold for 73 counters. They put 26 in class C, and three of
 those in G, so they make 26+26+26 a win. But that has 78 counters, and it's a loss, as
 `0.206 --heap 30 --counters 78 --position 26+26+26` shows.
 
 "Not finished" means that the search ran out of room, and not that there's no table. The counters
-that it gives are only those of the next draft, and a table may take many more: `0.77 --heap 27` says
+that it gives are only those of its next try, and a table may take many more: `0.77 --heap 27` says
 75, and finishes at 88. It suggests a larger `--counters` only if that number would be accepted.
 
 ## Asking about a position
@@ -133,7 +163,65 @@ largest heap. If it isn't, the command line is refused, with advice as for a pos
 list's largest heap is never lowered. Since limits can hold at most 2^36 positions, the largest heap for
 N from 1 to 6 is 132, 66, 44, 33, 27 and 23.
 
+## Size and speed
+The command runs on one core. These are some of its larger runs.
+
+| Run | Positions | Time | Memory |
+|-|-|-|-|
+| `0.77 --heap 27 --counters 88` | 316 million | 6 ms | 2.5 MB |
+| `0.07 --heap 30 --counters 100` | 1.5 billion | 1 ms | 0.6 MB |
+| `--split 0 --unequal --heap 20 --counters 100` | 928 million | 1 ms | 0.6 MB |
+| `4.361 --heap 12 --counters 105` | 303 million | 45 ms | 9 MB |
+| All 64 codes from 0.00 to 0.77, with `--heap 15` | 47 million each | 60 ms in all | 2.6 MB |
+| `4.375 --counters 160`, which prints 2,610 classes | 192 million | 1 s | 60 MB |
+| `4.32702610 --heap 8 --counters 200`, which prints 7,616 | 3.2 billion | 9 s | 460 MB |
+| `4.37120 --heap 45 --counters 105` | 3.0 billion | 8 s | 700 MB |
+
+The last is a very wild game, with few patterns to save memory by, and it takes about two bits for each
+position. At the most that's allowed, 2^36 positions, it takes 5 minutes and 12 GB. Larger heaps
+take more: `4.365 --heap 100 --counters 100` needs 1.1 GB, and with 132 for both it needs over 15 GB.
+Nor is it the slowest game, and some take several times longer. `4.325... --heap 25 --counters 107` has
+about as many positions, and takes four or five times as long, and 1.7 GB.
+
+The rules and the "Finished" paragraph are printed as soon as a table has passed its checks. The grids
+follow a part at a time, and add little memory, though those of 7,616 classes come to 425 MB of text.
+
+The longest list of losses, for 6 heaps of up to 23, adds about 0.15 s and 60 MB.
+
+# For programmers
+To check a change, run `stet prove --thorough` and then `stet test --thorough --scripts`. NOTES.md has the
+rules that must always hold.
+
+## The files
+| File in src/ | What it has |
+|-|-|
+| rules.stet, collection.stet, limits.stet | The moves of a game, a collection of heaps, and the limits |
+| play.stet | Who wins a position, for the claims |
+| simplify.stet | The heaps that equal smaller ones |
+| ranks.stet, division.stet | A number for each collection, and which heaps count as small |
+| outcomes.stet, blocks.stet | The bit array, and a position's place in it |
+| bit_array.stet, sieve.stet, prefix_table.stet, prefix_tree.stet | Comparing, picking out and looking up bits |
+| solver.stet, small_moves.stet | Direct solving, by the moves on large heaps and then on small ones |
+| signatures.stet, drafts.stet | Comparing signatures, and grouping by them |
+| search.stet, refine.stet, quotient.stet | The search for a table, and the table |
+| check.stet, audit.stet, walk.stet, visits.stet | The checks that make a table a finished one |
+| answers.stet, compare.stet | A position's winning moves, and the companion that separates two |
+| losses.stet | The list of losses |
+| questions.stet, defaults.stet, advice.stet | What's asked, the default limits, and what to change if they're refused |
+| report.stet, main.stet | The words of the output, and the command itself, whose `run` puts them in order |
+| proofs/ | The lemmas of the modules with the same names |
+| x.tests | The tests of x.stet |
+| command/ | The tests of the whole command by subject, with their generators |
+| plain.tests, plain_search.tests, plain_answers.tests | Slow and simple versions, which call nothing of the program's |
+| reader.tests, fixtures.tests | A reader of the output, and the helpers that tests share |
+
+The script test/run.sh tries the built program at real sizes.
+
 ## How it solves so many positions
+A collection's *rank* is its number in a fixed order, and its *signature* is its outcomes beside all of
+the companions. Grouping by signature gives a *draft* of the table. The *walk* compares a draft with
+the solved bits, and the *audit* compares a table with the rules.
+
 - **Equal heaps are solved once.** In Kayles a heap of 4 plays just like a heap of 1, whatever is
   beside it, and two heaps of 1 cancel out. Conway's rule finds such heaps from the moves alone. That
   leaves 2.4 million of Kayles' 316 million positions to solve, and the rest share their bits.
@@ -148,7 +236,7 @@ N from 1 to 6 is 132, 66, 44, 33, 27 and 23.
   move to, so a few hundred such profiles usually stand for all the positions.
 - **Grouping is only tried around single heaps.** It follows for their products, by Light's test.
 
-## What's proved
+## The proofs in full
 The proofs begin once the command line has been read, and stop at the table or the answer in memory.
 Reading and printing are only tested. No proof says that a run ends, or that it finds a table.
 
@@ -199,7 +287,7 @@ for every run:
 ### Parts of the solver
 These parts are proved one by one. No proof joins them to say that the solver names the true winner.
 - **Moves.** The moves found for a heap are exactly those that the rules allow.
-- **Ranks,** the numbers given to collections. Adding the same heap to two collections keeps their
+- **Ranks.** Adding the same heap to two collections keeps their
   order, and never gives a rank that stands for too many counters. Adding two heaps gives the same
   rank in either order. That each collection has a rank of its own is only tested.
 - **Blocks of bits.** A block reads back the bits that were stored, even if it's shared, and storing
@@ -210,7 +298,7 @@ These parts are proved one by one. No proof joins them to say that the solver na
 - **Moves on small heaps.** Solving eight ranks in one word, or reusing a solved block, gives the same
   bits as going through the positions one by one with the same moves. That those moves only lead to
   earlier ranks is checked on every run. That they're the game's moves is only tested.
-- **Signatures,** a collection's outcomes beside all of the companions. Two count as equal only if they
+- **Signatures.** Two count as equal only if they
   have the same bit at every companion's rank. Comparing by whole words finds the first bit that
   differs. That equal signatures are always matched up is only tested.
 
@@ -243,45 +331,3 @@ These parts are proved one by one. No proof joins them to say that the solver na
 
 For some large limits, the output is also compared with that of an earlier version, which solved each
 position by itself. That covers every line but the two that end "Not finished", which are newer.
-
-## Size and speed
-It runs on one core.
-
-| Run | Positions | Time | Memory |
-|-|-|-|-|
-| `0.77 --heap 27 --counters 88` | 316 million | 6 ms | 2.5 MB |
-| `0.07 --heap 30 --counters 100` | 1.5 billion | 1 ms | 0.6 MB |
-| `--split 0 --unequal --heap 20 --counters 100` | 928 million | 1 ms | 0.6 MB |
-| `4.361 --heap 12 --counters 105` | 303 million | 45 ms | 9 MB |
-| All 64 codes from 0.00 to 0.77, with `--heap 15` | 47 million each | 60 ms in all | 2.6 MB |
-| `4.375 --counters 160`, which prints 2,610 classes | 192 million | 1 s | 60 MB |
-| `4.32702610 --heap 8 --counters 200`, which prints 7,616 | 3.2 billion | 9 s | 460 MB |
-| `4.37120 --heap 45 --counters 105` | 3.0 billion | 8 s | 700 MB |
-
-The last is a very wild game, whose blocks seldom repeat, and it takes about two bits for each
-position. At the most that's allowed, 2^36 positions, it takes 5 minutes and 12 GB. Larger heaps
-take more: `4.365 --heap 100 --counters 100` needs 1.1 GB, and with 132 for both it needs over 15 GB.
-Nor is it the slowest game, and some take several times longer. `4.325... --heap 25 --counters 107` has
-about as many positions, and takes four or five times as long, and 1.7 GB.
-
-The rules and the "Finished" paragraph are printed as soon as a table has passed its checks. The grids
-follow a part at a time, and add little memory, though those of 7,616 classes come to 425 MB of text.
-
-The longest list of losses, for 6 heaps of up to 23, adds about 0.15 s and 60 MB.
-
-| File in src/ | What it has |
-|-|-|
-| rules.stet, collection.stet, limits.stet | The moves of a game, a collection of heaps, and the limits |
-| play.stet | Who wins a position, for the claims |
-| simplify.stet | The heaps that equal smaller ones |
-| ranks.stet, division.stet | A number for each collection, and which heaps count as small |
-| outcomes.stet, blocks.stet | The bit array, and a position's place in it |
-| bit_array.stet, sieve.stet, prefix_table.stet, prefix_tree.stet | Comparing, picking out and looking up bits |
-| solver.stet, small_moves.stet | Direct solving, by the moves on large heaps and then on small ones |
-| signatures.stet, drafts.stet | Comparing signatures, and grouping by them |
-| refine.stet, quotient.stet | The search for a table, and the table |
-| check.stet, audit.stet, walk.stet, visits.stet | The checks that make a table a finished one |
-| answers.stet, compare.stet | A position's winning moves, and the companion that separates two |
-| losses.stet | The list of losses |
-| report.stet, main.stet | The output and the command line |
-| proofs/ | The lemmas of the modules with the same names |
