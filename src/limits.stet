@@ -76,6 +76,7 @@ pub fn Limits.counts(self) -> List<Int>? {
 
   var ways = List.filled(@counters + 1, 1)
   for heap in 1..@heap + 1 {
+    // So far, the counts are of the collections that have only smaller heaps.
     invariant ways.size == @counters + 1 and has_counts(ways, heap - 1)
 
     allow_heap(edit ways, heap)
